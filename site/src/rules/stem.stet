@@ -26,10 +26,21 @@ pub fn Stem.last_mark(self) -> Mark { @discs.size - 1 }
 
 pub fn Stem.length_cm(self) -> Int { @last_mark() * cm_per_mark + @tip_cm }
 
+// Whether the center at `mark` is within `limit` of the straight line between the centers at `from`
+// and `to`. Both sides are multiplied by the length, so nothing is rounded.
+pub spec fn Stem.is_near_line(self, from: Mark, to: Mark, mark: Mark, limit: Int) -> Bool {
+  require from < to <= @last_mark() and from <= mark <= to
+
+  moved = @discs[mark].offset - @discs[from].offset
+  line_moved = @discs[to].offset - @discs[from].offset
+  (moved * (to - from) - line_moved * (mark - from)).abs() <= limit * (to - from)
+}
+
 // How far the center at `mark` is from the straight line between the centers at `from` and `to`.
 // It's rounded up, so that rounding never lets a log slip under a limit.
 pub fn Stem.bend_at(self, from: Mark, to: Mark, mark: Mark) -> Int {
   require from < to <= @last_mark() and from <= mark <= to
+  claim every limit: Millimeters { (result <= limit) == @is_near_line(from, to, mark, limit) }
 
   line = @discs[from].offset * (to - mark) + @discs[to].offset * (mark - from)
   (@discs[mark].offset * (to - from) - line).abs().ceil_div(to - from)

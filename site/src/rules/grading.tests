@@ -1,0 +1,38 @@
+import ./prices { standard }
+import ./samples { cone, with_kink, with_rot }
+
+fn grade_of(stem: Stem, length: Mark) -> Grade? { sell(stem, standard, 0, length)?.grade }
+
+// A 5 m log with a 200 mm thin end is paid as a cylinder of 225 mm, which holds 198.8 liters.
+expect liters(200, 50) == 199
+
+// This one's middle is taken to be 278.5 mm, which makes 262 liters at 84 euros.
+expect sell(cone(300, 100), standard, 0, 43) == Sale { grade: :sawlog, price: 84, cents: 2200 }
+
+test "a log that's exactly on a limit keeps its grade, and one that's just past it doesn't" {
+  expect grade_of(cone(291, 60), 31) == Grade.veneer
+  expect grade_of(cone(290, 60), 31) == Grade.pallet
+  expect grade_of(with_rot(cone(250, 60), 5, 5, 20), 37) == Grade.pallet
+  expect grade_of(with_rot(cone(250, 60), 5, 5, 21), 37) == Grade.pulp
+
+  var bowed = cone(250, 60)
+  bowed.discs[20].offset = 30
+  expect grade_of(bowed, 37) == Grade.sawlog
+
+  // Moving one end puts the bend less than half a millimeter over the limit.
+  bowed.discs[0].offset = -1
+  expect grade_of(bowed, 37) == Grade.pallet
+}
+
+test "a piece that no grade takes is waste" {
+  expect grade_of(cone(300, 60), 44) is none
+  expect grade_of(cone(90, 60), 31) is none
+  expect grade_of(with_rot(cone(300, 60), 0, 3, 51), 31) is none
+  expect grade_of(with_kink(cone(300, 60), 27, 10), 55) is none
+}
+
+test "a log sells as the grade that pays most, even if that's the humblest" {
+  var list = copy standard
+  list.offers[0].prices[Int(Grade.pulp)] = 200
+  expect sell(cone(400, 60), list, 0, 31)?.grade == Grade.pulp
+}

@@ -1,0 +1,60 @@
+// The mill's price list: what each grade demands of a log, and what it pays for each length.
+import json { Json }
+import ./stem { Millimeters, Percent }
+
+pub table Grade | label: Str {
+  veneer        | "Veneer"
+  sawlog        | "Sawlog"
+  pallet        | "Pallet"
+  pulp          | "Pulp"
+}
+
+// Euros for a cubic meter. A price of 0 means that the mill doesn't buy that grade in that length.
+pub type Price = Int where 0 <= it <= 999, "Enter a whole number from 0 to 999."
+
+// A log's length is counted in marks, so this is from 2 m to 8 m.
+pub type LogLength = Int where 20 <= it <= 80
+
+pub data Limits is Json { min_thin_end: Millimeters, max_bend: Millimeters, max_rot: Percent }
+
+// One length, with a price for each grade.
+pub data Offer is Json { length: LogLength, prices: [Price; 4] }
+
+pub data PriceList is Json { limits: [Limits; 4], offers: List<Offer> }
+
+pub const standard = PriceList {
+  limits: [
+    Limits { min_thin_end: 260, max_bend: 15, max_rot: 0 },
+    Limits { min_thin_end: 170, max_bend: 30, max_rot: 0 },
+    Limits { min_thin_end: 120, max_bend: 50, max_rot: 20 },
+    Limits { min_thin_end: 60, max_bend: 120, max_rot: 50 },
+  ],
+  offers: [
+    Offer { length: 31, prices: [135, 0, 54, 34] },
+    Offer { length: 37, prices: [0, 78, 56, 34] },
+    Offer { length: 43, prices: [0, 84, 58, 34] },
+    Offer { length: 49, prices: [140, 88, 0, 34] },
+    Offer { length: 55, prices: [0, 92, 0, 34] },
+  ],
+}
+
+pub fn PriceList.limits_of(self, grade: Grade) -> Limits { @limits[Int(grade)] }
+
+pub fn PriceList.has_length(self, length: Int) -> Bool {
+  @offers.any(offer => offer.length == length)
+}
+
+pub fn PriceList.price(self, grade: Grade, length: Int) -> Price {
+  claim if not @has_length(length) { result == 0 }
+  claim if @has_length(length) {
+    any offer in @offers {
+      offer.length == length and offer.prices[Int(grade)] == result
+    }
+  }
+
+  for offer in @offers {
+    if offer.length == length { return offer.prices[Int(grade)] }
+  }
+
+  0
+}
