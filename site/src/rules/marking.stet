@@ -1,0 +1,31 @@
+// How a trainee's division compares with the best one.
+import ./best { Solution }
+import ./cuts { Cuts }
+import ./division { divide }
+
+pub const full_marks = 100
+
+// Both sums are in cents.
+pub data Score { earned: Int, best: Int } where 0 <= earned <= best
+
+pub fn Score.lost(self) -> Int { @best - @earned }
+
+// The share of the best value that was earned. It's rounded down, so one lost cent costs a mark.
+pub fn Score.marks(self) -> Int {
+  claim 0 <= result <= full_marks
+  claim (result == full_marks) == (@earned == @best)
+
+  if @earned == @best { full_marks } else { @earned * full_marks / @best }
+}
+
+pub fn score(solution: Solution, cuts: Cuts) -> Score {
+  require cuts.fits(solution.stem)
+  spec value = divide(solution.stem, solution.list, cuts).cents()
+  claim result.earned == value and result.best == solution.best_cents()
+
+  // Any division that matches the best value gets full marks, wherever its cuts are.
+  claim (result.marks() == 100) == (value == solution.best_cents())
+  claim result.lost() == solution.costs(cuts).sum() + solution.most_above(cuts.end())
+
+  Score { earned: divide(solution.stem, solution.list, cuts).cents(), best: solution.best_cents() }
+}
