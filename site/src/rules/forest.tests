@@ -1,0 +1,21 @@
+import ./best { solve }
+import ./prices { standard }
+
+test "every stem is a tree's length, tapers all the way, lies level and is worth cutting" (
+  number: StemNumber,
+) {
+  stem = grow(number)
+  expect 1400 < stem.length_cm() < 2300
+  expect every mark in 1..stem.discs.size {
+    stem.discs[mark].diameter <= stem.discs[mark - 1].diameter
+  }
+
+  expect stem.discs[stem.last_mark()] == Disc { diameter: 45 }
+  expect solve(stem, standard).best_cents() > 0
+}
+
+test "stems come with and without bends and rot" {
+  stems = List.filled_by(100, index => grow(index + 1))
+  expect 40 < stems.count(stem => stem.discs.any(disc => disc.rot > 0)) < 80
+  expect 80 < stems.count(stem => stem.discs.any(disc => disc.offset != 0)) < 100
+}
