@@ -1,0 +1,10 @@
+svg { display: block; width: 100%; user-select: none }
+
+.wood { fill: #f0d9a8; stroke: #7d5636; stroke-width: 7; stroke-linejoin: round; paint-order: stroke }
+.grain { fill: none; stroke: #d6b476; stroke-width: 0.7 }
+.rot { fill: #7c2d12 }
+.crown { fill: #4a8a55 }
+.crown:nth-of-type(even) { fill: #3a7348 }
+
+.ruler line { stroke: #7f9c8b }
+.ruler text { fill: #b4c9bb; font-size: 11px; text-anchor: middle }
