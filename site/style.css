@@ -4,7 +4,7 @@
 
 :root { --font-heading: "Iowan Old Style", "Palatino Linotype", Georgia, serif }
 
-body { background: light-dark(#f5f1e8, #141613) }
+html, body { background: light-dark(#f5f1e8, #141613) }
 
 main { display: grid; gap: 1rem; max-width: 86rem; margin-inline: auto; padding: 1rem clamp(0.5rem, 2vw, 1.5rem) 3rem }
 main > * { min-width: 0 }
@@ -13,9 +13,8 @@ main > * { min-width: 0 }
 .masthead h1 { font-size: 1.75rem }
 .masthead p { color: var(--muted-foreground) }
 
-.scene {
-  overflow: hidden;
-  border-radius: 14px;
-  color: #f2f6ee;
-  background: url(/treeline.svg) bottom repeat-x, linear-gradient(#11241d, #214433);
-}
+.grade-veneer { --grade: #f7c443 }
+.grade-sawlog { --grade: #86d17c }
+.grade-pallet { --grade: #7cc4ee }
+.grade-pulp { --grade: #cdaef0 }
+.grade-waste { --grade: #a3a8a3 }

@@ -1,5 +1,4 @@
-import ./rules/forest { grow }
-import ./views/picture { StemPicture }
+import ./views/scene { Scene }
 
 view Page() {
   <main>
@@ -7,8 +6,6 @@ view Page() {
       <h1>"Where to Cut the Stem"</h1>
       <p>"A drill for harvester operators"</p>
     </header>
-    <section class="scene dark">
-      <StemPicture stem={grow(29)} aria-label="The stem"></StemPicture>
-    </section>
+    <Scene/>
   </main>
 }

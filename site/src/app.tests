@@ -1,9 +1,59 @@
 import test_tabs { css, open_tab }
+import ./steps { tally }
 
 with test_tabs
 
-test "the stem is drawn over a ruler" {
+test "the first stem is drawn whole, over its lengths and diameters" {
   tab = open_tab("/")
-  expect tab.count(css(".wood")) == 1
-  expect tab.texts(css(".ruler text"))[..3] == ["0 m", "1 m", "2 m"]
+  expect tally(tab) == ["19.26 m", "0.00 m", "19.26 m", "€0.00"]
+  labels = tab.texts(css(".ruler text"))
+  expect labels[..2] == ["0 m", "Ø346"] and labels[20..22] == ["10 m", "Ø209"]
+}
+
+test "the keys trim off the rot, say what each next log would earn, and cut it" {
+  tab = open_tab("/")
+  for _ in 0..17 { tab.click("Trim 0.1 m") }
+  expect tab.texts(css(".key small"))[..5]
+    == ["Veneer €25.65", "Sawlog €17.31", "Sawlog €21.33", "Sawlog €24.99", "Sawlog €28.61"]
+  tab.click("Cut 3.1 m")
+  tab.click("Cut 4.3 m")
+  expect tab.texts(css(".piece text"))
+    == ["Waste", "1.7 m", "Veneer 3.1 m", "€25.65", "Sawlog 4.3 m", "€16.54"]
+  expect tally(tab) == ["19.26 m", "7.40 m", "11.86 m", "€42.19"]
+}
+
+test "a log that's longer than what's left can't be cut" {
+  tab = open_tab("/")
+  for length in ["5.5", "5.5", "3.7"] { tab.click("Cut {length} m") }
+  expect tab.is_disabled("Cut 4.9 m") and not tab.is_disabled("Cut 4.3 m")
+}
+
+test "Undo takes back a cut or a Clear, and the cuts outlast a reload" {
+  tab = open_tab("/")
+  expect tab.is_disabled("Undo") and tab.is_disabled("Clear")
+  for length in ["3.1", "4.3", "3.7"] { tab.click("Cut {length} m") }
+  tab.click("Clear")
+  expect tally(tab)[3] == "€0.00"
+  tab.click("Undo")
+  expect tally(tab)[3] == "€29.52"
+  tab.click("Undo")
+  tab.reload()
+  expect tally(tab)[3] == "€19.23"
+}
+
+test "saved cuts that are out of order or off the stem are set aside" {
+  tab = open_tab("/")
+  tab.click("Cut 3.1 m")
+  tab.click("Cut 4.3 m")
+  saved = tab.stored(:local, "drill") else panic("nothing was saved")
+  tab.store(:local, "drill", saved.replace("[31,74]", each("[74,31]", "[31,74,300]")))
+  tab.reload()
+  expect tally(tab) == ["19.26 m", "0.00 m", "19.26 m", "€0.00"]
+}
+
+test "two tabs work on the same stem, and neither can undo the other's cuts" {
+  (first, second) = (open_tab("/"), open_tab("/"))
+  first.click("Cut 3.1 m")
+  second.click("Cut 4.3 m")
+  expect tally(first)[3] == "€19.23" and first.is_disabled("Undo")
 }

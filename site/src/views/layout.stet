@@ -6,8 +6,9 @@ pub const width = 1200.0
 const butt_x = 30.0
 const tip_x = 1160.0
 const units_per_mm = 0.2
-const sky_height = 30.0
-const ruler_height = 44.0
+const sky_height = 62.0
+const ruler_height = 46.0
+const gap_above_ruler = 34.0
 
 // `axis` is the height in the picture of a disc that has no offset.
 pub data Layout { units_per_mark: F64, axis: F64, height: F64 }
@@ -22,13 +23,15 @@ pub fn Layout.new(stem: Stem) -> Layout {
   Layout {
     units_per_mark: (tip_x - butt_x) * F64(cm_per_mark) / F64(stem.length_cm()),
     axis: sky_height + F64(highest) * units_per_mm,
-    height: sky_height + F64(highest - lowest) * units_per_mm + ruler_height,
+    height: sky_height + F64(highest - lowest) * units_per_mm + gap_above_ruler + ruler_height,
   }
 }
 
 pub fn Layout.x(self, mark: Int) -> F64 { butt_x + F64(mark) * @units_per_mark }
 
 pub fn Layout.y(self, millimeters: Int) -> F64 { @axis - F64(millimeters) * units_per_mm }
+
+pub fn Layout.ruler_y(self) -> F64 { @height - ruler_height }
 
 // The corners of a shape that follows the stem's center, and is `thickness` millimeters across.
 pub fn Layout.band(self, stem: Stem, from: Mark, to: Mark, thickness: fn(Disc) -> Int) -> Text {
