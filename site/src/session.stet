@@ -7,21 +7,26 @@ import ./rules/drill { Drill }
 import ./rules/forest { grow }
 import ./rules/prices { standard }
 
+// A cut that's being dragged. Nothing is saved until it's let go.
+data Drag { index: Int, cuts: Cuts }
+
+var drag: Drag? = none
 var history = History<Cuts>.new()
 
-live saved_drill = storage.slot("drill", Drill(), on.outside_change: @history.clear())
+live saved_drill = storage.slot("drill", Drill(), on.outside_change: forget_gestures())
 
 pub live drill = @saved_drill.value
 pub live price_list = standard
 live number = @drill.number
 pub live stem = grow(@number)
-pub live cuts = @drill.cuts
+pub live cuts = @drag?.cuts else @drill.cuts
+pub live dragged_mark = @drag.map(held => held.cuts.marks[held.index])
 pub live division = divide(@stem, @price_list, @cuts)
 pub live can_undo = @history.can_undo()
 
-// The piece that a new cut at `mark` would end, or none if there can't be a new cut there.
+// The piece that a cut at `mark` ends or would end, or none if there can't be a cut there.
 pub fn piece_ending_at(mark: Int) -> Piece? {
-  if not 0 < mark <= @stem.last_mark() or @cuts.marks.has(mark) { return none }
+  if not 0 < mark <= @stem.last_mark() { return none }
   piece_between(@stem, @price_list, @cuts.marks.last_where(other => other < mark) else 0, mark)
 }
 
@@ -34,25 +39,51 @@ pub fn cut_next(length: Int) { cut_at(@cuts.end() + length) }
 // Wastes one more mark of wood. If the last piece is already waste, that piece grows.
 pub fn trim() {
   if @division.pieces.last() is some(last) and last.sale is none {
-    change_cuts(it => it.slide(it.marks.size - 1, it.end() + 1, @stem))
+    move_cut(@cuts.marks.size - 1, last.to + 1)
   } else {
     cut_next(1)
   }
 }
 
+pub fn move_cut(index: Int, mark: Int) { change_cuts(it => it.slide(index, mark, @stem)) }
+
+pub fn remove_cut(index: Int) { change_cuts(it => it.remove(index)) }
+
+pub fn begin_drag(index: Int) { @drag = Drag { index, cuts: @drill.cuts } }
+
+pub fn drag_to(mark: Int) {
+  var held = @drag else return
+  held.cuts.slide(held.index, mark, @stem)
+  @drag = held
+}
+
+pub fn end_drag() {
+  held = @drag.take() else return
+  change_cuts(it => it = held.cuts)
+}
+
+pub fn cancel_drag() { @drag = none }
+
 pub fn clear_cuts() { change_cuts(it => it = Cuts()) }
 
 pub fn undo() {
+  cancel_drag()
   var earlier = copy @cuts
   if @history.undo(edit earlier) { save_cuts(earlier) }
 }
 
 fn change_cuts(change: fn(edit Cuts)) {
+  cancel_drag()
   var changed = copy @cuts
   change(edit changed)
   if changed == @cuts { return }
   @history.record(@cuts)
   save_cuts(changed)
+}
+
+fn forget_gestures() {
+  cancel_drag()
+  @history.clear()
 }
 
 fn save_cuts(changed: Cuts) { @saved_drill.change(it => it.place(changed)) }

@@ -1,12 +1,19 @@
 // The length buttons of a harvester's cab. Each one cuts the next log, and says what that would be.
 import icons { Icon }
 import ../session
+import ./bench { show_wood_ahead }
 import ./words { euros, grade_class, grade_label, meters }
 
-pub view Keypad() {
+pub view Keypad(on.aim: Int?) {
   <div class="keypad">
     <div class="lengths" role="group" aria-label="Cut the next log">
-      for offer in session.price_list.offers key offer.length { <LengthKey length={offer.length}/> }
+      for offer in session.price_list.offers key offer.length {
+        <LengthKey
+          length={offer.length}
+          on.pointerenter={on.aim(offer.length)}
+          on.pointerleave={on.aim(none)}
+        />
+      }
       <button
         class="key grade-waste"
         aria-label="Trim 0.1 m"
@@ -32,7 +39,7 @@ pub view Keypad() {
   </div>
 }
 
-view LengthKey(length: Int) {
+view LengthKey(length: Int, ...button) {
   live next = session.piece_ending_at(session.cuts.end() + length)
   live color: HtmlName = if @next is some(piece) { grade_class(piece) } else { "grade-waste" }
   live outcome = if @next is some(piece) {
@@ -46,7 +53,11 @@ view LengthKey(length: Int) {
     aria-label="Cut {meters(length)}"
     aria-description={@outcome}
     disabled={@next is none}
-    on.click={session.cut_next(length)}
+    on.click={
+      session.cut_next(length)
+      show_wood_ahead()
+    }
+    ...
   >
     <b>{meters(length)}</b>
     <small>{@outcome}</small>

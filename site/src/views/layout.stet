@@ -1,5 +1,5 @@
 // Where each part of a stem goes in its picture. Thickness and bends are drawn larger than life.
-import ../rules/stem { Disc, Mark, Stem, cm_per_mark }
+import ../rules/stem { Disc, Mark, Stem, cm_per_mark, max_mark }
 
 pub const width = 1200.0
 
@@ -28,6 +28,15 @@ pub fn Layout.new(stem: Stem) -> Layout {
 }
 
 pub fn Layout.x(self, mark: Int) -> F64 { butt_x + F64(mark) * @units_per_mark }
+
+// How far across the picture a mark is, for what's laid over it.
+pub fn Layout.percent(self, mark: Int) -> F64 { @x(mark) * 100.0 / width }
+
+// The mark that's nearest to a point, given as a share of the picture's width. It may be off the
+// stem.
+pub fn Layout.mark_at(self, share: F64) -> Int {
+  ((share * width - butt_x) / @units_per_mark).round().to_int_clamped(0, max_mark)
+}
 
 pub fn Layout.y(self, millimeters: Int) -> F64 { @axis - F64(millimeters) * units_per_mm }
 

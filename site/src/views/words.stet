@@ -1,5 +1,6 @@
 // How measurements and money are written.
 import ../rules/division { Piece }
+import ../rules/prices { Grade, PriceList }
 
 pub fn euros(cents: Int) -> Text { "€{(cents / 100).with_commas()}.{(cents % 100).zero_pad(2)}" }
 
@@ -12,6 +13,22 @@ pub fn grade_label(piece: Piece) -> Str { piece.sale?.grade.label else "Waste" }
 // The class that gives an element its grade's color, as `--grade`.
 pub fn grade_class(piece: Piece) -> HtmlName {
   if piece.sale is some(sale) { "grade-{sale.grade.name}" } else { "grade-waste" }
+}
+
+// Says what kept a piece out of the grade just above its own. Nothing is above the first grade.
+pub fn shortfall(piece: Piece, list: PriceList) -> Text {
+  length = piece.to - piece.from
+  if not list.has_length(length) { return "{meters(length)} isn't on the price list" }
+  rank = if piece.sale is some(sale) { Int(sale.grade) } else { Grade.all.size }
+  if rank == 0 { return "" }
+
+  grade = Grade.all[rank - 1]
+  (quality, limits) = (piece.quality, list.limits_of(grade))
+  if quality.thin_end < limits.min_thin_end { return "Too thin for {grade.name}" }
+  if quality.rot > limits.max_rot { return "Too much rot for {grade.name}" }
+  if quality.bend > limits.max_bend { return "Too bent for {grade.name}" }
+  if list.price(grade, length) == 0 { return "Not a {grade.name} length" }
+  "{grade.label} would pay less"
 }
 
 expect (euros(5), euros(123_450)) == ("€0.05", "€1,234.50")

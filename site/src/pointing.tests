@@ -1,0 +1,83 @@
+import test_tabs { BrowserTab, css, open_tab }
+import ./steps { tally, x_of }
+
+with test_tabs
+
+fn point_at(tab: BrowserTab, mark: Int) { tab.point_at("Your division", x_of(mark), 100.0) }
+
+fn click_at(tab: BrowserTab, mark: Int) {
+  point_at(tab, mark)
+  tab.pointer_down()
+  tab.pointer_up()
+}
+
+fn position(tab: BrowserTab, handle: Str) -> Text? { tab.attribute(handle, "aria-valuenow") }
+
+fn open_with_two_cuts() -> BrowserTab {
+  tab = open_tab("/")
+  tab.click("Cut 3.1 m")
+  tab.click("Cut 4.3 m")
+  tab
+}
+
+test "pointing measures a log from the cut below, and a click cuts it once" {
+  tab = open_with_two_cuts()
+  click_at(tab, 111)
+  point_at(tab, 148)
+  expect tab.texts(css(".gauge dd")) == ["3.7 m", "138 mm", "44 mm", "0%"]
+  expect tab.texts(css(".gauge p *")) == ["Pallet €3.97", "Too thin for sawlog"]
+  expect tally(tab)[3] == "€29.52"
+  tab.double_click("Your division")
+  expect tally(tab)[3] == "€33.49" and tab.count(css(".handle")) == 4
+}
+
+test "a click off either end of the stem cuts nothing" {
+  tab = open_with_two_cuts()
+  for mark in [-2, 0, 195] { click_at(tab, mark) }
+
+  expect tab.count(css(".handle")) == 2
+}
+
+test "a drag stops at the next cut, and is one step to undo" {
+  tab = open_with_two_cuts()
+  tab.hover("Cut 1")
+  tab.pointer_down()
+  point_at(tab, 120)
+  expect position(tab, "Cut 1") == "73"
+  point_at(tab, 19)
+  tab.pointer_up()
+  expect position(tab, "Cut 1") == "19" and tab.count(css(".handle")) == 2
+  tab.click("Undo")
+  expect position(tab, "Cut 1") == "31" and position(tab, "Cut 2") == "74"
+}
+
+test "Escape puts a dragged cut back" {
+  tab = open_with_two_cuts()
+  tab.hover("Cut 1")
+  tab.pointer_down()
+  point_at(tab, 50)
+  tab.press("escape")
+  tab.pointer_up()
+  expect position(tab, "Cut 1") == "31" and tab.count(css(".handle")) == 2
+}
+
+test "a touch that's interrupted puts the cut back" {
+  tab = open_with_two_cuts()
+  tab.finger_down("Cut 1", 12.0, 12.0)
+  tab.finger_move("Your division", x_of(50), 100.0)
+  expect position(tab, "Cut 1") == "50"
+  tab.cancel_touch()
+  expect position(tab, "Cut 1") == "31"
+}
+
+test "the arrow keys move a cut, and Delete or its button removes it" {
+  tab = open_with_two_cuts()
+  tab.press_in("Cut 1", "left")
+  tab.press_in("Cut 2", "shift+right")
+  expect position(tab, "Cut 1") == "30" and position(tab, "Cut 2") == "80"
+  tab.press_in("Cut 1", "delete")
+  expect position(tab, "Cut 1") == "80"
+  tab.hover("Cut 1")
+  tab.click("Remove cut 1")
+  expect tab.count(css(".handle")) == 0
+}

@@ -1,0 +1,111 @@
+// The stem that's being cut. A click on it makes a cut, and each cut has a handle that moves it.
+import icons { Icon }
+import ../rules/division { Piece }
+import ../session
+import ./layout { Layout }
+import ./picture { StemPicture }
+import ./words { grade_class, meters }
+
+live place = Layout(session.stem)
+
+// On a narrow screen, this scrolls along the stem to where the next log will come from.
+pub fn show_wood_ahead() { Window.scroll_into_view("wood-ahead") }
+
+pub view Bench(aim: Int?, on.aim: Int?) {
+  // A click's own position is rounded to a pixel, and may be a mark away from what was previewed.
+  var pressed_mark = 0
+  live ahead = min(session.cuts.end() + 50, session.stem.last_mark())
+
+  <div
+    class="bench"
+    on.pointermove={
+      mark = @place.mark_at(event.x / event.width)
+      session.drag_to(mark)
+      on.aim(mark)
+    }
+    on.pointerleave={on.aim(none)}
+  >
+    <StemPicture
+      stem={session.stem}
+      pieces={session.division.pieces}
+      aria-label="Your division"
+      on.pointerdown={@pressed_mark = @place.mark_at(event.x / event.width)}
+      on.click={session.cut_at(@pressed_mark)}
+    >
+      if aim is some(mark) and session.piece_ending_at(mark) is some(piece) {
+        <Preview piece={piece}/>
+      }
+    </StemPicture>
+    for index, mark in session.cuts.marks key index {
+      <Handle index={index} mark={mark} on.aim={on.aim(value)}/>
+    }
+    <span id="wood-ahead" style.left="{@place.percent(@ahead)}%"></span>
+  </div>
+}
+
+// Outlines the piece that's aimed at. Its bend is the gap between the dashed line and the pith.
+view Preview(piece: Piece) {
+  discs = session.stem.discs
+  (left, right) = (@place.x(piece.from), @place.x(piece.to))
+
+  <g class="preview {grade_class(piece)}">
+    <polygon
+      class="outline"
+      points={@place.band(session.stem, piece.from, piece.to, disc => disc.diameter)}
+    />
+    <polygon class="pith" points={@place.band(session.stem, piece.from, piece.to, _ => 0)}/>
+    <line
+      class="chord"
+      x1={left}
+      y1={@place.y(discs[piece.from].offset)}
+      x2={right}
+      y2={@place.y(discs[piece.to].offset)}
+    />
+    <line class="saw" x1={right} x2={right} y1="44" y2={@place.ruler_y()}/>
+  </g>
+}
+
+view Handle(index: Int, mark: Int, on.aim: Int?) {
+  fn press(event: KeyEvent) {
+    step = if event.shift { 6 } else { 1 }
+    match event.key {
+      "ArrowLeft" | "ArrowDown" => session.move_cut(index, mark - step)
+      "ArrowRight" | "ArrowUp" => session.move_cut(index, mark + step)
+      "Delete" | "Backspace" => session.remove_cut(index)
+      "Escape" => session.cancel_drag()
+      else => return
+    }
+
+    event.prevent_default()
+    on.aim(session.cuts.marks.get(index))
+  }
+
+  <div class="cut" style.left="{@place.percent(mark)}%">
+    <div
+      class="handle"
+      style.top="{(@place.ruler_y() - 14.0) * 100.0 / @place.height}%"
+      role="slider"
+      tabindex="0"
+      aria-label="Cut {index + 1}"
+      aria-valuemin="1"
+      aria-valuemax={session.stem.last_mark()}
+      aria-valuenow={mark}
+      aria-valuetext="{meters(mark)} from the butt"
+      on.pointerdown={if event.button == 0 { session.begin_drag(index) }}
+      on.pointermove={}
+      on.pointerup={session.end_drag()}
+      on.pointercancel={session.cancel_drag()}
+      on.keydown={press(event)}
+      on.blur={on.aim(none)}
+    >
+      <Icon name={icons.chevrons_left_right}/>
+    </div>
+    <button
+      class="plain remove"
+      aria-label="Remove cut {index + 1}"
+      on.click={session.remove_cut(index)}
+    >
+      <Icon name={icons.x}/>
+    </button>
+  </div>
+}
