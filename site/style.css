@@ -23,3 +23,7 @@ main > * { min-width: 0 }
 .figures { display: flex; flex-wrap: wrap; gap: 0.25rem clamp(0.9rem, 2.5vw, 2rem); margin: 0 }
 .figures dt { color: #b4c9bb; font-size: 0.75rem }
 .figures dd { margin: 0; font-size: clamp(1rem, 2vw, 1.25rem); font-weight: 600; font-variant-numeric: tabular-nums }
+
+.panel { display: grid; grid-template-columns: minmax(0, 1fr); align-content: start; gap: 0.75rem; padding: 1rem clamp(0.6rem, 2vw, 1.25rem); border: 1px solid var(--border); border-radius: 14px; background: var(--card) }
+.panel > header { display: flex; flex-wrap: wrap; align-items: center; justify-content: space-between; gap: 0.5rem; min-height: 2rem }
+.panel h2 { font-size: 1.1rem }

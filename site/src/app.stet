@@ -1,3 +1,5 @@
+import widgets/toasts
+import ./views/price_editor { PriceEditor }
 import ./views/scene { Scene }
 
 view Page() {
@@ -7,5 +9,7 @@ view Page() {
       <p>"A drill for harvester operators"</p>
     </header>
     <Scene/>
+    <PriceEditor/>
+    <toasts.ToastList/>
   </main>
 }

@@ -5,7 +5,7 @@ import ./rules/cuts { Cuts }
 import ./rules/division { Piece, divide, piece_between }
 import ./rules/drill { Drill }
 import ./rules/forest { grow }
-import ./rules/prices { standard }
+import ./rules/prices { PriceList, standard }
 
 // A cut that's being dragged. Nothing is saved until it's let go.
 data Drag { index: Int, cuts: Cuts }
@@ -15,8 +15,10 @@ var history = History<Cuts>.new()
 
 live saved_drill = storage.slot("drill", Drill(), on.outside_change: forget_gestures())
 
+live saved_prices = storage.slot("prices", standard)
+
 pub live drill = @saved_drill.value
-pub live price_list = standard
+pub live price_list = @saved_prices.value
 live number = @drill.number
 pub live stem = grow(@number)
 pub live cuts = @drag?.cuts else @drill.cuts
@@ -71,6 +73,8 @@ pub fn undo() {
   var earlier = copy @cuts
   if @history.undo(edit earlier) { save_cuts(earlier) }
 }
+
+pub fn set_prices(list: PriceList) { @saved_prices.set(list) }
 
 fn change_cuts(change: fn(edit Cuts)) {
   cancel_drag()

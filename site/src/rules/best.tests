@@ -31,7 +31,7 @@ test "the best value is what trying everything finds" (
   stem = with_rot(with_kink(cone(butt, 70), kink, slope), patch, patch + 4, rot)
   list = PriceList {
     ..standard,
-    offers: standard.offers + [Offer { length: 22, prices: short_prices }],
+    offers: [Offer { length: 22, prices: short_prices }] + standard.offers,
   }
 
   solution = solve(stem, list)

@@ -20,7 +20,9 @@ pub data Limits is Json { min_thin_end: Millimeters, max_bend: Millimeters, max_
 // One length, with a price for each grade.
 pub data Offer is Json { length: LogLength, prices: [Price; 4] }
 
+// The offers run from the shortest length to the longest, so no length has two prices.
 pub data PriceList is Json { limits: [Limits; 4], offers: List<Offer> }
+  where every at in 1..offers.size { offers[at - 1].length < offers[at].length }
 
 pub const standard = PriceList {
   limits: [
@@ -57,4 +59,31 @@ pub fn PriceList.price(self, grade: Grade, length: Int) -> Price {
   }
 
   0
+}
+
+pub fn PriceList.with_limits(take self, grade: Grade, limits: Limits) -> PriceList {
+  @limits[Int(grade)] = limits
+  self
+}
+
+pub fn PriceList.with_price(take self, grade: Grade, length: Int, price: Price) -> PriceList {
+  if @offers.find_where(offer => offer.length == length) is some(at) {
+    @offers[at].prices[Int(grade)] = price
+  }
+
+  self
+}
+
+// A new length starts with the prices of the nearest one.
+pub fn PriceList.with_length(take self, length: LogLength) -> PriceList {
+  if @has_length(length) { return self }
+  prices = @offers.min_by(offer => (offer.length - length).abs())?.prices else [0, 0, 0, 0]
+  at = @offers.find_where(offer => offer.length > length) else @offers.size
+  @offers.insert(at, Offer { length, prices })
+  self
+}
+
+pub fn PriceList.without_length(take self, length: Int) -> PriceList {
+  @offers.retain(offer => offer.length != length)
+  self
 }

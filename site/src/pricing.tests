@@ -1,0 +1,70 @@
+import test_tabs { BrowserTab, css, open_tab }
+import ./steps { tally }
+
+with test_tabs
+
+// The one log is a sawlog of 4.3 m and 229 liters, with a thin end of 239 mm and a bend of 1 mm.
+fn open_with_a_log() -> BrowserTab {
+  tab = open_tab("/")
+  tab.click("Cut 3.1 m")
+  tab.click("Cut 4.3 m")
+  tab
+}
+
+fn enter(tab: BrowserTab, field: Str, text: Str) {
+  tab.type(field, text)
+  tab.press("enter")
+}
+
+test "the list shows each grade's limits and prices" {
+  tab = open_tab("/")
+  titles = ["Min. thin end, mm", "Max. bend, mm", "Max. rot, %", "3.1 m", "4.3 m", "4.9 m"]
+  expect titles.map(title => tab.value("Pallet: {title}")) == ["120", "50", "20", "54", "58", ""]
+}
+
+test "a new price changes what a log earns, and outlasts a reload" {
+  tab = open_with_a_log()
+  enter(tab, "Sawlog: 4.3 m", "100")
+  tab.reload()
+  expect tally(tab)[3] == "€22.90"
+}
+
+test "a blank price or a tighter limit drops the log to pallet wood" {
+  tab = open_with_a_log()
+  (title, text) = each(("4.3 m", ""), ("Min. thin end, mm", "240"), ("Max. bend, mm", "0"))
+  enter(tab, "Sawlog: {title}", text)
+  expect tally(tab)[3] == "€13.28"
+}
+
+test "a looser limit lets the rotten butt sell" {
+  tab = open_with_a_log()
+  enter(tab, "Pulp: Max. rot, %", "69")
+  expect tally(tab)[3] == "€26.37"
+}
+
+test "an entry that makes no sense changes nothing" {
+  tab = open_with_a_log()
+  enter(tab, each("Sawlog: 4.3 m", "Sawlog: Max. rot, %"), each("-5", "lots", "1000", "8.5"))
+  expect tally(tab)[3] == "€19.23" and tab.is_disabled("Reset prices")
+}
+
+test "a length can be added once, and gets a key in its place" {
+  tab = open_tab("/")
+  enter(tab, "New length in meters", "4.4")
+  expect tab.texts(css(".key b"))[2..5] == ["4.3 m", "4.4 m", "4.9 m"]
+  expect tab.value("Sawlog: 4.4 m") == "84"
+  enter(tab, "New length in meters", "4.4")
+  expect tab.is_visible("4.4 m is already on the list.")
+  enter(tab, "New length in meters", "12")
+  expect tab.is_visible("Enter a length from 2.0 to 8.0 m.")
+  for length in ["2", "8", "6.1"] { enter(tab, "New length in meters", length) }
+  expect tab.is_visible("The list is full. Remove a length to add another.")
+}
+
+test "removing a length makes its logs waste, until it's put back" {
+  tab = open_with_a_log()
+  tab.click("Remove 4.3 m")
+  expect tally(tab) == ["19.26 m", "0.00 m", "19.26 m", "€0.00"]
+  tab.click(each("Put back", "Reset prices"))
+  expect tally(tab)[3] == "€19.23"
+}

@@ -1,0 +1,12 @@
+.prices :global(:is(td, th)) { height: auto; padding: 0.2rem; white-space: normal }
+th:not(:first-child) { width: 17%; text-align: center }
+.grade { display: block; padding-inline: 0.2rem }
+
+/* The limits end here, and the prices begin. */
+.prices :global(tbody tr:nth-child(3) td) { border-bottom: 2px solid var(--muted-foreground) }
+
+input { width: 100%; min-width: 0; height: 1.9rem; min-height: 0; padding: 0 0.4rem; border-color: var(--border); text-align: right; font-variant-numeric: tabular-nums }
+.length { display: flex; align-items: center; justify-content: space-between }
+
+form { display: flex; flex-flow: row wrap; align-items: center; gap: 0.5rem }
+form input { width: 4rem }

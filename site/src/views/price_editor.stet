@@ -1,0 +1,175 @@
+// The price list, with a column for each grade. Every figure in it can be changed.
+import fields
+import icons { Icon }
+import extra/data_table
+import widgets/toasts
+import ../rules/prices { Grade, Limits, LogLength, Price, PriceList, standard }
+import ../session
+import ./words { meters }
+
+type Meters = Decimal(1)
+type Topic = thin_end | bend | rot | price
+
+// Only a row of prices has a length.
+data Line { title: Text, topic: Topic, length: Int = 0 }
+pub Line is fields.Fields
+
+const limit_lines: List<Line> = [
+  Line { title: "Min. thin end, mm", topic: :thin_end },
+  Line { title: "Max. bend, mm", topic: :bend },
+  Line { title: "Max. rot, %", topic: :rot },
+]
+
+live list = session.price_list
+
+pub view PriceEditor() {
+  live lines = limit_lines + @list.offers.map(offer => Line {
+    title: meters(offer.length),
+    topic: :price,
+    length: offer.length,
+  })
+
+  live columns = [data_table.column("title", "Grade", sortable: false)]
+    + Grade.all.map(grade => data_table.column(grade.name, grade.label, has_data: false))
+  live table = data_table.table(@lines, line => line.title, @columns)
+
+  <section class="panel prices">
+    <header>
+      <h2>"Price list"</h2>
+      <button
+        class="ghost small"
+        disabled={@list == standard}
+        on.click={replace_list(standard, "The standard prices are back.")}
+      >
+        "Reset prices"
+      </button>
+    </header>
+    <data_table.Table table={@table} label="Limits and prices" cards={false}>
+      view header(_, column) {
+        <th scope="col">
+          if Grade.from_name(column.field) is some(grade) {
+            <span class="grade grade-{grade.name}">{grade.label}</span>
+          } else {
+            {column.label}
+          }
+        </th>
+      }
+      view cell(line, field) {
+        if Grade.from_name(field) is some(grade) {
+          <Entry line={line} grade={grade}/>
+        } else {
+          <Title line={line}/>
+        }
+      }
+    </data_table.Table>
+    <NewLength/>
+    <small class="muted">
+      "A log sells as the best-paying grade whose limits it keeps. A blank price isn't bought. "
+      "Volume is reckoned from the thin end, with 10 mm of taper a meter."
+    </small>
+  </section>
+}
+
+action replace_list(changed: PriceList, news: Text) {
+  overlap if running
+
+  before = copy @list
+  session.set_prices(changed)
+  if await toasts.show_with_button(news, "Put back") { session.set_prices(before) }
+}
+
+view Title(line: Line) {
+  if line.topic == :price {
+    <span class="length">
+      <span><b>{line.title}</b>" " <span class="muted">"€/m³"</span></span>
+      <button
+        class="ghost icon small"
+        aria-label="Remove {line.title}"
+        on.click={replace_list(@list.without_length(line.length), "{line.title} was removed.")}
+      >
+        <Icon name={icons.x}/>
+      </button>
+    </span>
+  } else {
+    {line.title}
+  }
+}
+
+view Entry(line: Line, grade: Grade) {
+  live limits = @list.limits_of(grade)
+  live label = "{grade.label}: {line.title}"
+  live price: Price? = if @list.price(grade, line.length) > 0 {
+    @list.price(grade, line.length)
+  } else {
+    none
+  }
+
+  fn set_limits(changed: Limits) { session.set_prices(@list.with_limits(grade, changed)) }
+
+  match line.topic {
+    :thin_end => <input
+      inputmode="numeric"
+      aria-label={@label}
+      value={@limits.min_thin_end}
+      on.change={set_limits(Limits { ..@limits, min_thin_end: value })}
+    />
+    :bend => <input
+      inputmode="numeric"
+      aria-label={@label}
+      value={@limits.max_bend}
+      on.change={set_limits(Limits { ..@limits, max_bend: value })}
+    />
+    :rot => <input
+      inputmode="numeric"
+      aria-label={@label}
+      value={@limits.max_rot}
+      on.change={set_limits(Limits { ..@limits, max_rot: value })}
+    />
+    :price => <input
+      inputmode="numeric"
+      aria-label={@label}
+      placeholder="–"
+      value={@price}
+      on.change={session.set_prices(@list.with_price(grade, line.length, value else 0))}
+    />
+  }
+}
+
+// The keypad has a digit for each length.
+const max_lengths = 9
+
+view NewLength() {
+  var typed: Meters? = none
+  var problem = ""
+
+  fn add() {
+    length = LogLength.of(@typed?.units else 0) else {
+      @problem = "Enter a length from 2.0 to 8.0 m."
+      return
+    }
+
+    if @list.has_length(length) {
+      @problem = "{meters(length)} is already on the list."
+      return
+    }
+
+    session.set_prices(@list.with_length(length))
+    @typed = none
+  }
+
+  if @list.offers.size < max_lengths {
+    <form on.submit={add()}>
+      <input
+        inputmode="decimal"
+        aria-label="New length in meters"
+        placeholder="4.6"
+        value={edit @typed}
+        on.input={@problem = ""}
+      />
+      <button class="small">"Add length"</button>
+      <small class="danger" role="alert">{@problem}</small>
+    </form>
+  } else {
+    <small class="muted">"The list is full. Remove a length to add another."</small>
+  }
+}
