@@ -6,7 +6,7 @@
 
 html, body { background: light-dark(#f5f1e8, #141613) }
 
-main { display: grid; gap: 1rem; max-width: 86rem; margin-inline: auto; padding: 1rem clamp(0.5rem, 2vw, 1.5rem) 3rem }
+main { display: grid; gap: 1rem; max-width: 100rem; margin-inline: auto; padding: 1rem clamp(0.5rem, 2vw, 1.5rem) 3rem }
 main > * { min-width: 0 }
 
 .masthead { display: flex; flex-wrap: wrap; align-items: baseline; gap: 0.25rem 1rem }
@@ -24,6 +24,25 @@ main > * { min-width: 0 }
 .figures dt { color: #b4c9bb; font-size: 0.75rem }
 .figures dd { margin: 0; font-size: clamp(1rem, 2vw, 1.25rem); font-weight: 600; font-variant-numeric: tabular-nums }
 
-.panel { display: grid; grid-template-columns: minmax(0, 1fr); align-content: start; gap: 0.75rem; padding: 1rem clamp(0.6rem, 2vw, 1.25rem); border: 1px solid var(--border); border-radius: 14px; background: var(--card) }
+.panel { display: grid; grid-template-columns: minmax(0, 1fr); align-content: start; gap: 0.75rem; --background: var(--card); padding: 1rem clamp(0.6rem, 2vw, 1rem); border: 1px solid var(--border); border-radius: 14px; background: var(--card) }
 .panel > header { display: flex; flex-wrap: wrap; align-items: center; justify-content: space-between; gap: 0.5rem; min-height: 2rem }
-.panel h2 { font-size: 1.1rem }
+.panel h2 { margin: 0; font-size: 1.1rem }
+
+.controls { display: flex; flex-wrap: wrap; align-items: center; justify-content: space-between; gap: 0.75rem; padding: 0.75rem 1.25rem; background: #0006 }
+.controls .row { --gap: 0.25rem; margin-left: auto }
+.controls .primary { color: #14201a; background: #ff9a57; font-weight: 600 }
+.controls .ghost { padding-inline: 0.5rem }
+
+/* A stem that's any narrower than this has its marks too close together to hit. */
+.scroller { display: grid; grid-template-columns: minmax(50rem, 1fr); overflow: auto hidden }
+
+.desk { display: grid; grid-template-columns: minmax(0, 1fr); gap: 1rem }
+.desk > div { display: contents }
+
+/* In one column, the price list comes straight after the stem. In two, it's beside it. */
+.scene, .prices { order: -1 }
+
+@media (min-width: 78rem) {
+  .desk { grid-template-columns: minmax(0, 1fr) 23rem }
+  .desk > div { display: flex; flex-direction: column; gap: 1rem }
+}

@@ -1,4 +1,5 @@
 import widgets/toasts
+import ./views/log_list { LogList }
 import ./views/price_editor { PriceEditor }
 import ./views/scene { Scene }
 
@@ -8,8 +9,10 @@ view Page() {
       <h1>"Where to Cut the Stem"</h1>
       <p>"A drill for harvester operators"</p>
     </header>
-    <Scene/>
-    <PriceEditor/>
+    <div class="desk">
+      <div><Scene/><LogList/></div>
+      <div><PriceEditor/></div>
+    </div>
     <toasts.ToastList/>
   </main>
 }

@@ -1,9 +1,11 @@
-import test_tabs { BrowserTab, css, open_tab }
+import test_tabs { BrowserTab, css, open_tab, role }
 import ./steps { tally, x_of }
 
 with test_tabs
 
-fn point_at(tab: BrowserTab, mark: Int) { tab.point_at("Your division", x_of(mark), 100.0) }
+fn point_at(tab: BrowserTab, mark: Int) {
+  tab.point_at(role(:img, "Your division"), x_of(mark), 100.0)
+}
 
 fn click_at(tab: BrowserTab, mark: Int) {
   point_at(tab, mark)
@@ -27,7 +29,7 @@ test "pointing measures a log from the cut below, and a click cuts it once" {
   expect tab.texts(css(".gauge dd")) == ["3.7 m", "138 mm", "44 mm", "0%"]
   expect tab.texts(css(".gauge p *")) == ["Pallet €3.97", "Too thin for sawlog"]
   expect tally(tab)[3] == "€29.52"
-  tab.double_click("Your division")
+  tab.double_click(role(:img, "Your division"))
   expect tally(tab)[3] == "€33.49" and tab.count(css(".handle")) == 4
 }
 
@@ -64,7 +66,7 @@ test "Escape puts a dragged cut back" {
 test "a touch that's interrupted puts the cut back" {
   tab = open_with_two_cuts()
   tab.finger_down("Cut 1", 12.0, 12.0)
-  tab.finger_move("Your division", x_of(50), 100.0)
+  tab.finger_move(role(:img, "Your division"), x_of(50), 100.0)
   expect position(tab, "Cut 1") == "50"
   tab.cancel_touch()
   expect position(tab, "Cut 1") == "31"

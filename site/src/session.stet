@@ -1,10 +1,11 @@
 // The page's state, and every change that the trainee can make to it.
 import storage
 import extra/undo { History }
+import ./rules/best { solve }
 import ./rules/cuts { Cuts }
 import ./rules/division { Piece, divide, piece_between }
 import ./rules/drill { Drill }
-import ./rules/forest { grow }
+import ./rules/forest { grow, max_number }
 import ./rules/prices { PriceList, standard }
 
 // A cut that's being dragged. Nothing is saved until it's let go.
@@ -24,6 +25,8 @@ pub live stem = grow(@number)
 pub live cuts = @drag?.cuts else @drill.cuts
 pub live dragged_mark = @drag.map(held => held.cuts.marks[held.index])
 pub live division = divide(@stem, @price_list, @cuts)
+pub live solution = solve(@stem, @price_list)
+pub live best_division = divide(@stem, @price_list, @solution.best_cuts())
 pub live can_undo = @history.can_undo()
 
 // The piece that a cut at `mark` ends or would end, or none if there can't be a cut there.
@@ -72,6 +75,19 @@ pub fn undo() {
   cancel_drag()
   var earlier = copy @cuts
   if @history.undo(edit earlier) { save_cuts(earlier) }
+}
+
+pub fn check() {
+  cancel_drag()
+  @saved_drill.change(it => it.check())
+}
+
+pub fn try_again() { @saved_drill.change(it => it.try_again()) }
+
+pub fn next_stem() {
+  forget_gestures()
+  chosen = 1 + Random.below(max_number)
+  @saved_drill.change(it => it.begin(chosen))
 }
 
 pub fn set_prices(list: PriceList) { @saved_prices.set(list) }

@@ -5,5 +5,11 @@ import test_tabs { BrowserTab, css }
 // The stem's length, the logs' length, the waste's length and the value.
 pub fn tally(tab: BrowserTab) -> List<Text> { tab.texts(css(".tally dd")) }
 
-// Where a mark of the first stem is in its picture. Its 19.26 m run from 30 to 1160.
-pub fn x_of(mark: Int) -> F64 { 30.0 + F64(mark) * 1130.0 / 192.6 }
+// Where a mark of the first stem is in its picture. Its 19.26 m run from 26 to 926.
+pub fn x_of(mark: Int) -> F64 { 26.0 + F64(mark) * 900.0 / 192.6 }
+
+pub fn cut(tab: BrowserTab, lengths: [Str]) {
+  for length in lengths { tab.click("Cut {length} m") }
+}
+
+pub fn verdict(tab: BrowserTab) -> List<Text> { tab.texts(css(".marks, .verdict p *")) }

@@ -6,7 +6,11 @@ import ./forest { StemNumber, grow }
 // Everyone starts on this stem, since it has rot, a bend and a log of every grade.
 const first_stem = 70
 
-pub type Drill { pub readonly number: StemNumber, pub readonly cuts: Cuts }
+pub type Drill {
+  pub readonly number: StemNumber,
+  pub readonly cuts: Cuts,
+  pub readonly is_checked: Bool = false,
+}
   claim @cuts.fits(grow(@number))
 
 pub Drill is Json
@@ -14,5 +18,15 @@ pub Drill is Json
 pub fn Drill.new() -> Drill { Drill { number: first_stem, cuts: Cuts() } }
 
 pub fn Drill.place(edit self, cuts: Cuts) {
-  if cuts.fits(grow(@number)) { @cuts = cuts }
+  if not @is_checked and cuts.fits(grow(@number)) { @cuts = cuts }
+}
+
+pub fn Drill.check(edit self) { @is_checked = true }
+
+pub fn Drill.try_again(edit self) { @is_checked = false }
+
+pub fn Drill.begin(edit self, number: StemNumber) {
+  @number = number
+  @cuts = Cuts()
+  @is_checked = false
 }

@@ -25,17 +25,17 @@ pub view Bench(aim: Int?, on.aim: Int?) {
     }
     on.pointerleave={on.aim(none)}
   >
-    <StemPicture
-      stem={session.stem}
-      pieces={session.division.pieces}
-      aria-label="Your division"
+    <div
+      role="presentation"
       on.pointerdown={@pressed_mark = @place.mark_at(event.x / event.width)}
       on.click={session.cut_at(@pressed_mark)}
     >
-      if aim is some(mark) and session.piece_ending_at(mark) is some(piece) {
-        <Preview piece={piece}/>
-      }
-    </StemPicture>
+      <StemPicture stem={session.stem} pieces={session.division.pieces} aria-label="Your division">
+        if aim is some(mark) and session.piece_ending_at(mark) is some(piece) {
+          <Preview piece={piece}/>
+        }
+      </StemPicture>
+    </div>
     for index, mark in session.cuts.marks key index {
       <Handle index={index} mark={mark} on.aim={on.aim(value)}/>
     }

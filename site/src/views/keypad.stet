@@ -5,7 +5,7 @@ import ./bench { show_wood_ahead }
 import ./words { euros, grade_class, grade_label, meters }
 
 pub view Keypad(on.aim: Int?) {
-  <div class="keypad">
+  <div class="controls">
     <div class="lengths" role="group" aria-label="Cut the next log">
       for offer in session.price_list.offers key offer.length {
         <LengthKey
@@ -34,6 +34,9 @@ pub view Keypad(on.aim: Int?) {
         on.click={session.clear_cuts()}
       >
         "Clear"
+      </button>
+      <button class="primary" disabled={session.cuts.marks.is_empty()} on.click={session.check()}>
+        "Check my cuts"
       </button>
     </div>
   </div>

@@ -1,10 +1,10 @@
 // Where each part of a stem goes in its picture. Thickness and bends are drawn larger than life.
 import ../rules/stem { Disc, Mark, Stem, cm_per_mark, max_mark }
 
-pub const width = 1200.0
+pub const width = 960.0
 
-const butt_x = 30.0
-const tip_x = 1160.0
+const butt_x = 26.0
+const tip_x = 926.0
 const units_per_mm = 0.2
 const sky_height = 62.0
 const ruler_height = 46.0

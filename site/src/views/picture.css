@@ -7,12 +7,12 @@ svg { display: block; width: 100%; user-select: none }
 .crown:nth-of-type(even) { fill: #3a7348 }
 
 .ruler line { stroke: #7f9c8b }
-.ruler text { fill: #b4c9bb; font-size: 11px; text-anchor: middle }
+.ruler text { fill: #b4c9bb; font-size: 12px; text-anchor: middle }
 .ruler .diameter { fill: #f0d9a8 }
 
 .piece polygon { fill: var(--grade); opacity: 0.6 }
 .piece.grade-waste polygon { opacity: 0.85 }
 .piece rect { fill: var(--grade) }
-.piece text { fill: #14201a; font-size: 13px; text-anchor: middle }
+.piece text { fill: #14201a; font-size: 14px; text-anchor: middle }
 .piece .money { font-weight: 700 }
 .piece line { stroke: #fff; stroke-width: 2 }

@@ -72,7 +72,7 @@ view CutPiece(stem: Stem, place: Layout, piece: Piece) {
   <g class="piece {grade_class(piece)}">
     <polygon points={place.band(stem, piece.from, piece.to, disc => disc.diameter)}/>
     <rect x={left + 1.5} y="4" width={right - left - 3.0} height="38" rx="6"/>
-    if right - left > 100.0 {
+    if right - left > 110.0 {
       <text x={middle} y="20">"{grade_label(piece)} {meters(piece.to - piece.from)}"</text>
       <text class="money" x={middle} y="36">{euros(piece.cents())}</text>
     } else if right - left > 44.0 {

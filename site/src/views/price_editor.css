@@ -1,6 +1,6 @@
-.prices :global(:is(td, th)) { height: auto; padding: 0.2rem; white-space: normal }
-th:not(:first-child) { width: 17%; text-align: center }
-.grade { display: block; padding-inline: 0.2rem }
+.prices :global(:is(td, th)) { height: auto; padding: 0.15rem; font-size: 0.78rem; white-space: normal }
+th:not(:first-child) { width: 16%; text-align: center }
+.grade { display: block; padding-inline: 0.1rem; font-size: 0.75rem }
 
 /* The limits end here, and the prices begin. */
 .prices :global(tbody tr:nth-child(3) td) { border-bottom: 2px solid var(--muted-foreground) }
@@ -10,3 +10,4 @@ input { width: 100%; min-width: 0; height: 1.9rem; min-height: 0; padding: 0 0.4
 
 form { display: flex; flex-flow: row wrap; align-items: center; gap: 0.5rem }
 form input { width: 4rem }
+form button { align-self: center }

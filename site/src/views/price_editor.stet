@@ -162,7 +162,7 @@ view NewLength() {
       <input
         inputmode="decimal"
         aria-label="New length in meters"
-        placeholder="4.6"
+        placeholder="m"
         value={edit @typed}
         on.input={@problem = ""}
       />

@@ -7,6 +7,5 @@
 
 header { display: flex; flex-wrap: wrap; justify-content: space-between; gap: 0.75rem 2rem; padding: 1rem 1.25rem }
 h2 { font-size: 1.35rem }
-
-/* A stem that's any narrower than this has its marks too close together to hit. */
-.scroller { display: grid; grid-template-columns: minmax(58rem, 1fr); overflow: auto hidden }
+hgroup { flex: 1 1 20rem }
+hgroup p { color: #d5e2d8 }

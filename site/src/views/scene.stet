@@ -1,27 +1,37 @@
-// The top of the page, where the stem is cut.
+// The top of the page, where a stem is first cut and then reviewed.
 import ../session
 import ./bench { Bench }
 import ./gauge { Gauge }
 import ./keypad { Keypad }
+import ./review { Review }
 import ./words { euros, exact_meters }
 
 pub view Scene() {
+  <section class="scene dark" aria-label="The stem" tabindex="-1">
+    <header>
+      <hgroup>
+        <h2>"Spruce no. {session.drill.number}"</h2>
+        <p class="brief">"Divide it into the logs that earn the most."</p>
+      </hgroup>
+      <Tally/>
+    </header>
+    if session.drill.is_checked { <Review/> } else { <Cutting key={session.drill.number}/> }
+  </section>
+}
+
+view Cutting() {
   // The trainee can aim at a mark by pointing at the stem, or at the key for a length.
   var pointed_mark: Int? = none
   var next_length: Int? = none
   live aim = session.dragged_mark
-    else @next_length.map(length => session.cuts.end() + length)
     else @pointed_mark
+    else @next_length.map(length => session.cuts.end() + length)
 
-  <section class="scene dark" aria-label="The stem">
-    <header>
-      <h2>"Spruce no. {session.drill.number}"</h2>
-      <Tally/>
-    </header>
-    <div class="scroller"><Bench aim={@aim} on.aim={@pointed_mark = value}/></div>
-    <Gauge mark={@aim else session.cuts.end()}/>
-    <Keypad on.aim={@next_length = value}/>
-  </section>
+  <div class="scroller">
+    <Bench aim={@aim} on.aim={(@pointed_mark, @next_length) = (value, none)}/>
+  </div>
+  <Gauge mark={@aim else session.cuts.end()}/>
+  <Keypad on.aim={(@pointed_mark, @next_length) = (none, value)}/>
 }
 
 view Tally() {

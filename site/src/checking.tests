@@ -1,0 +1,60 @@
+import test_tabs { BrowserTab, css, open_tab }
+import ./steps { cut, tally, verdict }
+
+with test_tabs
+
+fn log_column(tab: BrowserTab, number: Int) -> List<Text> {
+  tab.texts(css(".logs td:nth-child({number})"))
+}
+
+fn open_checked() -> BrowserTab {
+  tab = open_tab("/")
+  cut(tab, ["3.1", "4.3", "3.7"])
+  expect tab.count(css(".best, .loss")) == 0 and not tab.is_visible("Lost")
+  tab.click("Check my cuts")
+  tab
+}
+
+test "a check shows the money lost, where it went, and the best division" {
+  tab = open_checked()
+  expect verdict(tab)
+    == ["56/100", "You lost €23.16", "Your logs earn €29.52 of a possible €52.68."]
+  expect tab.texts(css(".loss")) == ["−€15.23", "−€1.17", "−€1.96", "−€4.80"]
+  expect tab.texts(css(".best .money")) == ["€25.65", "€21.71", "€4.10", "€1.22"]
+}
+
+test "the table has each of her pieces and each of the best ones" {
+  tab = open_checked()
+  expect tab.texts(css(".logs .grade")) == ["Waste", "Sawlog", "Sawlog", "Top"]
+  expect log_column(tab, 2) == ["3.1 m", "4.3 m", "3.7 m", "8.16 m"]
+  expect log_column(tab, 3)[..3] == ["278 mm", "239 mm", "195 mm"]
+  expect log_column(tab, 5)[..3] == ["69%", "0%", "0%"]
+  expect log_column(tab, 6) == ["€0.00", "€19.23", "€10.29", "€0.00"]
+  expect tab.is_visible("Lost") and log_column(tab, 7) == ["€15.23", "€1.17", "€1.96", "€4.80"]
+  tab.click("The best logs")
+  expect log_column(tab, 2) == ["1.7 m", "3.1 m", "5.5 m", "3.1 m", "3.7 m", "2.16 m"]
+  expect log_column(tab, 4)[..5] == ["1 mm", "1 mm", "1 mm", "40 mm", "1 mm"]
+  expect log_column(tab, 7).all(text => text == "–")
+}
+
+test "cuts that match the best value get full marks, even with one more in the waste" {
+  tab = open_tab("/")
+  for _ in 0..17 { tab.click("Trim 0.1 m") }
+  cut(tab, ["3.1", "5.5", "3.1", "3.7"])
+  tab.click("Trim 0.1 m")
+  tab.click("Check my cuts")
+  expect verdict(tab) == ["100/100", "Full marks", "No division earns more than your €52.68."]
+  expect tab.count(css(".loss")) == 0
+}
+
+test "trying again keeps the cuts, and the next stem starts with none" {
+  tab = open_checked()
+  tab.click("Try this stem again")
+  tab.click("Undo")
+  expect tally(tab)[3] == "€19.23"
+  tab.click("Check my cuts")
+  expect tab.is_visible("Spruce no. 70")
+  tab.click("Next stem")
+  expect not tab.is_visible("Spruce no. 70") and tally(tab)[3] == "€0.00"
+  expect tab.is_disabled("Undo") and tab.is_disabled("Check my cuts")
+}
