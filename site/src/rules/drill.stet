@@ -11,7 +11,7 @@ pub type Drill {
   pub readonly cuts: Cuts,
   pub readonly is_checked: Bool = false,
 }
-  claim @cuts.fits(grow(@number))
+  where cuts.fits(grow(number))
 
 pub Drill is Json
 
@@ -26,7 +26,7 @@ pub fn Drill.check(edit self) { @is_checked = true }
 pub fn Drill.try_again(edit self) { @is_checked = false }
 
 pub fn Drill.begin(edit self, number: StemNumber) {
-  @number = number
   @cuts = Cuts()
+  @number = number
   @is_checked = false
 }

@@ -1,0 +1,83 @@
+// Rules of thumb that operators fall into, and the cuts that each one leads to.
+import json { Json }
+import ./best { Solution }
+import ./cuts { Cuts }
+import ./division { Piece, piece_between }
+import ./grading { best_grade, sell }
+import ./prices { PriceList }
+import ./stem { Mark, Quality, Stem }
+
+pub table Habit | label: Str {
+  longest       | "Longest log first"
+  shortest      | "Shortest log first"
+  top_price     | "Top price first"
+  past_bends    | "Cutting past bends"
+  keeps_rot     | "Leaving rot in"
+  dumps_rot     | "Dumping all rot"
+}
+
+pub Habit is Json
+
+// An offcut that ends this many marks past the rot still counts as being aimed at it.
+const rot_margin = 5
+
+// The next cuts from `from` that would follow the habit. There are none where it has nothing to
+// say.
+pub fn Habit.next_cuts(self, stem: Stem, list: PriceList, from: Mark) -> List<Mark> {
+  require from <= stem.last_mark()
+
+  lengths =
+    list.offers.map(offer => offer.length).filter(length => from + length <= stem.last_mark())
+  pieces = lengths.map(length => piece_between(stem, list, from, from + length))
+  logs = pieces.filter(piece => piece.sale is not none)
+  match self {
+    // Taking the only log that sells shows no preference.
+    :longest | :shortest if logs.size < 2 => []
+    :longest => [logs[logs.size - 1].to]
+    :shortest => [logs[0].to]
+    :top_price => ends(dearest(logs))
+    :past_bends =>
+      ends(pieces.filter(it => would_pay_more(it, list, Quality { ..it.quality, bend: 0 })))
+    :keeps_rot =>
+      ends(pieces.filter(it => would_pay_more(it, list, Quality { ..it.quality, rot: 0 })))
+    :dumps_rot => offcuts_past_rot(stem, list, from)
+  }
+}
+
+fn ends(pieces: [Piece]) -> List<Mark> { pieces.map(piece => piece.to) }
+
+fn price_of(piece: Piece) -> Int { piece.sale?.price else 0 }
+
+// The logs with the highest price for a cubic meter, unless they all have the same.
+fn dearest(logs: [Piece]) -> List<Piece> {
+  highest = logs.map(price_of).max() else return []
+  found = logs.filter(log => price_of(log) == highest)
+  if found.size == logs.size { [] } else { found }
+}
+
+fn would_pay_more(piece: Piece, list: PriceList, mended: Quality) -> Bool {
+  length = piece.to - piece.from
+  best_grade(list, mended, length) is some(grade) and list.price(grade, length) > price_of(piece)
+}
+
+fn offcuts_past_rot(stem: Stem, list: PriceList, from: Mark) -> List<Mark> {
+  if stem.discs[from].rot == 0 { return [] }
+  sound = from + (stem.discs[from..].find_where(disc => disc.rot == 0) else return [])
+  var marks = List<Mark>()
+  for to in sound..=min(sound + rot_margin, stem.last_mark()) {
+    if sell(stem, list, from, to) is none { marks.push(to) }
+  }
+
+  marks
+}
+
+// The cuts of an operator who follows the habit wherever it applies, and has no other fault. Where
+// it leaves her a choice, she makes the cut that costs least.
+pub fn Habit.cuts(self, solution: Solution) -> Cuts {
+  var cuts = Cuts()
+  loop {
+    from = cuts.end()
+    habitual = @next_cuts(solution.stem, solution.list, from).min_by(to => solution.cost(from, to))
+    cuts.add(habitual else solution.best_next(from) else return cuts)
+  }
+}
