@@ -1,4 +1,5 @@
 // How a trainee's division compares with the best one.
+import json { Json }
 import ./best { Solution }
 import ./cuts { Cuts }
 import ./division { divide }
@@ -6,7 +7,7 @@ import ./division { divide }
 pub const full_marks = 100
 
 // Both sums are in cents.
-pub data Score { earned: Int, best: Int } where 0 <= earned <= best
+pub data Score is Json { earned: Int, best: Int } where 0 <= earned <= best
 
 pub fn Score.lost(self) -> Int { @best - @earned }
 

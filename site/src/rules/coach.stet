@@ -1,0 +1,66 @@
+// Works out which habit costs a trainee most, and finds a stem on which it's expensive.
+import json { Json }
+import ./best { Solution, solve }
+import ./cuts { Cuts }
+import ./evidence { Evidence, examine }
+import ./forest { StemNumber, grow }
+import ./habits { Habit }
+import ./marking { Score, score }
+import ./prices { PriceList }
+
+// Only this many of the latest stems are weighed, so a habit that's been broken is forgotten.
+pub const recent_stems = 8
+
+pub data Finding is Json { key habit: Habit, evidence: Evidence }
+
+// A first go at a stem. `target` is the habit that the stem was chosen to punish.
+pub data Attempt is Json {
+  number: StemNumber,
+  target: Habit?,
+  score: Score,
+  findings: List<Finding>,
+}
+
+pub fn findings(solution: Solution, cuts: Cuts) -> List<Finding> {
+  require cuts.fits(solution.stem)
+
+  Habit.all.map(habit => Finding { habit, evidence: examine(solution, cuts, habit) })
+}
+
+pub fn recent_evidence(attempts: [Attempt], habit: Habit) -> Evidence {
+  var total = Evidence {}
+  for attempt in attempts[max(0, attempts.size - recent_stems)..] {
+    for finding in attempt.findings {
+      if finding.habit == habit { total = total.plus(finding.evidence) }
+    }
+  }
+
+  total
+}
+
+pub fn costliest_habit(attempts: [Attempt]) -> Habit? {
+  shown = Habit.all.filter(habit => recent_evidence(attempts, habit).shows_habit())
+  shown.max_by(habit => recent_evidence(attempts, habit).cents)
+}
+
+// After two chosen stems comes an ordinary one, or she might just learn the opposite habit.
+pub fn next_target(attempts: [Attempt]) -> Habit? {
+  if attempts is [.., before, latest] and before.target is not none and latest.target is not none {
+    return none
+  }
+
+  costliest_habit(attempts)
+}
+
+// What the habit alone would score on a stem.
+pub fn habit_score(habit: Habit, list: PriceList, number: StemNumber) -> Score {
+  solution = solve(grow(number), list)
+  score(solution, habit.cuts(solution))
+}
+
+// Of these stems, the one where the habit loses the largest share of the value. It's none if the
+// habit loses nothing on any of them, as can happen with an unusual price list.
+pub fn most_punishing(habit: Habit, list: PriceList, candidates: [StemNumber]) -> StemNumber? {
+  worst = try candidates.min_by(number => habit_score(habit, list, number).marks())
+  if habit_score(habit, list, worst).lost() > 0 { worst } else { none }
+}

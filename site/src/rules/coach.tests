@@ -1,0 +1,54 @@
+import ./prices { standard }
+
+fn numbers(first: Int, count: Int) -> List<StemNumber> {
+  List.filled_by(count, at => StemNumber(first + at))
+}
+
+// An attempt by someone who has just this habit, or by a perfect operator.
+fn attempt_by(habit: Habit?, number: StemNumber) -> Attempt {
+  solution = solve(grow(number), standard)
+  cuts = habit?.cuts(solution) else solution.best_cuts()
+  Attempt { number, target: none, score: score(solution, cuts), findings: findings(solution, cuts) }
+}
+
+fn attempts_by(habit: Habit?) -> List<Attempt> {
+  numbers(9, recent_stems).map(number => attempt_by(habit, number))
+}
+
+test "an operator with one habit is found to have that one, until she has broken it" {
+  habit = each(Habit.all)
+  expect costliest_habit(attempts_by(habit)) == habit
+  expect costliest_habit(attempts_by(habit) + attempts_by(none)) is none
+}
+
+test "of two habits, the costlier one is the target, even if the other is more frequent" {
+  attempt = Attempt {
+    ..attempt_by(none, 1),
+    findings: [
+      Finding { habit: :longest, evidence: Evidence { chances: 4, followed: 4, cents: 300 } },
+      Finding { habit: :keeps_rot, evidence: Evidence { chances: 2, followed: 2, cents: 900 } },
+      Finding { habit: :shortest, evidence: Evidence { chances: 4, followed: 1, cents: 2000 } },
+    ],
+  }
+
+  expect next_target([attempt]) == Habit.keeps_rot
+
+  chosen = Attempt { ..attempt, target: Habit.keeps_rot }
+  expect next_target([attempt, chosen]) == Habit.keeps_rot
+  expect next_target([attempt, chosen, chosen]) is none
+  expect next_target([]) is none
+}
+
+test "a habit loses far more on the chosen stem than on an average one" {
+  habit = each(Habit.all)
+  candidates = numbers(1, 40)
+  chosen = most_punishing(habit, standard, candidates) else panic("no stem was chosen")
+  average = candidates.sum(number => habit_score(habit, standard, number).marks()) / 40
+  expect habit_score(habit, standard, chosen).marks() <= average - 15
+}
+
+test "no stem is said to punish a habit that the price list makes harmless" {
+  var list = copy standard
+  for edit limits in list.limits { limits.max_bend = 999 }
+  expect most_punishing(:past_bends, list, numbers(1, 10)) is none
+}
