@@ -1,4 +1,5 @@
 import widgets/toasts
+import ./views/habit_list { HabitList, Lessons }
 import ./views/log_list { LogList }
 import ./views/price_editor { PriceEditor }
 import ./views/scene { Scene }
@@ -10,8 +11,8 @@ view Page() {
       <p>"A drill for harvester operators"</p>
     </header>
     <div class="desk">
-      <div><Scene/><LogList/></div>
-      <div><PriceEditor/></div>
+      <div><Scene/><Lessons/><LogList/></div>
+      <div><PriceEditor/><HabitList/></div>
     </div>
     <toasts.ToastList/>
   </main>

@@ -1,12 +1,18 @@
 // The page's state, and every change that the trainee can make to it.
 import storage
 import extra/undo { History }
+import widgets/toasts
 import ./rules/best { solve }
+import ./rules/coach { most_punishing, next_target }
 import ./rules/cuts { Cuts }
 import ./rules/division { Piece, divide, piece_between }
 import ./rules/drill { Drill }
-import ./rules/forest { grow, max_number }
+import ./rules/forest { StemNumber, grow, max_number }
+import ./rules/habits { Habit }
 import ./rules/prices { PriceList, standard }
+
+// This many stems are grown and solved to find one that punishes a habit.
+const candidate_count = 40
 
 // A cut that's being dragged. Nothing is saved until it's let go.
 data Drag { index: Int, cuts: Cuts }
@@ -79,15 +85,30 @@ pub fn undo() {
 
 pub fn check() {
   cancel_drag()
-  @saved_drill.change(it => it.check())
+  list = copy @price_list
+  @saved_drill.change(it => it.check(list))
 }
 
 pub fn try_again() { @saved_drill.change(it => it.try_again()) }
 
-pub fn next_stem() {
+pub fn next_stem() { serve(next_target(@drill.attempts)) }
+
+// Begins a stem that punishes the habit, or an ordinary one if there's no habit or no such stem.
+pub fn serve(target: Habit?) {
   forget_gestures()
-  chosen = 1 + Random.below(max_number)
-  @saved_drill.change(it => it.begin(chosen))
+  candidates = List.filled_by(candidate_count, _ => StemNumber(1 + Random.below(max_number)))
+  if target is some(habit) {
+    if most_punishing(habit, @price_list, candidates) is some(chosen) {
+      @saved_drill.change(it => it.begin(chosen, habit))
+      return
+    }
+
+    toasts.show(
+      "At these prices, no stem was found to punish “{habit.label}”. Here's an ordinary one."
+    )
+  }
+
+  @saved_drill.change(it => it.begin(candidates[0], none))
 }
 
 pub fn set_prices(list: PriceList) { @saved_prices.set(list) }

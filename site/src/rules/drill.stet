@@ -1,17 +1,27 @@
-// Where a trainee has got to: the stem in front of her, and her cuts on it.
+// Where a trainee has got to: the stem in front of her, her cuts on it, and her record so far.
 import json { Json }
+import ./best { solve }
+import ./coach { Attempt, findings }
 import ./cuts { Cuts }
 import ./forest { StemNumber, grow }
+import ./habits { Habit }
+import ./marking { score }
+import ./prices { PriceList }
 
 // Everyone starts on this stem, since it has rot, a bend and a log of every grade.
 const first_stem = 70
 
+// The whole drill is saved at each cut, so the record has to stay small.
+pub const max_attempts = 100
+
 pub type Drill {
   pub readonly number: StemNumber,
+  pub readonly target: Habit? = none,
   pub readonly cuts: Cuts,
   pub readonly is_checked: Bool = false,
-}
-  where cuts.fits(grow(number))
+  pub readonly has_seen_best: Bool = false,
+  pub readonly attempts: List<Attempt> = [],
+} where cuts.fits(grow(number))
 
 pub Drill is Json
 
@@ -21,12 +31,29 @@ pub fn Drill.place(edit self, cuts: Cuts) {
   if not @is_checked and cuts.fits(grow(@number)) { @cuts = cuts }
 }
 
-pub fn Drill.check(edit self) { @is_checked = true }
+// Only the first check of a stem is recorded, since after that she has seen the answer.
+pub fn Drill.check(edit self, list: PriceList) {
+  claim @is_checked and @has_seen_best
+  claim if old @has_seen_best { identical(@attempts, old @attempts) }
+
+  if not @has_seen_best {
+    solution = solve(grow(@number), list)
+    @attempts.push(Attempt {
+      number: @number,
+      target: @target,
+      score: score(solution, @cuts),
+      findings: findings(solution, @cuts),
+    })
+
+    if @attempts.size > max_attempts { _ = @attempts.remove(0) }
+  }
+
+  @is_checked = true
+  @has_seen_best = true
+}
 
 pub fn Drill.try_again(edit self) { @is_checked = false }
 
-pub fn Drill.begin(edit self, number: StemNumber) {
-  @cuts = Cuts()
-  @number = number
-  @is_checked = false
+pub fn Drill.begin(edit self, number: StemNumber, target: Habit?) {
+  self = Drill { number, target, cuts: Cuts(), attempts: @attempts }
 }

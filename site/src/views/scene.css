@@ -9,3 +9,4 @@ header { display: flex; flex-wrap: wrap; justify-content: space-between; gap: 0.
 h2 { font-size: 1.35rem }
 hgroup { flex: 1 1 20rem }
 hgroup p { color: #d5e2d8 }
+.brief b { color: #ff9a57 }

@@ -7,16 +7,28 @@ import ./review { Review }
 import ./words { euros, exact_meters }
 
 pub view Scene() {
-  <section class="scene dark" aria-label="The stem" tabindex="-1">
+  <section id="scene" class="scene dark" aria-label="The stem" tabindex="-1">
     <header>
       <hgroup>
         <h2>"Spruce no. {session.drill.number}"</h2>
-        <p class="brief">"Divide it into the logs that earn the most."</p>
+        <Brief/>
       </hgroup>
       <Tally/>
     </header>
     if session.drill.is_checked { <Review/> } else { <Cutting key={session.drill.number}/> }
   </section>
+}
+
+view Brief() {
+  <p class="brief">
+    if session.drill.has_seen_best and not session.drill.is_checked {
+      "This go is for practice. Only your first is recorded."
+    } else if session.drill.target is some(habit) {
+      "Picked to punish " <b>{habit.label}</b>
+    } else {
+      "Divide it into the logs that earn the most."
+    }
+  </p>
 }
 
 view Cutting() {

@@ -1,0 +1,60 @@
+import test_tabs { BrowserTab, css, open_tab }
+import ./steps { cut, verdict }
+
+with test_tabs
+
+fn brief(tab: BrowserTab) -> Text { tab.texts(css(".brief"))[0] }
+
+// Presses the longest key that makes a log, for as long as there is one, and checks the cuts.
+fn cut_longest_first(tab: BrowserTab) {
+  loop {
+    if tab.texts(css(".key:not(.grade-waste) b")).last() is some(length) {
+      tab.click("Cut {length}")
+    } else if tab.count(css(".piece:not(.grade-waste)")) == 0 {
+      tab.click("Trim 0.1 m")
+    } else {
+      return tab.click("Check my cuts")
+    }
+  }
+}
+
+test "always taking the longest log is noticed, and is then punished" {
+  set_time_limit(120s)
+  tab = open_tab("/")
+  cut_longest_first(tab)
+  expect tab.texts(css(".habits li:has(.badge.danger) b")) == ["Longest log first"]
+  for _ in 0..2 {
+    tab.click("Next stem")
+    expect brief(tab) == "Picked to punish Longest log first"
+    cut_longest_first(tab)
+    expect verdict(tab)[0].cut('/').0.to_int() is some(0..=50)
+  }
+
+  tab.click("Next stem")
+  expect brief(tab) == "Divide it into the logs that earn the most."
+}
+
+test "a check names the habits that cost money, and a second go adds no evidence" {
+  tab = open_tab("/")
+  cut(tab, ["5.5", "5.5", "5.5"])
+  tab.click("Check my cuts")
+  expect tab.texts(css(".lessons h2")) == ["Leaving rot in", "Longest log first"]
+  tab.click("Try this stem again")
+  expect brief(tab) == "This go is for practice. Only your first is recorded."
+  tab.click("Check my cuts")
+  summaries = tab.texts(css(".habits li small"))
+  expect summaries[0] == "Fell for 1 of 1 trap, losing €2.33"
+  expect summaries[4] == "Fell for 1 of 1 trap, losing €27.87"
+  expect tab.count(css(".habits .badge")) == 0
+}
+
+test "any habit can be drilled, unless the prices make it harmless" {
+  set_time_limit(120s)
+  tab = open_tab("/")
+  tab.click("Drill: Cutting past bends")
+  expect brief(tab) == "Picked to punish Cutting past bends"
+  for length in ["3.1", "3.7", "4.3", "4.9", "5.5"] { tab.click("Remove {length} m") }
+  tab.press_in("Drill: Cutting past bends", "enter")
+  expect brief(tab) == "Divide it into the logs that earn the most."
+  expect tab.has_text(css("body"), "no stem was found to punish")
+}
