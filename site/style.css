@@ -21,7 +21,7 @@ main > * { min-width: 0 }
 .grade { padding: 0.1rem 0.55rem; border-radius: 6px; color: #14201a; background: var(--grade); font-weight: 600; white-space: nowrap }
 
 .figures { display: flex; flex-wrap: wrap; gap: 0.25rem clamp(0.9rem, 2.5vw, 2rem); margin: 0 }
-.figures dt { color: #b4c9bb; font-size: 0.75rem }
+.figures dt { color: light-dark(#5d665f, #b4c9bb); font-size: 0.75rem }
 .figures dd { margin: 0; font-size: clamp(1rem, 2vw, 1.25rem); font-weight: 600; font-variant-numeric: tabular-nums }
 
 .panel { display: grid; grid-template-columns: minmax(0, 1fr); align-content: start; gap: 0.75rem; --background: var(--card); padding: 1rem clamp(0.6rem, 2vw, 1rem); border: 1px solid var(--border); border-radius: 14px; background: var(--card) }

@@ -1,7 +1,9 @@
+import widgets/dialog
 import widgets/toasts
 import ./views/habit_list { HabitList, Lessons }
 import ./views/log_list { LogList }
 import ./views/price_editor { PriceEditor }
+import ./views/record { Record }
 import ./views/scene { Scene }
 
 view Page() {
@@ -11,9 +13,10 @@ view Page() {
       <p>"A drill for harvester operators"</p>
     </header>
     <div class="desk">
-      <div><Scene/><Lessons/><LogList/></div>
+      <div><Scene/><Lessons/><LogList/><Record/></div>
       <div><PriceEditor/><HabitList/></div>
     </div>
+    <dialog.ConfirmDialog/>
     <toasts.ToastList/>
   </main>
 }

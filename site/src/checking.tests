@@ -1,5 +1,6 @@
 import test_tabs { BrowserTab, css, open_tab }
 import ./steps { cut, tally, verdict }
+import ./views/words { euros }
 
 with test_tabs
 
@@ -57,4 +58,31 @@ test "trying again keeps the cuts, and the next stem starts with none" {
   tab.click("Next stem")
   expect not tab.is_visible("Spruce no. 70") and tally(tab)[3] == "€0.00"
   expect tab.is_disabled("Undo") and tab.is_disabled("Check my cuts")
+}
+
+test "the record adds up first goes, and isn't changed by a reload or by new prices" {
+  tab = open_checked()
+  tab.click("Next stem")
+  tab.click("Trim 0.1 m")
+  tab.click("Check my cuts")
+  second_loss = verdict(tab)[1].replace("You lost ", "")
+  second_best = second_loss.replace("€", "").replace(".", "").to_int() else panic("not a sum")
+  tab.click("Remove 3.1 m")
+  tab.reload()
+  expect tab.texts(css(".record dd"))
+    == ["2", "0", "{295_200 / (5268 + second_best)}%", euros(2316 + second_best)]
+  expect tab.texts(css(".record td:nth-child(5)")) == [second_loss, "€23.16"]
+  expect tab.texts(css(".bars span")) == ["56", "0"]
+}
+
+test "starting over asks first, and keeps the price list" {
+  tab = open_checked()
+  tab.click("Remove 5.5 m")
+  tab.click("Start over")
+  tab.click("Cancel")
+  expect tab.is_visible("Your record")
+  tab.click("Start over")
+  tab.click("Erase")
+  expect not tab.is_visible("Your record") and tally(tab)[3] == "€0.00"
+  expect not tab.is_disabled("Reset prices")
 }

@@ -111,6 +111,11 @@ pub fn serve(target: Habit?) {
   @saved_drill.change(it => it.begin(candidates[0], none))
 }
 
+pub fn start_over() {
+  forget_gestures()
+  @saved_drill.set(Drill())
+}
+
 pub fn set_prices(list: PriceList) { @saved_prices.set(list) }
 
 fn change_cuts(change: fn(edit Cuts)) {

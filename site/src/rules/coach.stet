@@ -64,3 +64,7 @@ pub fn most_punishing(habit: Habit, list: PriceList, candidates: [StemNumber]) -
   worst = try candidates.min_by(number => habit_score(habit, list, number).marks())
   if habit_score(habit, list, worst).lost() > 0 { worst } else { none }
 }
+
+pub fn total_score(attempts: [Attempt]) -> Score {
+  Score { earned: attempts.sum(it => it.score.earned), best: attempts.sum(it => it.score.best) }
+}
