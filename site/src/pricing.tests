@@ -65,6 +65,18 @@ test "removing a length makes its logs waste, until it's put back" {
   tab = open_with_a_log()
   tab.click("Remove 4.3 m")
   expect tally(tab) == ["19.26 m", "0.00 m", "19.26 m", "€0.00"]
-  tab.click(each("Put back", "Reset prices"))
+  tab.click(each("Put back 4.3 m", "Reset prices"))
   expect tally(tab)[3] == "€19.23"
+}
+
+test "putting a length back keeps what was changed meanwhile, and a reset can be taken back" {
+  tab = open_with_a_log()
+  tab.click("Remove 5.5 m")
+  enter(tab, "Sawlog: 4.3 m", "100")
+  tab.click("Put back 5.5 m")
+  expect tab.value("Sawlog: 5.5 m") == "92" and tally(tab)[3] == "€22.90"
+  tab.click("Reset prices")
+  expect tab.value("Sawlog: 4.3 m") == "84"
+  tab.click("Put mine back")
+  expect tally(tab)[3] == "€22.90"
 }

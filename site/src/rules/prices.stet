@@ -76,10 +76,15 @@ pub fn PriceList.with_price(take self, grade: Grade, length: Int, price: Price) 
 
 // A new length starts with the prices of the nearest one.
 pub fn PriceList.with_length(take self, length: LogLength) -> PriceList {
-  if @has_length(length) { return self }
   prices = @offers.min_by(offer => (offer.length - length).abs())?.prices else [0, 0, 0, 0]
-  at = @offers.find_where(offer => offer.length > length) else @offers.size
-  @offers.insert(at, Offer { length, prices })
+  @with_offer(Offer { length, prices })
+}
+
+// A length that's already listed keeps its prices.
+pub fn PriceList.with_offer(take self, added: Offer) -> PriceList {
+  if @has_length(added.length) { return self }
+  at = @offers.find_where(offer => offer.length > added.length) else @offers.size
+  @offers.insert(at, added)
   self
 }
 

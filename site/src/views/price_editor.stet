@@ -36,11 +36,7 @@ pub view PriceEditor() {
   <section class="panel prices">
     <header>
       <h2>"Price list"</h2>
-      <button
-        class="ghost small"
-        disabled={@list == standard}
-        on.click={replace_list(standard, "The standard prices are back.")}
-      >
+      <button class="ghost small" disabled={@list == standard} on.click={reset()}>
         "Reset prices"
       </button>
     </header>
@@ -70,12 +66,24 @@ pub view PriceEditor() {
   </section>
 }
 
-action replace_list(changed: PriceList, news: Text) {
+action reset() {
   overlap if running
 
   before = copy @list
-  session.set_prices(changed)
-  if await toasts.show_with_button(news, "Put back") { session.set_prices(before) }
+  session.set_prices(standard)
+  if await toasts.show_with_button("The prices were reset.", "Put mine back") {
+    session.set_prices(before)
+  }
+}
+
+action remove_length(length: Int) {
+  overlap if running
+
+  removed = copy (@list.offers.first_where(offer => offer.length == length) else return)
+  session.set_prices(@list.without_length(length))
+  if await toasts.show_with_button("Length removed.", "Put back {meters(length)}") {
+    session.set_prices(@list.with_offer(removed))
+  }
 }
 
 view Title(line: Line) {
@@ -85,7 +93,7 @@ view Title(line: Line) {
       <button
         class="ghost icon small"
         aria-label="Remove {line.title}"
-        on.click={replace_list(@list.without_length(line.length), "{line.title} was removed.")}
+        on.click={remove_length(line.length)}
       >
         <Icon name={icons.x}/>
       </button>
