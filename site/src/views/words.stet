@@ -15,14 +15,14 @@ pub fn grade_class(piece: Piece) -> HtmlName {
   if piece.sale is some(sale) { "grade-{sale.grade.name}" } else { "grade-waste" }
 }
 
-// Says what kept a piece out of the grade just above its own. Nothing is above the first grade.
+// Says what kept a piece out of the next grade up, preferring one that's bought in its length.
 pub fn shortfall(piece: Piece, list: PriceList) -> Text {
   length = piece.to - piece.from
   if not list.has_length(length) { return "{meters(length)} isn't on the price list" }
   rank = if piece.sale is some(sale) { Int(sale.grade) } else { Grade.all.size }
   if rank == 0 { return "" }
 
-  grade = Grade.all[rank - 1]
+  grade = Grade.all[..rank].last_where(it => list.price(it, length) > 0) else Grade.all[rank - 1]
   (quality, limits) = (piece.quality, list.limits_of(grade))
   if quality.thin_end < limits.min_thin_end { return "Too thin for {grade.name}" }
   if quality.rot > limits.max_rot { return "Too much rot for {grade.name}" }

@@ -13,6 +13,7 @@ expect reason(cone(400, 60), 37) == "Not a veneer length"
 expect reason(cone(200, 60), 37) == "Too thin for sawlog"
 expect reason(with_kink(cone(300, 60), 18, 4), 37) == "Too bent for sawlog"
 expect reason(with_rot(cone(300, 60), 0, 1, 60), 37) == "Too much rot for pulp"
+expect reason(with_rot(cone(300, 60), 0, 1, 18), 55) == "Too much rot for sawlog"
 
 test "a grade may be passed over only for its price" {
   var list = copy standard
