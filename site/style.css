@@ -10,8 +10,9 @@ main { display: grid; gap: 1rem; max-width: 100rem; margin-inline: auto; padding
 main > * { min-width: 0 }
 
 .masthead { display: flex; flex-wrap: wrap; align-items: baseline; gap: 0.25rem 1rem }
-.masthead h1 { font-size: 1.75rem }
-.masthead p { color: var(--muted-foreground) }
+.masthead h1 { margin: 0; font-size: 1.75rem }
+.masthead > p { color: var(--muted-foreground) }
+.masthead > button { align-self: center; margin-left: auto }
 
 .grade-veneer { --grade: #f7c443 }
 .grade-sawlog { --grade: #86d17c }

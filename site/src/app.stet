@@ -1,5 +1,6 @@
 import widgets/dialog
 import widgets/toasts
+import ./views/commands
 import ./views/habit_list { HabitList, Lessons }
 import ./views/log_list { LogList }
 import ./views/price_editor { PriceEditor }
@@ -7,10 +8,11 @@ import ./views/record { Record }
 import ./views/scene { Scene }
 
 view Page() {
-  <main>
+  <main on.keydown={commands.hear(event)}>
     <header class="masthead">
       <h1>"Where to Cut the Stem"</h1>
       <p>"A drill for harvester operators"</p>
+      <commands.KeysButton/>
     </header>
     <div class="desk">
       <div><Scene/><Lessons/><LogList/><Record/></div>

@@ -57,3 +57,16 @@ test "two tabs work on the same stem, and neither can undo the other's cuts" {
   second.click("Cut 4.3 m")
   expect tally(first)[3] == "€19.23" and first.is_disabled("Undo")
 }
+
+test "a whole stem can be done from the keyboard, but typing a price cuts nothing" {
+  tab = open_tab("/")
+  for pressed in ["c", "n", "1", "3", "2", "t", "ctrl+z", "9"] { tab.press(pressed) }
+  expect tally(tab)[3] == "€29.52" and tab.count(css(".handle")) == 3
+  for pressed in ["c", "1", "ctrl+z"] { tab.press(pressed) }
+  expect tab.is_visible("You lost €23.16")
+  tab.press("n")
+  tab.press_in("Pulp: 3.1 m", "1")
+  expect not tab.is_visible("Spruce no. 70") and tab.count(css(".handle")) == 0
+  tab.click("Shortcuts")
+  expect tab.has_text(css("dl.shortcuts"), "Cut 5.5 m")
+}

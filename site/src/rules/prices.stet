@@ -15,6 +15,9 @@ pub type Price = Int where 0 <= it <= 999, "Enter a whole number from 0 to 999."
 // A log's length is counted in marks, so this is from 2 m to 8 m.
 pub type LogLength = Int where 20 <= it <= 80
 
+// The keyboard has a digit for each length.
+pub const max_lengths = 9
+
 pub data Limits is Json { min_thin_end: Millimeters, max_bend: Millimeters, max_rot: Percent }
 
 // One length, with a price for each grade.
@@ -22,7 +25,8 @@ pub data Offer is Json { length: LogLength, prices: [Price; 4] }
 
 // The offers run from the shortest length to the longest, so no length has two prices.
 pub data PriceList is Json { limits: [Limits; 4], offers: List<Offer> }
-  where every at in 1..offers.size { offers[at - 1].length < offers[at].length }
+  where offers.size <= max_lengths
+    and (every at in 1..offers.size { offers[at - 1].length < offers[at].length })
 
 pub const standard = PriceList {
   limits: [
@@ -80,9 +84,9 @@ pub fn PriceList.with_length(take self, length: LogLength) -> PriceList {
   @with_offer(Offer { length, prices })
 }
 
-// A length that's already listed keeps its prices.
+// Nothing changes if the length is already listed, or the list is full.
 pub fn PriceList.with_offer(take self, added: Offer) -> PriceList {
-  if @has_length(added.length) { return self }
+  if @has_length(added.length) or @offers.size == max_lengths { return self }
   at = @offers.find_where(offer => offer.length > added.length) else @offers.size
   @offers.insert(at, added)
   self

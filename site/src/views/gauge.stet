@@ -20,7 +20,7 @@ pub view Gauge(mark: Int) {
     } else {
       <Face disc={session.stem.discs[0]}/>
       <p class="hint">
-        "Point at the stem to measure a log, and click to cut it. Or use the keys below."
+        "Point at the stem to measure a log, and click to cut it. Or press a length below."
       </p>
     }
   </div>

@@ -3,7 +3,7 @@ import fields
 import icons { Icon }
 import extra/data_table
 import widgets/toasts
-import ../rules/prices { Grade, Limits, LogLength, Price, PriceList, standard }
+import ../rules/prices { Grade, Limits, LogLength, Price, PriceList, max_lengths, standard }
 import ../session
 import ./words { meters }
 
@@ -142,9 +142,6 @@ view Entry(line: Line, grade: Grade) {
     />
   }
 }
-
-// The keypad has a digit for each length.
-const max_lengths = 9
 
 view NewLength() {
   var typed: Meters? = none
