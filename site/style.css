@@ -40,8 +40,8 @@ main > * { min-width: 0 }
 .desk { display: grid; grid-template-columns: minmax(0, 1fr); gap: 1rem }
 .desk > div { display: contents }
 
-/* In one column, the price list comes straight after the stem. In two, it's beside it. */
-.scene, .prices { order: -1 }
+/* In one column, the price list comes ahead of the tables. In two, it's beside the stem. */
+.scene, .lessons, .prices { order: -1 }
 
 @media (min-width: 78rem) {
   .desk { grid-template-columns: minmax(0, 1fr) 23rem }

@@ -70,3 +70,10 @@ test "a whole stem can be done from the keyboard, but typing a price cuts nothin
   tab.click("Shortcuts")
   expect tab.has_text(css("dl.shortcuts"), "Cut 5.5 m")
 }
+
+test "no run of clicks and typing breaks the page" {
+  set_time_limit(180s)
+  tab = open_tab("/")
+  tab.click("Cut 3.1 m")
+  tab.run_random_steps(120)
+}

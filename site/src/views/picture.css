@@ -16,3 +16,6 @@ svg { display: block; width: 100%; user-select: none }
 .piece text { fill: #14201a; font-size: 14px; text-anchor: middle }
 .piece .money { font-weight: 700 }
 .piece line { stroke: #fff; stroke-width: 2 }
+
+.tint { fill: var(--grade); stroke: #14201a; stroke-width: 3 }
+@media (min-width: 52rem) { .overview { display: none } }

@@ -18,6 +18,23 @@ pub view StemPicture(stem: Stem, pieces: [Piece], children: view(), ...svg) {
   </svg>
 }
 
+// The whole stem at a glance, for a screen on which the full picture has to be scrolled.
+pub view Overview(stem: Stem, pieces: [Piece]) {
+  live place = Layout(stem)
+
+  <svg class="overview" viewBox="0 30 {width} {@place.ruler_y() - 40.0}" aria-hidden="true">
+    <Crown stem={stem} place={@place}/>
+    <Wood stem={stem} place={@place}/>
+    for piece in pieces key piece.from {
+      <polygon
+        class="tint {grade_class(piece)}"
+        points={@place.band(stem, piece.from, piece.to, disc => disc.diameter)}
+      />
+    }
+    <Rot stem={stem} place={@place}/>
+  </svg>
+}
+
 view Wood(stem: Stem, place: Layout) {
   live last = stem.last_mark()
 

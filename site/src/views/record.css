@@ -4,3 +4,7 @@
 .bars span { position: absolute; inset: auto 0 100%; font-size: 0.7rem; text-align: center }
 
 .record :global(:is(td, th)) { padding-inline: clamp(0.15rem, 1vw, 0.75rem) }
+
+@media (max-width: 48rem) {
+  .record :global(:is(td, th)) { font-size: 0.75rem; white-space: normal }
+}

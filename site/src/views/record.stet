@@ -66,7 +66,7 @@ view Bars() {
     }
   </div>
   <small class="muted">
-    "Marks on your latest stems. The orange ones were picked to punish a habit."
+    "Your latest marks, at the prices of the time. Orange stems were picked to punish a habit."
   </small>
 }
 
@@ -75,7 +75,7 @@ view Attempts() {
   live columns = [
     column("order", "#"),
     column("stem", "Stem"),
-    column("picked_for", "Picked for", cell_class: "wrap"),
+    column("picked_for", "Picked for"),
     column("marks", "Marks"),
     column("lost", "Loss"),
   ]

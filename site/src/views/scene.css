@@ -10,3 +10,5 @@ h2 { font-size: 1.35rem }
 hgroup { flex: 1 1 20rem }
 hgroup p { color: #d5e2d8 }
 .brief b { color: #ff9a57 }
+
+@media (max-width: 48rem) { .scene { background-position: left 0 bottom 11rem, 0 0 } }

@@ -3,6 +3,7 @@ import ../session
 import ./bench { Bench }
 import ./gauge { Gauge }
 import ./keypad { Keypad }
+import ./picture { Overview }
 import ./review { Review }
 import ./words { euros, exact_meters }
 
@@ -15,6 +16,7 @@ pub view Scene() {
       </hgroup>
       <Tally/>
     </header>
+    <Overview stem={session.stem} pieces={session.division.pieces}/>
     if session.drill.is_checked { <Review/> } else { <Cutting key={session.drill.number}/> }
   </section>
 }

@@ -1,0 +1,54 @@
+import test_tabs { BoundingBox, BrowserTab, css, open_tab, role }
+import ./steps { cut, x_of }
+
+with test_tabs
+
+// A shape's corners run along its upper edge from the butt, and back along its lower edge.
+fn edges_at(tab: BrowserTab, shape: Str, mark: Int) -> (F64, F64) {
+  corners = (tab.attribute(shape, "points") else "").split(' ').map(it => Text(it))
+  (height_of(corners[mark]), height_of(corners[corners.size - 1 - mark]))
+}
+
+fn height_of(corner: Str) -> F64 { corner.cut(',').1?.to_float() else panic("not a point") }
+
+// The picture has 5 mm to a unit.
+fn millimeters(units: F64) -> F64 { (units * 5.0).round() }
+
+test "the picture has the stem's own taper, bend and rot" {
+  tab = open_tab("/")
+  (butt_top, butt_bottom) = edges_at(tab, css(".bench .wood"), 0)
+  (top, bottom) = edges_at(tab, css(".bench .wood"), 100)
+  expect millimeters(butt_bottom - butt_top) == 346.0 and millimeters(bottom - top) == 209.0
+  expect millimeters((top + bottom - butt_top - butt_bottom) / 2.0) == 218.0
+
+  rot_widths = [0, 16, 17].map(mark => {
+    (upper, lower) = edges_at(tab, css(".bench .rot"), mark)
+    millimeters(lower - upper)
+  })
+
+  expect rot_widths == [238.0, 20.0, 0.0]
+}
+
+fn middle_x(box: BoundingBox) -> F64 { box.x + box.width / 2.0 }
+
+test "a cut and its handle are drawn at its mark" {
+  tab = open_tab("/")
+  cut(tab, ["4.9"])
+  picture = tab.bounding_box(role(:img, "Your division"))
+  expected = picture.x + x_of(49) * picture.width / 960.0
+  piece = tab.bounding_box(css(".piece polygon"))
+  expect (piece.x + piece.width - expected).abs() < 1.0
+  expect (middle_x(tab.bounding_box("Cut 1")) - expected).abs() < 1.0
+}
+
+test "on a phone the page fits, the whole stem shows, and the picture follows the cuts" {
+  tab = open_tab("/")
+  tab.resize(375, 800)
+  cut(tab, ["5.5", "5.5"])
+  expect 0.0 < middle_x(tab.bounding_box("Cut 2")) < 200.0
+  expect tab.count(css(".overview .tint")) == 2
+  tab.click("Check my cuts")
+  for part in ["html", ".prices", ".logs", ".record"] {
+    expect not tab.overflows_horizontally(css(part))
+  }
+}
