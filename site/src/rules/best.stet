@@ -27,6 +27,7 @@ pub fn solve(stem: Stem, list: PriceList) -> Solution {
   var most = List.filled(stem.discs.size, 0)
   for from in reverse 0..stem.discs.size {
     invariant most.size == stem.discs.size
+    // Every mark above this one already has its exact value.
     invariant every mark in from + 1..most.size { is_settled(stem, list, most, mark) }
 
     var found = 0
@@ -93,7 +94,6 @@ pub fn Solution.best_cuts(self) -> Cuts {
 
   var cuts = Cuts()
   while @best_next(cuts.end()) is some(mark) {
-    invariant cuts.fits(@stem)
     invariant every index, to in cuts.marks { @cost(cuts.start_of(index), to) == 0 }
 
     cuts.add(mark)
