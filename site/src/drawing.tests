@@ -52,3 +52,14 @@ test "on a phone the page fits, the whole stem shows, and the picture follows th
     expect not tab.overflows_horizontally(css(part))
   }
 }
+
+test "on a short screen, the verdict and then the next stem are brought into sight" {
+  tab = open_tab("/")
+  tab.resize(375, 667)
+  cut(tab, ["5.5"])
+  tab.click("Check my cuts")
+  verdict = tab.bounding_box(css(".verdict"))
+  expect 0.0 < verdict.y and verdict.y + verdict.height < 667.0
+  tab.click("Drill: Leaving rot in")
+  expect 0.0 <= tab.bounding_box(css(".brief")).y < 300.0
+}

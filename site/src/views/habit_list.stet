@@ -54,14 +54,7 @@ view HabitRow(habit: Habit, is_worst: Bool) {
       }
       <small class="muted">{summary(@found)}</small>
     </div>
-    <button
-      class="small"
-      aria-label="Drill: {habit.label}"
-      on.click={
-        session.serve(habit)
-        Window.scroll_into_view("scene")
-      }
-    >
+    <button class="small" aria-label="Drill: {habit.label}" on.click={session.serve(habit)}>
       "Drill"
     </button>
   </li>

@@ -9,6 +9,8 @@ import ./words { euros }
 pub view Review() {
   live result = score(session.solution, session.cuts)
 
+  task come_into_sight { Window.scroll_into_view("outcome") }
+
   <div class="scroller">
     <h3>"Your cuts " <span>"The red figures show where the money was lost."</span></h3>
     <StemPicture stem={session.stem} pieces={session.division.pieces} aria-label="Your division">
@@ -22,7 +24,7 @@ pub view Review() {
       aria-label="The best division"
     ></StemPicture>
   </div>
-  <div class="controls">
+  <div id="outcome" class="controls">
     <Verdict outcome={@result}/>
     <div class="row">
       <button class="ghost" on.click={session.try_again()}>"Try this stem again"</button>
@@ -48,16 +50,20 @@ view Verdict(outcome: Score) {
   </div>
 }
 
+// A piece of fewer marks than this is narrower than its label, so such labels are staggered.
+const short_piece = 16
+
 view Losses() {
   place = Layout(session.stem)
   end = session.cuts.end()
 
-  for piece in session.division.pieces key piece.from {
+  for index, piece in session.division.pieces key piece.from {
     <Loss
       place={place}
       from={piece.from}
       to={piece.to}
       cents={session.solution.cost(piece.from, piece.to)}
+      level={if piece.to - piece.from < short_piece { index % 3 } else { 0 }}
     />
   }
   <Loss
@@ -68,10 +74,10 @@ view Losses() {
   />
 }
 
-view Loss(place: Layout, from: Int, to: Int, cents: Int) {
+view Loss(place: Layout, from: Int, to: Int, cents: Int, level: Int = 0) {
   if cents == 0 { return }
 
-  (x, y) = ((place.x(from) + place.x(to)) / 2.0, place.ruler_y() - 26.0)
+  (x, y) = ((place.x(from) + place.x(to)) / 2.0, place.ruler_y() - 26.0 - 23.0 * F64(level))
 
   <g class="loss">
     <rect x={x - 32.0} y={y} width="64" height="21" rx="10"/>

@@ -41,6 +41,8 @@ view Cutting() {
     else @pointed_mark
     else @next_length.map(length => session.cuts.end() + length)
 
+  task come_into_sight { Window.scroll_into_view("scene") }
+
   <div class="scroller">
     <Bench aim={@aim} on.aim={(@pointed_mark, @next_length) = (value, none)}/>
   </div>
