@@ -63,3 +63,24 @@ test "on a short screen, the verdict and then the next stem are brought into sig
   tab.click("Drill: Leaving rot in")
   expect 0.0 <= tab.bounding_box(css(".brief")).y < 300.0
 }
+
+test "the gauge shows the face at the cut, with its rot" {
+  tab = open_tab("/")
+  for _ in 0..10 { tab.press("t") }
+
+  // At 1 m the stem is 296 mm across, and 45% of that is rotten.
+  expect tab.attribute(css(".gauge .bark"), "r") == "148"
+  expect tab.attribute(css(".gauge .core"), "r") == "66"
+}
+
+test "the bars are as long as the figures that they stand for" {
+  tab = open_tab("/")
+  cut(tab, ["5.5", "5.5", "5.5"])
+  tab.click("Check my cuts")
+  share = tab.bounding_box(css(".bars div")).height / tab.bounding_box(css(".bars")).height
+  expect (share - 0.42).abs() < 0.01
+
+  // She fell for the only trap that there was for the longest log.
+  whole = tab.bounding_box(css(".habits li:first-child .bar"))
+  expect tab.bounding_box(css(".habits li:first-child .bar div")).width == whole.width
+}
