@@ -1,11 +1,16 @@
 import widgets/dialog
 import widgets/toasts
+import ./rules/drill { Drill }
+import ./session
 import ./views/commands
 import ./views/habit_list { HabitList, Lessons }
 import ./views/log_list { LogList }
 import ./views/price_editor { PriceEditor }
 import ./views/record { Record }
 import ./views/scene { Scene }
+
+// Whichever handler checks her cuts, it does so at her own prices.
+claim before Drill.check(_, list) { session.prices_in_force returned list }
 
 view Page() {
   <main on.keydown={commands.hear(event)}>

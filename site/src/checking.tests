@@ -1,5 +1,5 @@
 import test_tabs { BrowserTab, css, open_tab }
-import ./steps { cut, tally, verdict }
+import ./steps { cut, enter, tally, verdict }
 import ./views/words { euros }
 
 with test_tabs
@@ -85,4 +85,53 @@ test "starting over asks first, and keeps the price list" {
   tab.click("Erase")
   expect not tab.is_visible("Your record") and tally(tab)[3] == "€0.00"
   expect not tab.is_disabled("Reset prices")
+}
+
+// At the standard prices these cuts would get 42 and lose 30.26 euros, and 4.9 m wouldn't be the
+// longest log.
+test "the record and the habits are reckoned at the prices of the check, and stay so" {
+  tab = open_tab("/")
+  tab.click("Remove 5.5 m")
+  enter(tab, "Sawlog: 4.3 m", "100")
+  cut(tab, ["4.9", "4.9", "4.9"])
+  if each(true, false) { tab.click("Check my cuts") } else { tab.press("c") }
+  expect verdict(tab)
+    == ["40/100", "You lost €32.57", "Your logs earn €22.42 of a possible €54.99."]
+  expect_record_at_her_prices(tab)
+
+  tab.click("Reset prices")
+  expect verdict(tab)[..2] == ["42/100", "You lost €30.26"]
+  expect_record_at_her_prices(tab)
+
+  tab.click("Try this stem again")
+  tab.click("Undo")
+  tab.reload()
+  tab.click("Check my cuts")
+  expect tab.count(css(".logs .grade")) == 3
+  expect_record_at_her_prices(tab)
+}
+
+fn expect_record_at_her_prices(tab: BrowserTab) {
+  expect tab.texts(css(".record td")) == ["1", "No. 70", "–", "40", "€32.57"]
+  expect tab.texts(css(".habits li small")) == [
+    "Fell for 2 of 2 traps, losing €4.43",
+    "Avoided 2 traps",
+    "Not tested yet",
+    "Avoided 1 trap",
+    "Fell for 1 of 1 trap, losing €27.43",
+    "Not tested yet",
+  ]
+}
+
+test "a check uses prices that were set in another tab, and is recorded once between them" {
+  (first, second) = (open_tab("/"), open_tab("/"))
+  cut(first, ["4.9", "4.9", "4.9"])
+  second.click("Remove 5.5 m")
+  enter(second, "Sawlog: 4.3 m", "100")
+  first.click("Check my cuts")
+  second.click("Try this stem again")
+  second.click("Reset prices")
+  second.click("Check my cuts")
+  expect_record_at_her_prices(first)
+  expect_record_at_her_prices(second)
 }

@@ -1,5 +1,5 @@
 import test_tabs { BrowserTab, css, open_tab }
-import ./steps { tally }
+import ./steps { enter, tally }
 
 with test_tabs
 
@@ -9,11 +9,6 @@ fn open_with_a_log() -> BrowserTab {
   tab.click("Cut 3.1 m")
   tab.click("Cut 4.3 m")
   tab
-}
-
-fn enter(tab: BrowserTab, field: Str, text: Str) {
-  tab.type(field, text)
-  tab.press("enter")
 }
 
 test "the list shows each grade's limits and prices" {

@@ -85,7 +85,7 @@ pub fn undo() {
 
 pub fn check() {
   cancel_drag()
-  list = copy @price_list
+  list = prices_in_force()
   @saved_drill.change(it => it.check(list))
 }
 
@@ -117,6 +117,13 @@ pub fn start_over() {
 }
 
 pub fn set_prices(list: PriceList) { @saved_prices.set(list) }
+
+// The claims in app.stet can name a call of this, though they can't read the price list itself.
+fn prices_in_force() -> PriceList {
+  claim result == @saved_prices.value
+
+  @price_list
+}
 
 fn change_cuts(change: fn(edit Cuts)) {
   cancel_drag()

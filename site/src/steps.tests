@@ -13,3 +13,8 @@ pub fn cut(tab: BrowserTab, lengths: [Str]) {
 }
 
 pub fn verdict(tab: BrowserTab) -> List<Text> { tab.texts(css(".marks, .verdict p *")) }
+
+pub fn enter(tab: BrowserTab, field: Str, text: Str) {
+  tab.type(field, text)
+  tab.press("enter")
+}

@@ -35,6 +35,24 @@ pub fn Drill.place(edit self, cuts: Cuts) {
 pub fn Drill.check(edit self, list: PriceList) {
   claim @is_checked and @has_seen_best
   claim if old @has_seen_best { identical(@attempts, old @attempts) }
+  claim @number == old @number and @target == old @target and identical(@cuts, old @cuts)
+
+  // A first check adds just one attempt, and loses no other unless the record is full.
+  claim if not old @has_seen_best {
+    earlier = old @attempts
+    kept = if earlier.size < 100 { earlier[..] } else { earlier[1..] }
+    @attempts.size == kept.size + 1 and @attempts[..kept.size] == kept
+  }
+
+  // That attempt is of her cuts on this stem, at these prices.
+  claim if not old @has_seen_best {
+    solution = solve(grow(@number), list)
+    @attempts.last() is some(added)
+      and added.number == @number
+      and added.target == @target
+      and added.score == score(solution, @cuts)
+      and added.findings == findings(solution, @cuts)
+  }
 
   if not @has_seen_best {
     solution = solve(grow(@number), list)
