@@ -12,6 +12,10 @@ import ./views/scene { Scene }
 // Whichever handler checks her cuts, it does so at her own prices.
 claim before Drill.check(_, list) { session.prices_in_force returned list }
 
+// Her record is erased only when she has agreed to that.
+claim before session.start_over() { dialog.confirm returned true }
+claim never uses Drill.new except [session.start_over, session.saved_drill]
+
 view Page() {
   <main on.keydown={commands.hear(event)}>
     <header class="masthead">

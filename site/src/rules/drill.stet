@@ -22,20 +22,32 @@ pub type Drill {
   pub readonly has_seen_best: Bool = false,
   pub readonly attempts: List<Attempt> = [],
 } where cuts.fits(grow(number))
+  // Only a check changes the record.
+  claim every method except [check] { identical(@attempts, old @attempts) }
+  // Until another stem is begun, this one stays, and so does the fact that she's seen its answer.
+  claim every method except [begin] {
+    @number == old @number and @target == old @target and (@has_seen_best or not old @has_seen_best)
+  }
+  // Nothing but a check shows her the answer, or uses up her first go.
+  claim every method except [begin, check] {
+    @has_seen_best == old @has_seen_best and (old @is_checked or not @is_checked)
+  }
 
 pub Drill is Json
 
 pub fn Drill.new() -> Drill { Drill { number: first_stem, cuts: Cuts() } }
 
 pub fn Drill.place(edit self, cuts: Cuts) {
+  claim @is_checked == old @is_checked
+  claim @cuts == if @is_checked or not cuts.fits(grow(@number)) { old @cuts } else { cuts }
+
   if not @is_checked and cuts.fits(grow(@number)) { @cuts = cuts }
 }
 
 // Only the first check of a stem is recorded, since after that she has seen the answer.
 pub fn Drill.check(edit self, list: PriceList) {
-  claim @is_checked and @has_seen_best
+  claim @is_checked and @has_seen_best and identical(@cuts, old @cuts)
   claim if old @has_seen_best { identical(@attempts, old @attempts) }
-  claim @number == old @number and @target == old @target and identical(@cuts, old @cuts)
 
   // A first check adds just one attempt, and loses no other unless the record is full.
   claim if not old @has_seen_best {
@@ -70,8 +82,15 @@ pub fn Drill.check(edit self, list: PriceList) {
   @has_seen_best = true
 }
 
-pub fn Drill.try_again(edit self) { @is_checked = false }
+pub fn Drill.try_again(edit self) {
+  claim not @is_checked and identical(@cuts, old @cuts)
+
+  @is_checked = false
+}
 
 pub fn Drill.begin(edit self, number: StemNumber, target: Habit?) {
+  claim @number == number and @target == target and @cuts.marks.is_empty() and not @is_checked
+  claim not @has_seen_best
+
   self = Drill { number, target, cuts: Cuts(), attempts: @attempts }
 }

@@ -12,10 +12,29 @@ test "checked cuts can't be changed until she tries again" {
 
 test "a full record drops its oldest stem" {
   var drill = Drill()
-  for number in 1..=max_attempts + 1 {
+  for number in 1..=101 {
     drill.begin(number, none)
     drill.check(PriceList { ..standard, offers: [] })
   }
 
-  expect drill.attempts.size == max_attempts and drill.attempts[0].number == 2
+  expect drill.attempts.size == 100 and drill.attempts[0].number == 2
+}
+
+test "cuts that run off the stem are refused" {
+  var drill = Drill()
+  drill.place(Cuts.at([192]))
+  drill.place(Cuts.at([17, 193]))
+  expect drill.cuts.marks == [192]
+}
+
+test "a better second go leaves the record as it was" {
+  var drill = Drill()
+  drill.place(Cuts.at([55, 110, 165]))
+  drill.check(standard)
+  first_go = copy drill.attempts
+  expect first_go.map(attempt => attempt.score.lost()) == [3020]
+  drill.try_again()
+  drill.place(Cuts.at([17, 48, 103, 134, 171]))
+  drill.check(standard)
+  expect drill.attempts == first_go
 }
