@@ -32,10 +32,26 @@ pub type Drill {
   claim every method except [begin, check] {
     @has_seen_best == old @has_seen_best and (old @is_checked or not @is_checked)
   }
+  // No stem gets into the record twice. This isn't asked of a saved drill, which would be lost if
+  // an earlier version of the page had let one in.
+  claim every method {
+    if (old self).has_each_stem_once() { @has_each_stem_once() }
+  }
 
 pub Drill is Json
 
-pub fn Drill.new() -> Drill { Drill { number: first_stem, cuts: Cuts() } }
+// The second part says that the next check won't repeat one either.
+spec fn Drill.has_each_stem_once(self) -> Bool {
+  (every later in 0..@attempts.size {
+    every earlier in 0..later { @attempts[earlier].number != @attempts[later].number }
+  }) and (@has_seen_best or (every attempt in @attempts { attempt.number != @number }))
+}
+
+pub fn Drill.new() -> Drill {
+  claim result.attempts.is_empty() and not result.has_seen_best
+
+  Drill { number: first_stem, cuts: Cuts() }
+}
 
 pub fn Drill.place(edit self, cuts: Cuts) {
   claim @is_checked == old @is_checked
@@ -88,9 +104,11 @@ pub fn Drill.try_again(edit self) {
   @is_checked = false
 }
 
+// Stems are drawn at random, so one that's in the record may come up again. It's then for practice.
 pub fn Drill.begin(edit self, number: StemNumber, target: Habit?) {
   claim @number == number and @target == target and @cuts.marks.is_empty() and not @is_checked
-  claim not @has_seen_best
+  claim @has_seen_best == (any attempt in @attempts { attempt.number == number })
 
-  self = Drill { number, target, cuts: Cuts(), attempts: @attempts }
+  has_seen_best = @attempts.any(attempt => attempt.number == number)
+  self = Drill { number, target, cuts: Cuts(), has_seen_best, attempts: @attempts }
 }

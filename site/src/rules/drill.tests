@@ -38,3 +38,14 @@ test "a better second go leaves the record as it was" {
   drill.check(standard)
   expect drill.attempts == first_go
 }
+
+test "a stem that comes up again is recorded only if it wasn't checked before" {
+  var drill = Drill()
+  drill.check(standard)
+  drill.begin(5, none)
+  drill.begin(70, none)
+  drill.check(standard)
+  drill.begin(5, none)
+  drill.check(standard)
+  expect drill.attempts.map(attempt => attempt.number) == [70, 5]
+}
