@@ -1,5 +1,6 @@
 import widgets/dialog
 import widgets/toasts
+import ./rules/coach
 import ./rules/drill { Drill }
 import ./session
 import ./views/commands
@@ -11,6 +12,18 @@ import ./views/scene { Scene }
 
 // Whichever handler checks her cuts, it does so at her own prices.
 claim before Drill.check(_, list) { session.prices_in_force returned list }
+
+// A stem is called "Picked to punish" only if it's the worst of 40 for that habit, at her prices.
+claim before Drill.begin(_, number, target) {
+  if target is some(habit) {
+    any coach.most_punishing(punished, list, candidates) returned chosen {
+      punished == habit
+        and chosen == number
+        and candidates.size == 40
+        and session.prices_in_force returned list
+    }
+  }
+}
 
 // Her record is erased only when she has agreed to that.
 claim before session.start_over() { dialog.confirm returned true }

@@ -1,5 +1,8 @@
 import test_tabs { BrowserTab, css, open_tab }
-import ./steps { cut, verdict }
+import ./rules/coach { habit_score }
+import ./rules/habits { Habit }
+import ./rules/prices { standard }
+import ./steps { cut, enter, verdict }
 
 with test_tabs
 
@@ -57,4 +60,21 @@ test "any habit can be drilled, unless the prices make it harmless" {
   tab.press_in("Drill: Cutting past bends", "enter")
   expect brief(tab) == "Divide it into the logs that earn the most."
   expect tab.has_text(css("body"), "no stem was found to punish")
+}
+
+test "a picked stem is among the worst for its habit, at her own prices" {
+  set_time_limit(120s)
+  habit = each(Habit.all)
+  tab = open_tab("/")
+  tab.click("Remove 5.5 m")
+  enter(tab, "Sawlog: 3.1 m", "150")
+  list = standard.without_length(55).with_price(:sawlog, 31, 150)
+  tab.click("Drill: {habit.label}")
+  expect brief(tab) == "Picked to punish {habit.label}"
+
+  heading = tab.texts(css(".scene h2"))[0]
+  number = heading.replace("Spruce no. ", "").to_int() else panic("not a number")
+  picked = habit_score(habit, list, number)
+  others = List.filled_by(30, index => habit_score(habit, list, index + 1))
+  expect picked.lost() > 0 and others.count(other => other.marks() < picked.marks()) <= 3
 }

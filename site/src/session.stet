@@ -98,7 +98,7 @@ pub fn serve(target: Habit?) {
   forget_gestures()
   candidates = List.filled_by(candidate_count, _ => StemNumber(1 + Random.below(max_number)))
   if target is some(habit) {
-    if most_punishing(habit, @price_list, candidates) is some(chosen) {
+    if most_punishing(habit, prices_in_force(), candidates) is some(chosen) {
       @saved_drill.change(it => it.begin(chosen, habit))
       return
     }

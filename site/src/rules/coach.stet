@@ -2,6 +2,7 @@
 import json { Json }
 import ./best { Solution, solve }
 import ./cuts { Cuts }
+import ./division { divide }
 import ./evidence { Evidence, examine }
 import ./forest { StemNumber, grow }
 import ./habits { Habit }
@@ -54,6 +55,10 @@ pub fn next_target(attempts: [Attempt]) -> Habit? {
 
 // What the habit alone would score on a stem.
 pub fn habit_score(habit: Habit, list: PriceList, number: StemNumber) -> Score {
+  spec stem = grow(number)
+  claim result.best == solve(stem, list).best_cents()
+  claim result.earned == divide(stem, list, habit.cuts(solve(stem, list))).cents()
+
   solution = solve(grow(number), list)
   score(solution, habit.cuts(solution))
 }
@@ -61,6 +66,22 @@ pub fn habit_score(habit: Habit, list: PriceList, number: StemNumber) -> Score {
 // Of these stems, the one where the habit loses the largest share of the value. It's none if the
 // habit loses nothing on any of them, as can happen with an unusual price list.
 pub fn most_punishing(habit: Habit, list: PriceList, candidates: [StemNumber]) -> StemNumber? {
+  // The stem really costs the habit money, and no other that was tried gives it lower marks.
+  claim if result is some(chosen) {
+    candidates.has(chosen) and habit_score(habit, list, chosen).lost() > 0
+  }
+
+  claim if result is some(chosen) {
+    every number in candidates {
+      habit_score(habit, list, chosen).marks() <= habit_score(habit, list, number).marks()
+    }
+  }
+
+  // It gives up only if the habit loses nothing on any of them.
+  claim if result is none {
+    every number in candidates { habit_score(habit, list, number).lost() == 0 }
+  }
+
   worst = try candidates.min_by(number => habit_score(habit, list, number).marks())
   if habit_score(habit, list, worst).lost() > 0 { worst } else { none }
 }

@@ -52,3 +52,7 @@ test "no stem is said to punish a habit that the price list makes harmless" {
   for edit limits in list.limits { limits.max_bend = 999 }
   expect most_punishing(:past_bends, list, numbers(1, 10)) is none
 }
+
+test "with no stems to choose from, none is chosen" {
+  expect most_punishing(:longest, standard, []) is none
+}
