@@ -24,11 +24,26 @@ pub data Attempt is Json {
 
 pub fn findings(solution: Solution, cuts: Cuts) -> List<Finding> {
   require cuts.fits(solution.stem)
+  claim result.size == Habit.all.size
+  claim every index, finding in result {
+    finding.habit == Habit.all[index] and finding.evidence == examine(solution, cuts, finding.habit)
+  }
 
   Habit.all.map(habit => Finding { habit, evidence: examine(solution, cuts, habit) })
 }
 
+// Adds up one figure for a habit over her last 8 stems. The 8 is README.md's, and not the code's.
+spec fn recent_sum(attempts: [Attempt], habit: Habit, figure: fn(Evidence) -> Int) -> Int {
+  attempts[max(0, attempts.size - 8)..].sum(attempt => {
+    attempt.findings.sum(it => if it.habit == habit { figure(it.evidence) } else { 0 })
+  })
+}
+
 pub fn recent_evidence(attempts: [Attempt], habit: Habit) -> Evidence {
+  claim result.chances == recent_sum(attempts, habit, it => it.chances)
+  claim result.followed == recent_sum(attempts, habit, it => it.followed)
+  claim result.cents == recent_sum(attempts, habit, it => it.cents)
+
   var total = Evidence {}
   for attempt in attempts[max(0, attempts.size - recent_stems)..] {
     for finding in attempt.findings {
@@ -40,12 +55,23 @@ pub fn recent_evidence(attempts: [Attempt], habit: Habit) -> Evidence {
 }
 
 pub fn costliest_habit(attempts: [Attempt]) -> Habit? {
+  claim if result is some(worst) { recent_evidence(attempts, worst).shows_habit() }
+  claim every habit: Habit {
+    found = recent_evidence(attempts, habit)
+    if found.shows_habit() {
+      result is some(worst) and found.cents <= recent_evidence(attempts, worst).cents
+    }
+  }
+
   shown = Habit.all.filter(habit => recent_evidence(attempts, habit).shows_habit())
   shown.max_by(habit => recent_evidence(attempts, habit).cents)
 }
 
 // After two chosen stems comes an ordinary one, or she might just learn the opposite habit.
 pub fn next_target(attempts: [Attempt]) -> Habit? {
+  spec picked = attempts[max(0, attempts.size - 2)..].count(it => it.target is not none)
+  claim result == if picked == 2 { none } else { costliest_habit(attempts) }
+
   if attempts is [.., before, latest] and before.target is not none and latest.target is not none {
     return none
   }

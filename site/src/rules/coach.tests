@@ -56,3 +56,34 @@ test "no stem is said to punish a habit that the price list makes harmless" {
 test "with no stems to choose from, none is chosen" {
   expect most_punishing(:longest, standard, []) is none
 }
+
+fn attempt_with(habit: Habit, evidence: Evidence) -> Attempt {
+  score = Score { earned: 0, best: 5000 }
+  Attempt { number: 1, target: none, score, findings: [Finding { habit, evidence }] }
+}
+
+test "a habit is weighed over the last 8 stems, and no more" {
+  fell = attempt_with(:longest, Evidence { chances: 2, followed: 2, cents: 300 })
+  quiet = attempt_with(:longest, Evidence {})
+  expect costliest_habit([fell] + List.filled(7, quiet)) == Habit.longest
+  expect costliest_habit([fell] + List.filled(8, quiet)) is none
+  expect recent_evidence(List.filled(9, fell), :longest)
+    == Evidence { chances: 16, followed: 16, cents: 2400 }
+}
+
+test "while a habit lasts, two stems in three are picked to punish it" {
+  fell = attempt_with(:longest, Evidence { chances: 2, followed: 2, cents: 300 })
+  var attempts = List.filled(1, fell)
+  for _ in 0..8 {
+    attempts.push(Attempt { ..fell, target: next_target(attempts) })
+  }
+
+  expect attempts.map(it => it.target is not none)
+    == [false, true, true, false, true, true, false, true, true]
+}
+
+test "of two habits that cost the same, the first on the list is the target" {
+  evidence = Evidence { chances: 2, followed: 2, cents: 300 }
+  attempts = [attempt_with(:keeps_rot, evidence), attempt_with(:shortest, evidence)]
+  expect costliest_habit(attempts) == Habit.shortest
+}

@@ -4,6 +4,7 @@ import ./best { Solution }
 import ./cuts { Cuts }
 import ./division { divide }
 import ./habits { Habit }
+import ./stem { Mark }
 
 // Nobody could judge a smaller loss than this many cents by eye.
 const least_telling_cost = 20
@@ -22,7 +23,36 @@ pub fn Evidence.plus(self, other: Evidence) -> Evidence {
 }
 
 // Once may be a slip.
-pub fn Evidence.shows_habit(self) -> Bool { @followed >= 2 and @followed > @chances / 2 }
+pub fn Evidence.shows_habit(self) -> Bool {
+  claim result == (@followed >= 2 and @followed > @chances - @followed)
+
+  @followed >= 2 and @followed > @chances / 2
+}
+
+// Whether a habit allows some cut from a mark, and each one that it allows loses at least 20 cents.
+// The 20 is README.md's, and not the code's.
+spec fn is_trap(solution: Solution, habit: Habit, from: Mark) -> Bool {
+  require from <= solution.stem.last_mark()
+
+  habitual = habit.next_cuts(solution.stem, solution.list, from)
+  habitual.size > 0 and (every to in habitual { solution.cost(from, to) >= 20 })
+}
+
+// Whether her cut number `index` followed the habit into a trap.
+spec fn falls_for(solution: Solution, cuts: Cuts, habit: Habit, index: Int) -> Bool {
+  require cuts.fits(solution.stem) and 0 <= index < cuts.marks.size
+
+  from = cuts.start_of(index)
+  is_trap(solution, habit, from)
+    and habit.next_cuts(solution.stem, solution.list, from).has(cuts.marks[index])
+}
+
+spec fn blame(solution: Solution, cuts: Cuts, habit: Habit, index: Int) -> Int {
+  require cuts.fits(solution.stem) and 0 <= index < cuts.marks.size
+
+  cost = solution.cost(cuts.start_of(index), cuts.marks[index])
+  if falls_for(solution, cuts, habit, index) { cost } else { 0 }
+}
 
 pub fn examine(solution: Solution, cuts: Cuts, habit: Habit) -> Evidence {
   require cuts.fits(solution.stem)
@@ -32,10 +62,18 @@ pub fn examine(solution: Solution, cuts: Cuts, habit: Habit) -> Evidence {
   claim result.cents <= solution.best_cents() - earned
   claim if earned == solution.best_cents() { result.followed == 0 }
 
+  // Every trap at one of her cuts is counted, and nothing else is.
+  spec indexes = range_list(0, cuts.marks.size)
+  claim result.chances == indexes.count(at => is_trap(solution, habit, cuts.start_of(at)))
+  claim result.followed == indexes.count(at => falls_for(solution, cuts, habit, at))
+  claim result.cents == indexes.sum(at => blame(solution, cuts, habit, at))
+
   costs = solution.costs(cuts)
   var chances = 0, followed = 0, cents = 0
   for index, cost in costs {
     invariant 0 <= followed <= chances and followed <= cents <= costs[..index].sum()
+    invariant followed == range_list(0, index).count(at => falls_for(solution, cuts, habit, at))
+    invariant cents == range_list(0, index).sum(at => blame(solution, cuts, habit, at))
 
     from = cuts.start_of(index)
     habitual = habit.next_cuts(solution.stem, solution.list, from)

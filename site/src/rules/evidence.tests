@@ -10,6 +10,21 @@ test "a habit isn't held against a cut where it was right" {
   expect examine(solution, cuts, :shortest).followed == 0
 }
 
+test "a sure loss of 20 cents is a trap, and one of 19 isn't" {
+  solution = solve(grow(70), standard)
+  expect examine(solution, Cuts.at([130, 185]), :longest)
+    == Evidence { chances: 1, followed: 1, cents: 20 }
+  expect solution.cost(114, 145) == 19
+  expect examine(solution, Cuts.at([114, 145]), :shortest) == Evidence {}
+}
+
+test "it's no trap if one of the habit's cuts was right, though she took another" {
+  // Dumping the rot at 1.7 m would have cost nothing.
+  solution = solve(grow(70), standard)
+  expect solution.cost(0, 22) == 928
+  expect examine(solution, Cuts.at([22]), :dumps_rot) == Evidence {}
+}
+
 expect not Evidence { chances: 1, followed: 1 }.shows_habit()
 expect not Evidence { chances: 4, followed: 2 }.shows_habit()
 expect Evidence { chances: 3, followed: 2 }.shows_habit()

@@ -25,6 +25,7 @@ const rot_margin = 5
 // say.
 pub fn Habit.next_cuts(self, stem: Stem, list: PriceList, from: Mark) -> List<Mark> {
   require from <= stem.last_mark()
+  claim every to in result { from < to <= stem.last_mark() }
 
   lengths =
     list.offers.map(offer => offer.length).filter(length => from + length <= stem.last_mark())
