@@ -72,11 +72,33 @@ fn offcuts_past_rot(stem: Stem, list: PriceList, from: Mark) -> List<Mark> {
   marks
 }
 
+// Whether this cut is the cheapest that follows the habit, or a perfect one where it doesn't apply.
+spec fn Habit.is_only_fault(self, solution: Solution, from: Mark, to: Mark) -> Bool {
+  require from < to <= solution.stem.last_mark()
+
+  habitual = @next_cuts(solution.stem, solution.list, from)
+  if habitual.is_empty() { return solution.cost(from, to) == 0 }
+  habitual.has(to)
+    and (every other in habitual { solution.cost(from, to) <= solution.cost(from, other) })
+}
+
 // The cuts of an operator who follows the habit wherever it applies, and has no other fault. Where
 // it leaves her a choice, she makes the cut that costs least.
 pub fn Habit.cuts(self, solution: Solution) -> Cuts {
+  claim terminates
+  claim result.fits(solution.stem)
+  claim every index, to in result.marks { @is_only_fault(solution, result.start_of(index), to) }
+
+  // She stops only when the habit has nothing more to say, and nothing in the top would sell.
+  claim @next_cuts(solution.stem, solution.list, result.end()).is_empty()
+  claim solution.most_above(result.end()) == 0
+
   var cuts = Cuts()
   loop {
+    decreases solution.stem.last_mark() - cuts.end()
+    invariant cuts.fits(solution.stem)
+    invariant every index, to in cuts.marks { @is_only_fault(solution, cuts.start_of(index), to) }
+
     from = cuts.end()
     habitual = @next_cuts(solution.stem, solution.list, from).min_by(to => solution.cost(from, to))
     cuts.add(habitual else solution.best_next(from) else return cuts)

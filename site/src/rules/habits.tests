@@ -1,7 +1,8 @@
 import ./best { solve }
 import ./forest { StemNumber, grow }
-import ./prices { standard }
+import ./prices { Offer, Price, standard }
 import ./samples { cone, with_kink, with_rot }
+import ./stem { Disc }
 
 fn first_cuts(habit: Habit, stem: Stem) -> List<Mark> { habit.next_cuts(stem, standard, 0) }
 
@@ -35,3 +36,79 @@ test "every habit gets to the end of any stem, with any prices" (
   stem = grow(number)
   expect habit.cuts(solve(stem, list)).fits(stem)
 }
+
+test "where a habit leaves a choice, the operator makes the cut that costs least" {
+  solution = solve(grow(70), standard)
+
+  // Every length would keep the rot in, at a cost that runs from 15.23 euros for 3.1 m to 27.87.
+  expect Habit.keeps_rot.cuts(solution).marks[0] == 31
+
+  // From 10.3 m, two logs run past the bend. The shorter costs 1.52 euros, and the longer 1.56.
+  expect Habit.past_bends.cuts(solution).marks == [17, 48, 103, 140, 171]
+
+  // The rot could be dumped anywhere from 1.7 to 2.2 m, and only the first of those is free.
+  expect Habit.dumps_rot.cuts(solution).marks == [17, 48, 103, 134, 171]
+}
+
+test "the cheapest of a habit's cuts needn't be the shortest" {
+  // Any log holds the rot and sells as pulp, and just the one of 4.9 m leaves a sawlog above it.
+  solution = solve(with_rot(cone(250, 86), 0, 48, 30), standard)
+  expect Habit.keeps_rot.next_cuts(solution.stem, standard, 0) == [31, 37, 43, 49, 55]
+  expect Habit.keeps_rot.cuts(solution).marks == [49, 86]
+}
+
+// Says of a single cut whether it follows a habit. To see what a defect costs, it sells the same
+// log from a stem that hasn't got it.
+fn follows(habit: Habit, stem: Stem, list: PriceList, from: Mark, to: Mark) -> Bool {
+  price = price_between(stem, list, from, to)
+  var shorter = List<Int>(), longer = List<Int>()
+  for other in from + 1..=stem.last_mark() {
+    paid = price_between(stem, list, from, other)
+    if paid > 0 and other < to { shorter.push(paid) }
+    if paid > 0 and other > to { longer.push(paid) }
+  }
+
+  match habit {
+    :longest => price > 0 and longer.is_empty() and not shorter.is_empty()
+    :shortest => price > 0 and shorter.is_empty() and not longer.is_empty()
+    :top_price =>
+      (shorter + longer).all(it => it <= price) and (shorter + longer).any(it => it < price)
+    :past_bends => {
+      straight = Stem { ..stem, discs: stem.discs.map(disc => Disc { ..disc, offset: 0 }) }
+      price_between(straight, list, from, to) > price
+    }
+    :keeps_rot => price_between(with_rot(stem, from, to, 0), list, from, to) > price
+    :dumps_rot => {
+      rotten = stem.discs[from..=to].find_where(disc => disc.rot == 0) else return false
+      price == 0 and rotten > 0 and to - from - rotten <= 5
+    }
+  }
+}
+
+fn price_between(stem: Stem, list: PriceList, from: Mark, to: Mark) -> Int {
+  sell(stem, list, from, to)?.price else 0
+}
+
+type Start = Int where 0 <= it <= 139
+
+test "a habit's cuts are those that a plain description of it allows" (
+  number: StemNumber,
+  start: Start,
+  short_prices: [Price; 4],
+) {
+  stem = grow(number)
+  list = standard.with_offer(Offer { length: 22, prices: short_prices })
+  for habit in Habit.all {
+    for from in [0, start] {
+      var allowed = List<Mark>()
+      for to in from + 1..=stem.last_mark() {
+        if follows(habit, stem, list, from, to) { allowed.push(to) }
+      }
+
+      expect habit.next_cuts(stem, list, from) == allowed
+    }
+  }
+}
+
+// With no sound wood above it, there's no end of the rot to aim at.
+expect first_cuts(:dumps_rot, with_rot(cone(250, 60), 0, 60, 70)).is_empty()
