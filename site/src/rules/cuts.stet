@@ -45,6 +45,7 @@ pub fn Cuts.add(edit self, mark: Mark) {
 
 pub fn Cuts.remove(edit self, index: Int) {
   require 0 <= index < @marks.size
+  claim @marks == (old @marks)[..index] + (old @marks)[index + 1..]
 
   _ = @marks.remove(index)
 }
@@ -54,6 +55,13 @@ pub fn Cuts.slide(edit self, index: Int, target: Int, stem: Stem) {
   require 0 <= index < @marks.size and @fits(stem)
   claim @fits(stem) and @marks.size == old @marks.size
   claim every other in 0..@marks.size { other == index or @marks[other] == (old @marks)[other] }
+
+  // No free mark between its neighbors is nearer to the target.
+  claim every mark in 1..=stem.last_mark() {
+    is_between = (index == 0 or @marks[index - 1] < mark)
+      and (index + 1 == @marks.size or mark < @marks[index + 1])
+    if is_between { (@marks[index] - target).abs() <= (mark - target).abs() }
+  }
 
   highest = if index + 1 < @marks.size { @marks[index + 1] - 1 } else { stem.last_mark() }
   @marks[index] = target.clamp(@start_of(index) + 1, highest)

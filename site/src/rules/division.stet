@@ -1,6 +1,6 @@
 // The logs and the waste that some cuts make of a stem.
 import ./cuts { Cuts }
-import ./grading { Cents, Sale, sell }
+import ./grading { Cents, Sale, keeps_limits, sell }
 import ./prices { PriceList }
 import ./stem { Mark, Quality, Stem, cm_per_mark }
 
@@ -26,6 +26,8 @@ pub fn Division.waste_cm(self) -> Int {
 
 pub fn piece_between(stem: Stem, list: PriceList, from: Mark, to: Mark) -> Piece {
   require from < to <= stem.last_mark()
+  claim result.from == from and result.to == to
+  claim result.quality == stem.quality(from, to) and result.sale == sell(stem, list, from, to)
 
   Piece { from, to, quality: stem.quality(from, to), sale: sell(stem, list, from, to) }
 }
@@ -35,12 +37,29 @@ pub fn divide(stem: Stem, list: PriceList, cuts: Cuts) -> Division {
 
   // Logs and waste always add up to the stem's exact length.
   claim result.logs_cm() + result.waste_cm() == stem.length_cm()
+  claim result.logs_cm() + result.waste_cm() == (stem.discs.size - 1) * 10 + stem.tip_cm
 
   // No length is negative, and no wood is sold twice, since each piece begins where the last ended.
   claim result.top_cm > 0 and (every piece in result.pieces { piece.length_cm() > 0 })
   claim result.pieces.size == cuts.marks.size
   claim every index, piece in result.pieces {
     piece == piece_between(stem, list, cuts.start_of(index), cuts.marks[index])
+  }
+
+  claim every index, piece in result.pieces {
+    piece.from == (if index == 0 { 0 } else { result.pieces[index - 1].to })
+      and piece.to == cuts.marks[index]
+  }
+
+  // No piece of any division earns the price of a grade whose limits it breaks, and waste earns
+  // nothing.
+  claim every piece in result.pieces {
+    if piece.sale is some(sale) {
+      keeps_limits(stem, piece.from, piece.to, list.limits[Int(sale.grade)])
+        and piece.cents() == sale.cents
+    } else {
+      piece.cents() == 0
+    }
   }
 
   var pieces = List<Piece>()

@@ -30,6 +30,11 @@ fn meets(quality: Quality, limits: Limits) -> Bool {
 pub fn liters(thin_end: Millimeters, length: Mark) -> Int {
   claim 0 <= result <= 50_000
 
+  // The cylinder holds pi/4 * diameter^2 * length. Here both it and the error are in cubic
+  // millimeters, times 16 * 113, so that nothing is rounded.
+  spec exact = 355 * (2 * thin_end + length) * (2 * thin_end + length) * (100 * length)
+  claim (result * 1_000_000 * 16 * 113 - exact).abs() <= 500_000 * 16 * 113
+
   // This is in half millimeters, and 355/113 stands for pi.
   middle = 2 * thin_end + length
   divisor = 113 * 160_000

@@ -15,6 +15,7 @@ pub fn Score.lost(self) -> Int { @best - @earned }
 pub fn Score.marks(self) -> Int {
   claim 0 <= result <= full_marks
   claim (result == full_marks) == (@earned == @best)
+  claim if @best > 0 { result * @best <= 100 * @earned < (result + 1) * @best }
 
   if @earned == @best { full_marks } else { @earned * full_marks / @best }
 }

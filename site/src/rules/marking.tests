@@ -11,3 +11,5 @@ test "other cuts that earn the best value get full marks too" {
   expect score(solution, Cuts.at([2, 5, 60])).marks() == 100
   expect score(solution, Cuts.at([4, 59])).marks() == 0
 }
+
+expect Score { earned: 2, best: 3 }.marks() == 66
