@@ -75,3 +75,21 @@ test "putting a length back keeps what was changed meanwhile, and a reset can be
   tab.click("Put mine back")
   expect tally(tab)[3] == "€22.90"
 }
+
+test "each limit goes to its own grade and row, and leaves the others" {
+  tab = open_tab("/")
+  titles = ["Min. thin end, mm", "Max. bend, mm", "Max. rot, %"]
+  for index, title in titles { enter(tab, "Pallet: {title}", "{index + 11}") }
+  tab.reload()
+  expect titles.map(title => tab.value("Pallet: {title}")) == ["11", "12", "13"]
+  expect titles.map(title => tab.value("Pulp: {title}")) == ["60", "120", "50"]
+}
+
+test "a saved list that has a length twice, or out of order, is set aside" {
+  tab = open_with_a_log()
+  enter(tab, "Sawlog: 4.3 m", "100")
+  saved = tab.stored(:local, "prices") else panic("nothing was saved")
+  tab.store(:local, "prices", saved.replace(`"length":49`, each(`"length":43`, `"length":40`)))
+  tab.reload()
+  expect tally(tab)[3] == "€19.23" and tab.is_disabled("Reset prices")
+}

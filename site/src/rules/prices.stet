@@ -66,11 +66,25 @@ pub fn PriceList.price(self, grade: Grade, length: Int) -> Price {
 }
 
 pub fn PriceList.with_limits(take self, grade: Grade, limits: Limits) -> PriceList {
+  claim result.offers == old @offers
+  claim every other: Grade {
+    result.limits_of(other) == if other == grade { limits } else { (old self).limits_of(other) }
+  }
+
   @limits[Int(grade)] = limits
   self
 }
 
 pub fn PriceList.with_price(take self, grade: Grade, length: Int, price: Price) -> PriceList {
+  claim result.limits == old @limits
+  claim every size: LogLength { result.has_length(size) == (old self).has_length(size) }
+  claim every other: Grade {
+    every size: LogLength {
+      is_edited = other == grade and size == length and result.has_length(size)
+      result.price(other, size) == if is_edited { price } else { (old self).price(other, size) }
+    }
+  }
+
   if @offers.find_where(offer => offer.length == length) is some(at) {
     @offers[at].prices[Int(grade)] = price
   }
@@ -86,6 +100,12 @@ pub fn PriceList.with_length(take self, length: LogLength) -> PriceList {
 
 // Nothing changes if the length is already listed, or the list is full.
 pub fn PriceList.with_offer(take self, added: Offer) -> PriceList {
+  spec is_refused = (old self).has_length(added.length) or old @offers.size == 9
+  claim result.limits == old @limits
+  claim every offer: Offer {
+    result.offers.has(offer) == (old @offers.has(offer) or (offer == added and not is_refused))
+  }
+
   if @has_length(added.length) or @offers.size == max_lengths { return self }
   at = @offers.find_where(offer => offer.length > added.length) else @offers.size
   @offers.insert(at, added)
@@ -93,6 +113,11 @@ pub fn PriceList.with_offer(take self, added: Offer) -> PriceList {
 }
 
 pub fn PriceList.without_length(take self, length: Int) -> PriceList {
+  claim result.limits == old @limits
+  claim every offer: Offer {
+    result.offers.has(offer) == (old @offers.has(offer) and offer.length != length)
+  }
+
   @offers.retain(offer => offer.length != length)
   self
 }
