@@ -19,3 +19,21 @@ test "stems come with and without bends and rot" {
   expect 40 < stems.count(stem => stem.discs.any(disc => disc.rot > 0)) < 80
   expect 80 < stems.count(stem => stem.discs.any(disc => disc.offset != 0)) < 100
 }
+
+// A saved drill holds only its stem's number. So if this checksum changes, as it might with a new
+// version of `random`, saved cuts would be laid on a different stem, or be set aside with the
+// record.
+test "every number grows a stem, and the same one that it always has" {
+  set_time_limit(120s)
+  var checksum: u64 = 0
+  for number in 1..=max_number {
+    stem = grow(number)
+    expect 1400 < stem.length_cm() < 2300
+    checksum = checksum *% 31 +% u64(stem.tip_cm)
+    for disc in stem.discs {
+      checksum = checksum *% 31 +% u64.wrap((disc.offset * 1000 + disc.diameter) * 101 + disc.rot)
+    }
+  }
+
+  expect checksum == 11_188_616_920_378_423_806
+}
