@@ -23,6 +23,8 @@ spec fn is_settled(stem: Stem, list: PriceList, most: [Int], from: Mark) -> Bool
 // Works down from the top, trying every next cut from every mark.
 pub fn solve(stem: Stem, list: PriceList) -> Solution {
   claim result.stem == stem and result.list == list
+  claim terminates
+  claim never panics
 
   var most = List.filled(stem.discs.size, 0)
   for from in reverse 0..stem.discs.size {
@@ -91,10 +93,13 @@ pub fn Solution.costs(self, cuts: Cuts) -> List<Int> {
 }
 
 pub fn Solution.best_cuts(self) -> Cuts {
+  claim terminates
+  claim never panics
   claim result.fits(@stem) and divide(@stem, @list, result).cents() == @best_cents()
 
   var cuts = Cuts()
   while @best_next(cuts.end()) is some(mark) {
+    decreases @stem.last_mark() - cuts.end()
     invariant every index, to in cuts.marks { @cost(cuts.start_of(index), to) == 0 }
 
     cuts.add(mark)

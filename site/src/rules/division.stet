@@ -2,13 +2,13 @@
 import ./cuts { Cuts }
 import ./grading { Cents, Sale, keeps_limits, sell }
 import ./prices { PriceList }
-import ./stem { Mark, Quality, Stem, cm_per_mark }
+import ./stem { Mark, Quality, Stem, cm_per_mark, max_mark }
 
 // A piece that has no sale is waste.
 pub data Piece { from: Mark, to: Mark, quality: Quality, sale: Sale? }
 
 // The top is what's left past the last cut. It still has its crown, so it's always waste.
-pub data Division { pieces: List<Piece>, top_cm: Int }
+pub data Division { pieces: List<Piece>, top_cm: Int } where pieces.size <= max_mark
 
 pub fn Piece.length_cm(self) -> Int { (@to - @from) * cm_per_mark }
 
@@ -34,6 +34,8 @@ pub fn piece_between(stem: Stem, list: PriceList, from: Mark, to: Mark) -> Piece
 
 pub fn divide(stem: Stem, list: PriceList, cuts: Cuts) -> Division {
   require cuts.fits(stem)
+  claim terminates
+  claim never panics
 
   // Logs and waste always add up to the stem's exact length.
   claim result.logs_cm() + result.waste_cm() == stem.length_cm()
@@ -62,6 +64,9 @@ pub fn divide(stem: Stem, list: PriceList, cuts: Cuts) -> Division {
     }
   }
 
+  // There are no more cuts than marks, so the sums over the pieces can't overflow.
+  prove every index in 0..cuts.marks.size { cuts.marks[index] > index }
+  prove cuts.end() >= cuts.marks.size
   var pieces = List<Piece>()
   for index, mark in cuts.marks {
     pieces.push(piece_between(stem, list, cuts.start_of(index), mark))

@@ -22,6 +22,8 @@ pub fn Score.marks(self) -> Int {
 
 pub fn score(solution: Solution, cuts: Cuts) -> Score {
   require cuts.fits(solution.stem)
+  claim terminates
+  claim never panics
   spec value = divide(solution.stem, solution.list, cuts).cents()
   claim result.earned == value and result.best == solution.best_cents()
 
@@ -29,5 +31,7 @@ pub fn score(solution: Solution, cuts: Cuts) -> Score {
   claim (result.marks() == 100) == (value == solution.best_cents())
   claim result.lost() == solution.costs(cuts).sum() + solution.most_above(cuts.end())
 
+  prove solution.costs(cuts).sum() >= 0
+  prove 0 <= value <= solution.best_cents()
   Score { earned: divide(solution.stem, solution.list, cuts).cents(), best: solution.best_cents() }
 }
