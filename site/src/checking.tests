@@ -50,7 +50,7 @@ test "cuts that match the best value get full marks, even with one more in the w
 
 test "trying again keeps the cuts, and the next stem starts with none" {
   tab = open_checked()
-  tab.click("Try this stem again")
+  if each(true, false) { tab.click("Try this stem again") } else { tab.press("a") }
   tab.click("Undo")
   expect tally(tab)[3] == "€19.23"
   tab.click("Check my cuts")

@@ -42,7 +42,10 @@ test "a check names the habits that cost money, and a second go adds no evidence
   cut(tab, ["5.5", "5.5", "5.5"])
   tab.click("Check my cuts")
   expect tab.texts(css(".lessons h2")) == ["Leaving rot in", "Longest log first"]
+  expect tab.texts(css(".lessons small"))
+    == ["Fell for 1 of 1 trap, losing €27.87", "Fell for 1 of 1 trap, losing €2.33"]
   tab.click("Try this stem again")
+  expect tab.count(css(".lessons")) == 0
   expect brief(tab) == "This go is for practice. Only your first is recorded."
   tab.click("Check my cuts")
   summaries = tab.texts(css(".habits li small"))
