@@ -84,7 +84,7 @@ test "starting over asks first, and keeps the price list" {
   tab.click("Start over")
   tab.click("Erase")
   expect not tab.is_visible("Your record") and tally(tab)[3] == "€0.00"
-  expect not tab.is_disabled("Reset prices")
+  expect not tab.is_disabled("Reset prices") and tab.is_disabled("Undo")
 }
 
 // At the standard prices these cuts would get 42 and lose 30.26 euros, and 4.9 m wouldn't be the
@@ -134,4 +134,25 @@ test "a check uses prices that were set in another tab, and is recorded once bet
   second.click("Check my cuts")
   expect_record_at_her_prices(first)
   expect_record_at_her_prices(second)
+}
+
+test "each ordinary stem is a new one" {
+  tab = open_tab("/")
+  var headings = Set<Text>()
+  for _ in 0..4 {
+    headings.add(tab.texts(css(".scene h2"))[0])
+    for pressed in ["t", "c", "n"] { tab.press(pressed) }
+  }
+
+  expect headings.size == 4 and tab.texts(css(".record dd"))[0] == "4"
+}
+
+test "with a cut at every mark, the table's last page ends with the top" {
+  tab = open_tab("/")
+  marks = List.filled_by(192, index => "{index + 1}").join(",")
+  tab.store(:local, "drill", `{"number":70,"cuts":{"marks":[` + marks + "]}}")
+  tab.reload()
+  expect tally(tab) == ["19.26 m", "0.00 m", "19.26 m", "€0.00"]
+  while not tab.is_disabled("Next page") { tab.click("Next page") }
+  expect log_column(tab, 2).last() == "0.06 m"
 }

@@ -44,6 +44,8 @@ test "a check names the habits that cost money, and a second go adds no evidence
   expect tab.texts(css(".lessons h2")) == ["Leaving rot in", "Longest log first"]
   expect tab.texts(css(".lessons small"))
     == ["Fell for 1 of 1 trap, losing €27.87", "Fell for 1 of 1 trap, losing €2.33"]
+  expect tab.texts(css(".lessons p"))[0].starts_with("A little rot downgrades a whole log.")
+  expect brief(tab) == "Divide it into the logs that earn the most."
   tab.click("Try this stem again")
   expect tab.count(css(".lessons")) == 0
   expect brief(tab) == "This go is for practice. Only your first is recorded."

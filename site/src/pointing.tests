@@ -1,5 +1,5 @@
 import test_tabs { BrowserTab, css, open_tab, role }
-import ./steps { tally, x_of }
+import ./steps { tally, verdict, x_of }
 
 with test_tabs
 
@@ -82,4 +82,34 @@ test "the arrow keys move a cut, and Delete or its button removes it" {
   tab.hover("Cut 1")
   tab.click("Remove cut 1")
   expect tab.count(css(".handle")) == 0
+}
+
+test "the last mark can be cut" {
+  tab = open_with_two_cuts()
+  click_at(tab, 192)
+  expect position(tab, "Cut 3") == "192" and tab.is_disabled("Trim 0.1 m")
+}
+
+fn open_in_mid_drag() -> BrowserTab {
+  tab = open_with_two_cuts()
+  tab.hover("Cut 1")
+  tab.pointer_down()
+  point_at(tab, 17)
+  expect position(tab, "Cut 1") == "17"
+  tab
+}
+
+test "a check in the middle of a drag reviews the same cuts that it records" {
+  tab = open_in_mid_drag()
+  tab.press("c")
+  tab.pointer_up()
+  expect verdict(tab)[1] == "You lost €33.45"
+  expect tab.texts(css(".record td"))[4] == "€33.45"
+}
+
+test "Undo in the middle of a drag drops it, and takes back the last cut" {
+  tab = open_in_mid_drag()
+  tab.press("ctrl+z")
+  tab.pointer_up()
+  expect position(tab, "Cut 1") == "31" and tab.count(css(".handle")) == 1
 }

@@ -15,6 +15,7 @@ test "the list shows each grade's limits and prices" {
   tab = open_tab("/")
   titles = ["Min. thin end, mm", "Max. bend, mm", "Max. rot, %", "3.1 m", "4.3 m", "4.9 m"]
   expect titles.map(title => tab.value("Pallet: {title}")) == ["120", "50", "20", "54", "58", ""]
+  expect titles.map(title => tab.value("Veneer: {title}")) == ["260", "15", "0", "135", "", "140"]
 }
 
 test "a new price changes what a log earns, and outlasts a reload" {
@@ -92,4 +93,27 @@ test "a saved list that has a length twice, or out of order, is set aside" {
   tab.store(:local, "prices", saved.replace(`"length":49`, each(`"length":43`, `"length":40`)))
   tab.reload()
   expect tally(tab)[3] == "€19.23" and tab.is_disabled("Reset prices")
+}
+
+test "the keys, the gauge and the reasons for a grade follow her prices" {
+  tab = open_with_a_log()
+  expect tab.texts(css(".key small"))[2] == "Sawlog €12.34"
+  enter(tab, "Sawlog: 4.3 m", "100")
+  expect tab.texts(css(".key small"))[2] == "Sawlog €14.70"
+  tab.hover("Cut 4.3 m")
+  expect tab.texts(css(".gauge p *")) == ["Sawlog €14.70", "Too thin for veneer"]
+  expect tab.texts(css(".logs .reason"))[..2] == ["Too much rot for pulp", "Too thin for veneer"]
+
+  enter(tab, "Veneer: Min. thin end, mm", "180")
+  expect tab.texts(css(".gauge p *")) == ["Sawlog €14.70", "Not a veneer length"]
+  expect tab.texts(css(".logs .reason"))[1] == "Not a veneer length"
+}
+
+test "the best division is shown at her prices" {
+  tab = open_with_a_log()
+  tab.click("Remove 5.5 m")
+  enter(tab, "Sawlog: 4.3 m", "100")
+  tab.click("Check my cuts")
+  expect tab.texts(css(".scene h3 span"))[1] == "€54.99"
+  expect tab.texts(css(".best .money")) == ["€25.65", "€19.70", "€8.11", "€1.53"]
 }

@@ -37,6 +37,8 @@ test "a full record has its totals, its latest stems first, and a bar for each o
     == ["100", "No. 200", "–", "100", "€0.00", "99", "No. 199", "Leaving rot in", "99", "€0.10"]
   expect tab.texts(css(".bars span")) == List.filled_by(16, index => "{85 + index}")
   expect tab.texts(css(".bars .picked span")) == ["87", "90", "93", "96", "99"]
+  tab.click("Page 10")
+  expect tab.texts(css(".record td"))[45..] == ["1", "No. 101", "–", "1", "€9.90"]
 }
 
 test "one more check drops the oldest stem, and the ninth last no longer counts toward a habit" {
@@ -46,6 +48,7 @@ test "one more check drops the oldest stem, and the ninth last no longer counts 
   expect tab.texts(css(".habits .badge")) == ["Habit", "Costliest"]
   expect tab.texts(css(".habits li small"))[..2]
     == ["Fell for 2 of 3 traps, losing €5.00", "Not tested yet"]
+  expect tab.attribute(css(".habits li:first-child .bar div"), "style") == "width: 66%;"
 
   // She loses 30.20 euros here, and lost 9.90 on the stem that's dropped.
   cut(tab, ["5.5", "5.5", "5.5"])

@@ -36,3 +36,8 @@ test "a log sells as the grade that pays most, even if that's the humblest" {
   list.offers[0].prices[Int(Grade.pulp)] = 200
   expect sell(cone(400, 60), list, 0, 31)?.grade == Grade.pulp
 }
+
+test "of two grades that pay the same, a log gets the one that's listed first" {
+  list = standard.with_price(:pulp, 37, 78)
+  expect sell(cone(400, 60), list, 0, 37)?.grade == Grade.sawlog
+}
