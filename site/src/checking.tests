@@ -27,6 +27,8 @@ test "a check shows the money lost, where it went, and the best division" {
 test "the table has each of her pieces and each of the best ones" {
   tab = open_checked()
   expect tab.texts(css(".logs .grade")) == ["Waste", "Sawlog", "Sawlog", "Top"]
+  expect tab.texts(css(".logs .reason"))
+    == ["Too much rot for pulp", "Too thin for veneer", "Too thin for veneer", "Left in the forest"]
   expect log_column(tab, 2) == ["3.1 m", "4.3 m", "3.7 m", "8.16 m"]
   expect log_column(tab, 3)[..3] == ["278 mm", "239 mm", "195 mm"]
   expect log_column(tab, 5)[..3] == ["69%", "0%", "0%"]
