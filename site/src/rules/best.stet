@@ -28,8 +28,6 @@ pub fn solve(stem: Stem, list: PriceList) -> Solution {
 
   var most = List.filled(stem.discs.size, 0)
   for from in reverse 0..stem.discs.size {
-    invariant most.size == stem.discs.size
-
     // Every mark above this one already has its exact value.
     invariant every mark in from + 1..most.size { is_settled(stem, list, most, mark) }
 

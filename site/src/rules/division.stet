@@ -37,7 +37,8 @@ pub fn divide(stem: Stem, list: PriceList, cuts: Cuts) -> Division {
   claim terminates
   claim never panics
 
-  // Logs and waste always add up to the stem's exact length.
+  // Logs and waste always add up to the stem's exact length. The second claim works that out
+  // afresh, so that a slip in `length_cm` can't hide.
   claim result.logs_cm() + result.waste_cm() == stem.length_cm()
   claim result.logs_cm() + result.waste_cm() == (stem.discs.size - 1) * 10 + stem.tip_cm
 
@@ -69,6 +70,11 @@ pub fn divide(stem: Stem, list: PriceList, cuts: Cuts) -> Division {
   prove cuts.end() >= cuts.marks.size
   var pieces = List<Piece>()
   for index, mark in cuts.marks {
+    // The pieces so far, sold or not, reach to the last cut that's been made.
+    invariant pieces.sum(piece => if piece.sale is none { 0 } else { piece.length_cm() })
+        + pieces.sum(piece => if piece.sale is none { piece.length_cm() } else { 0 })
+      == cuts.start_of(index) * cm_per_mark
+
     pieces.push(piece_between(stem, list, cuts.start_of(index), mark))
   }
 

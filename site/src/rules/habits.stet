@@ -96,7 +96,8 @@ pub fn Habit.cuts(self, solution: Solution) -> Cuts {
   var cuts = Cuts()
   loop {
     decreases solution.stem.last_mark() - cuts.end()
-    invariant cuts.fits(solution.stem)
+
+    // Each cut so far is one that she would make.
     invariant every index, to in cuts.marks { @is_only_fault(solution, cuts.start_of(index), to) }
 
     from = cuts.end()

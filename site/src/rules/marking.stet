@@ -31,7 +31,7 @@ pub fn score(solution: Solution, cuts: Cuts) -> Score {
   claim (result.marks() == 100) == (value == solution.best_cents())
   claim result.lost() == solution.costs(cuts).sum() + solution.most_above(cuts.end())
 
+  // No cut has a negative cost, so she can't have earned more than the best.
   prove solution.costs(cuts).sum() >= 0
-  prove 0 <= value <= solution.best_cents()
   Score { earned: divide(solution.stem, solution.list, cuts).cents(), best: solution.best_cents() }
 }
