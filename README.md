@@ -24,32 +24,56 @@ The stems and the standard prices are made up for the drill, and aren't any mill
 - Cuts fall on marks 10 cm apart. The top, past the last cut, is always waste.
 - A log sells as the best-paying grade that's bought in its exact length and whose limits it keeps. Its bend is the furthest that its center strays from the line between its ends. Its rot is the worst at any of its marks, as a share of the diameter.
 - Volume comes from the length and the thin end, with 10 mm of taper a meter, to the nearest liter. Value is rounded down to a cent, and marks to a whole percent.
-- A *trap* is a point where following a habit was sure to lose at least 20 cents. A habit shows when, over your last 8 stems, you fell for at least two of its traps, and for more than half of them.
-- To punish a habit, the page grows 40 stems, and serves the one where an operator with only that fault gets the lowest marks.
-- Only your first check of a stem is recorded. Changing prices afterward changes the review on the screen, but not the record.
+- A *trap* is one of your cuts at which following a habit was sure to lose at least 20 cents. A habit shows when, over your last 8 stems, you fell for at least two of its traps, and for more than half of them.
+- To punish a habit, the page grows 40 stems, and serves the one where an operator with only that fault gets the lowest marks. Where the habit leaves that operator a choice, she makes the cut that costs least. The stem stays if you then change the prices, though it may no longer punish.
+- Only your first check of a stem is recorded, at the prices of that moment. Changing them afterward changes the review on the screen, but not the record. If a stem that's in your record is drawn again, it's for practice.
 
 ## What's proved
 
-These hold for every stem, price list and set of cuts, whenever the calculation returns an answer. The claims are in site/src/rules.
+These hold for every stem, price list and set of cuts. Dividing a stem, finding its best division and marking it are proved always to return an answer, short of running out of memory. The other rules hold whenever their calculation returns one. The claims are in site/src/rules, unless they're in app.stet.
 
-| Rule | File |
+| Cutting and marking | File |
 |-|-|
 | Logs and waste add up to the stem's exact length, and each piece begins where the last one ended. | division.stet |
 | The best value is exact: no cuts at the marks earn more, and the best cuts earn just that. | best.stet |
-| A division gets full marks if it matches the best value, and only then. | marking.stet |
-| A log that breaks a grade's limit on thin end, bend or rot is never sold as that grade. It gets the highest price among the grades whose limits it keeps. | grading.stet |
+| A division gets full marks if it matches the best value, and only then. Other marks are its share of that value, rounded down. | marking.stet |
+| A log that breaks a grade's limit on thin end, bend or rot is never sold as that grade. It gets the highest price among the grades whose limits it keeps. | grading.stet, division.stet |
+| Volume follows the formula above, to the nearest liter, with 355/113 for pi. | grading.stet |
 | The losses at each cut and in the top are never negative, and add up to the money lost. | best.stet |
+| Changing a price or a grade's limits, or adding or removing a length, changes nothing else on the list. | prices.stet |
+
+| Coaching | File |
+|-|-|
 | On any one stem, a habit is never blamed for more than was lost, nor found in a division with the best value. | evidence.stet |
-| Checking again, after you've seen the best division, leaves the record as it was. | drill.stet |
+| The traps that are counted are just those that were sure to lose 20 cents or more, and a habit is blamed for just the ones that you fell for. | evidence.stet |
+| A habit shows just when the last 8 stems meet the rule above. The costliest habit is one that shows, and none that shows has cost more. | evidence.stet, coach.stet |
+| The next stem's target is the costliest habit, unless the last two in the record were both picked. | coach.stet |
+| The operator with one habit makes the cheapest cut that follows it, and a perfect cut where it doesn't apply. She stops only when nothing more would sell. | habits.stet |
+| A stem that's "Picked to punish" a habit costs that operator money at your prices when it's picked, and none of the 40 that were tried gives her lower marks. The search gives up only if she loses nothing on any of them. | coach.stet, app.stet |
+
+| Your record | File |
+|-|-|
+| A first check adds just one attempt, with the marks and habits of your cuts on that stem at your own prices. It drops none, except the oldest of 100. | drill.stet, app.stet |
+| Checking again leaves the record as it was, however you've tried again and moved your cuts in between. No stem gets into the record twice. | drill.stet |
+| Nothing else changes the record, apart from "Start over", which happens only after a yes. | drill.stet, app.stet |
+
+### Where the proofs stop
+
+- The coaching rules take as given which cuts count as following a habit. That's only tested, apart from the cuts lying on the stem.
+- No claim says what the page draws. The record and the review get their marks from the same proved function, but that the review passes it the same stem, cuts and prices is only tested.
+- That "Next stem" asks for the right target and then serves the stem that was found, and that the 40 stems are drawn at random, is only tested.
+- The claims in app.stet cover every handler, and rest on Stet's experimental model of a page. They don't cover the browser's storage: it can be cleared or edited by hand, and if two tabs save within a few milliseconds, one change may be lost.
 
 ## What's only tested
 
-- The formula for volume, and the growing of stems.
-- Which cuts count as following a habit, which habit is the costliest, and the choice of a stem to punish it. A simulated operator with each of the six habits is found to have that one. None of this has been tried on real trainees.
-- Editing the price list, and the record's totals.
-- All that the page draws, and how it answers the pointer, touch and the keyboard. The tests read its figures back and compare them with ones that were worked out separately.
+- The growing of stems. All 999,999 are grown, and a checksum shows that none has changed, since a saved drill holds only its stem's number.
+- Which cuts count as following a habit. They're compared with a plain description of each habit, on generated stems and prices. A simulated operator with each of the six habits is found to have that one. None of this has been tried on real trainees.
+- Which of two grades that pay the same a log gets, the prices that a new length starts with, and the record's totals.
+- All that the page draws, and how it answers the pointer, touch and the keyboard. The tests read its figures back, at the standard prices and at edited ones, and compare them with ones that were worked out separately.
 
-That saved cuts lie on their stem is checked whenever they're loaded or changed.
+## What's checked as it runs
+
+Saved cuts have to lie on their stem, and a price list has to have at most nine lengths, in order and each once. Both are checked whenever they're loaded or changed, and cuts are checked for their order when they're loaded. Saved text that fails is set aside, and the page starts with a new drill or the standard prices.
 
 ## The code
 
