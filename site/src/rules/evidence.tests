@@ -25,6 +25,13 @@ test "it's no trap if one of the habit's cuts was right, though she took another
   expect examine(solution, Cuts.at([22]), :dumps_rot) == Evidence {}
 }
 
+test "rot that's cut out of the middle of a stem counts as dumped" {
+  // The rot runs from 9.3 to 10.5 m. She stops a log at 9.1 m, and wastes the next 1.5 m.
+  solution = solve(grow(39), standard)
+  expect examine(solution, Cuts.at([5, 36, 91, 106, 143]), :dumps_rot)
+    == Evidence { chances: 1, followed: 1, cents: 112 }
+}
+
 expect not Evidence { chances: 1, followed: 1 }.shows_habit()
 expect not Evidence { chances: 4, followed: 2 }.shows_habit()
 expect Evidence { chances: 3, followed: 2 }.shows_habit()
