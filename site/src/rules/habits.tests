@@ -79,8 +79,14 @@ fn follows(habit: Habit, stem: Stem, list: PriceList, from: Mark, to: Mark) -> B
     }
     :keeps_rot => price_between(with_rot(stem, from, to, 0), list, from, to) > price
     :dumps_rot => {
-      rotten = stem.discs[from..=to].find_where(disc => disc.rot == 0) else return false
-      price == 0 and rotten > 0 and to - from - rotten <= 5
+      discs = stem.discs[from..=to]
+      last_rotten = discs.find_last_where(disc => disc.rot > 0) else return false
+      shortest = list.offers[0].length
+      holds_a_sound_log = any start in 0..max(0, discs.size - shortest) {
+        discs[start..=start + shortest].all(disc => disc.rot == 0)
+      }
+
+      price == 0 and 1 <= to - from - last_rotten <= 6 and not holds_a_sound_log
     }
   }
 }
