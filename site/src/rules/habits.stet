@@ -61,12 +61,19 @@ fn would_pay_more(piece: Piece, list: PriceList, mended: Quality) -> Bool {
   best_grade(list, mended, length) is some(grade) and list.price(grade, length) > price_of(piece)
 }
 
+// An offcut is aimed at rot if it ends just past some, and holds no sound wood that's long enough
+// for a log. So it may begin below the rot, where the last log ended.
 fn offcuts_past_rot(stem: Stem, list: PriceList, from: Mark) -> List<Mark> {
-  if stem.discs[from].rot == 0 { return [] }
-  sound = from + (stem.discs[from..].find_where(disc => disc.rot == 0) else return [])
-  var marks = List<Mark>()
-  for to in sound..=min(sound + rot_margin, stem.last_mark()) {
-    if sell(stem, list, from, to) is none { marks.push(to) }
+  shortest = list.offers.first()?.length else return []
+  var marks = List<Mark>(), sound_from = from
+  for to in from..=stem.last_mark() {
+    if stem.discs[to].rot > 0 {
+      sound_from = to + 1
+    } else if to - sound_from >= shortest {
+      break
+    } else if from < sound_from and to - sound_from <= rot_margin {
+      if sell(stem, list, from, to) is none { marks.push(to) }
+    }
   }
 
   marks

@@ -26,6 +26,10 @@ expect first_cuts(:keeps_rot, with_rot(cone(250, 100), 43, 45, 10)) == [43, 49, 
 // A cut at 3.1 m makes a log that sells, so it dumps nothing.
 expect first_cuts(:dumps_rot, with_rot(cone(250, 100), 0, 27, 10)) == [28, 29, 30, 32, 33]
 
+// A sound log of 3.1 m fits below rot that begins at 3.2 m, but not below rot at 3.1 m.
+expect first_cuts(:dumps_rot, with_rot(cone(250, 100), 31, 37, 10)) == [38, 39, 40, 41, 42]
+expect first_cuts(:dumps_rot, with_rot(cone(250, 100), 32, 37, 10)).is_empty()
+
 expect Habit.longest.cuts(solve(cone(300, 150), standard)).marks == [55, 110, 147]
 
 test "every habit gets to the end of any stem, with any prices" (
