@@ -23,3 +23,57 @@ test "a price that's typed in a tab that's behind keeps the ones from another ta
   enter(tab, "Sawlog: 3.7 m", "90")
   expect tab.value("Veneer: 3.1 m") == "150" and tab.value("Sawlog: 3.7 m") == "90"
 }
+
+test "no step in a tab that's behind changes the drill, and she's shown the newer one" {
+  tab = open_tab("/")
+  cut(tab, ["3.1", "4.3"])
+  is_checked = each(false, true)
+  if is_checked { tab.click("Check my cuts") }
+  control = if is_checked {
+    each("Try this stem again", "Next stem", "Drill: Top price first")
+  } else {
+    each("Cut 3.7 m", "Trim 0.1 m", "Undo", "Clear", "Check my cuts")
+  }
+
+  // The other tab may have gone on to a new stem, or moved a cut on this one.
+  (from, to) = each((`"number":70,"cuts"`, `"number":5,"cuts"`), ("[31,74]", "[31,80]"))
+  newer = saved(tab, "drill").replace(from, to)
+  expect newer != saved(tab, "drill")
+  tab.store(:local, "drill", newer, is_heard: false)
+  tab.click(control)
+  expect saved(tab, "drill") == newer
+  expect tab.has_text(css("body"), "Another tab has changed the drill")
+  expect tab.is_visible("Spruce no. 5") or tab.is_visible(css(".logs td", text: "4.9 m"))
+  expect is_checked or tab.is_disabled("Undo")
+}
+
+type PriceEdit = price | thin_end | bend | rot | add | remove | put_back | reset_and_put_back
+
+// Another tab changes every figure for pallet wood just before the edit.
+fn prices_after(edit_made: PriceEdit, is_heard: Bool) -> Text {
+  tab = open_tab("/", browser: "{is_heard}")
+  tab.click("Remove 5.5 m")
+  newer = saved(tab, "prices")
+    .replace(`120,"max_bend":50,"max_rot":20`, `121,"max_bend":51,"max_rot":21`)
+    .replace(",54,", ",55,")
+  expect newer.contains("121") and newer.contains(",55,")
+  tab.store(:local, "prices", newer, is_heard: is_heard)
+
+  match edit_made {
+    :price => enter(tab, "Sawlog: 3.1 m", "9")
+    :thin_end => enter(tab, "Pallet: Min. thin end, mm", "9")
+    :bend => enter(tab, "Pallet: Max. bend, mm", "9")
+    :rot => enter(tab, "Pallet: Max. rot, %", "9")
+    :add => enter(tab, "New length in meters", "2.5")
+    :remove => for control in ["Remove 3.1 m", "Put back 3.1 m"] { tab.click(control) }
+    :put_back => tab.click("Put back 5.5 m")
+    :reset_and_put_back => for control in ["Reset prices", "Put mine back"] { tab.click(control) }
+  }
+
+  saved(tab, "prices")
+}
+
+test "each edit to the price list comes out the same in a tab that's behind" {
+  edit_made = each(PriceEdit.all)
+  expect prices_after(edit_made, false) == prices_after(edit_made, true)
+}
