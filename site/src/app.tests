@@ -51,6 +51,14 @@ test "saved cuts that are out of order or off the stem are set aside" {
   expect tally(tab) == ["19.26 m", "0.00 m", "19.26 m", "€0.00"]
 }
 
+test "when nothing can be saved, she's told, and can still finish the stem" {
+  tab = open_tab("/")
+  tab.click("Cut 3.1 m")
+  tab.set_storage_full(true)
+  for control in ["Cut 4.3 m", "Cut 3.7 m", "Check my cuts"] { tab.click(control) }
+  expect tab.is_visible("You lost €23.16") and tab.has_text(css("body"), "couldn't be saved")
+}
+
 test "two tabs work on the same stem, and neither can undo the other's cuts" {
   (first, second) = (open_tab("/"), open_tab("/"))
   first.click("Cut 3.1 m")

@@ -17,6 +17,8 @@ const candidate_count = 40
 // A cut that's being dragged. Nothing is saved until it's let go.
 data Drag { index: Int, cuts: Cuts }
 
+type Step = place(Cuts) | check(PriceList) | try_again | begin(StemNumber, Habit?)
+
 var drag: Drag? = none
 var history = History<Cuts>.new()
 
@@ -80,16 +82,15 @@ pub fn clear_cuts() { change_cuts(it => it = Cuts()) }
 pub fn undo() {
   cancel_drag()
   var earlier = copy @cuts
-  if @history.undo(edit earlier) { save_cuts(earlier) }
+  if @history.undo(edit earlier) { take_step(:place(earlier)) }
 }
 
 pub fn check() {
   cancel_drag()
-  list = prices_in_force()
-  @saved_drill.change(it => it.check(list))
+  take_step(:check(prices_in_force()))
 }
 
-pub fn try_again() { @saved_drill.change(it => it.try_again()) }
+pub fn try_again() { take_step(:try_again) }
 
 pub fn next_stem() { serve(next_target(@drill.attempts)) }
 
@@ -99,7 +100,7 @@ pub fn serve(target: Habit?) {
   candidates = List.filled_by(candidate_count, _ => StemNumber(1 + Random.below(max_number)))
   if target is some(habit) {
     if most_punishing(habit, prices_in_force(), candidates) is some(chosen) {
-      @saved_drill.change(it => it.begin(chosen, habit))
+      take_step(:begin(chosen, habit))
       return
     }
 
@@ -108,7 +109,7 @@ pub fn serve(target: Habit?) {
     )
   }
 
-  @saved_drill.change(it => it.begin(candidates[0], none))
+  take_step(:begin(candidates[0], none))
 }
 
 pub fn start_over() {
@@ -116,7 +117,10 @@ pub fn start_over() {
   @saved_drill.set(Drill())
 }
 
-pub fn set_prices(list: PriceList) { @saved_prices.set(list) }
+// The change is made to the newest saved list, which may not be the one that this tab shows.
+pub fn change_prices<R: Owned>(change: pure fn(edit PriceList) -> R) -> R {
+  @saved_prices.change(change)
+}
 
 // The claims in app.stet can name a call of this, though they can't read the price list itself.
 fn prices_in_force() -> PriceList {
@@ -131,7 +135,7 @@ fn change_cuts(change: fn(edit Cuts)) {
   change(edit changed)
   if changed == @cuts { return }
   @history.record(@cuts)
-  save_cuts(changed)
+  take_step(:place(changed))
 }
 
 fn forget_gestures() {
@@ -139,4 +143,24 @@ fn forget_gestures() {
   @history.clear()
 }
 
-fn save_cuts(changed: Cuts) { @saved_drill.change(it => it.place(changed)) }
+// A tab that was frozen may be showing an older drill than the one that's saved. A step was meant
+// for what she saw, so it's then dropped.
+fn take_step(step: Step) {
+  seen = copy @drill
+  is_taken = @saved_drill.change(it => {
+    if it != seen { return false }
+    match step {
+      :place(placed) => it.place(placed)
+      :check(list) => it.check(list)
+      :try_again => it.try_again()
+      :begin(chosen, target) => it.begin(chosen, target)
+    }
+
+    true
+  })
+
+  if not is_taken {
+    forget_gestures()
+    toasts.show("Another tab has changed the drill. Here's where it has got to.")
+  }
+}

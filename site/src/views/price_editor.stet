@@ -69,20 +69,19 @@ pub view PriceEditor() {
 action reset() {
   overlap if running
 
-  before = copy @list
-  session.set_prices(standard)
+  before = session.change_prices(it => replace(edit it, standard))
   if await toasts.show_with_button("The prices were reset.", "Put mine back") {
-    session.set_prices(before)
+    session.change_prices(it => it = before)
   }
 }
 
 action remove_length(length: Int) {
   overlap if running
 
-  removed = copy (@list.offers.first_where(offer => offer.length == length) else return)
-  session.set_prices(@list.without_length(length))
+  before = session.change_prices(it => replace(edit it, it.without_length(length)))
+  removed = copy (before.offers.first_where(offer => offer.length == length) else return)
   if await toasts.show_with_button("Length removed.", "Put back {meters(length)}") {
-    session.set_prices(@list.with_offer(removed))
+    session.change_prices(it => it = it.with_offer(removed))
   }
 }
 
@@ -103,6 +102,10 @@ view Title(line: Line) {
   }
 }
 
+fn change_limits(grade: Grade, change: pure fn(Limits) -> Limits) {
+  session.change_prices(it => it = it.with_limits(grade, change(it.limits_of(grade))))
+}
+
 view Entry(line: Line, grade: Grade) {
   live limits = @list.limits_of(grade)
   live label = "{grade.label}: {line.title}"
@@ -112,33 +115,31 @@ view Entry(line: Line, grade: Grade) {
     none
   }
 
-  fn set_limits(changed: Limits) { session.set_prices(@list.with_limits(grade, changed)) }
-
   match line.topic {
     :thin_end => <input
       inputmode="numeric"
       aria-label={@label}
       value={@limits.min_thin_end}
-      on.change={set_limits(Limits { ..@limits, min_thin_end: value })}
+      on.change={change_limits(grade, it => Limits { ..it, min_thin_end: value })}
     />
     :bend => <input
       inputmode="numeric"
       aria-label={@label}
       value={@limits.max_bend}
-      on.change={set_limits(Limits { ..@limits, max_bend: value })}
+      on.change={change_limits(grade, it => Limits { ..it, max_bend: value })}
     />
     :rot => <input
       inputmode="numeric"
       aria-label={@label}
       value={@limits.max_rot}
-      on.change={set_limits(Limits { ..@limits, max_rot: value })}
+      on.change={change_limits(grade, it => Limits { ..it, max_rot: value })}
     />
     :price => <input
       inputmode="numeric"
       aria-label={@label}
       placeholder="–"
       value={@price}
-      on.change={session.set_prices(@list.with_price(grade, line.length, value else 0))}
+      on.change={session.change_prices(it => it = it.with_price(grade, line.length, value else 0))}
     />
   }
 }
@@ -158,7 +159,7 @@ view NewLength() {
       return
     }
 
-    session.set_prices(@list.with_length(length))
+    session.change_prices(it => it = it.with_length(length))
     @typed = none
   }
 
