@@ -29,6 +29,9 @@ claim before Drill.begin(_, number, target) {
 claim before session.start_over() { dialog.confirm returned true }
 claim never uses Drill.new except [session.start_over, session.saved_drill]
 
+// Nothing else writes to the browser's storage, so the drill changes only by its own methods.
+claim never uses Storage.set except [session.take_step, session.change_prices, session.start_over]
+
 view Page() {
   <main on.keydown={commands.hear(event)}>
     <header class="masthead">

@@ -97,6 +97,7 @@ pub fn PriceList.with_length(take self, length: LogLength) -> PriceList {
   claim result.limits == old @limits
   claim every offer in old @offers { result.offers.has(offer) }
   claim every offer in result.offers { old @offers.has(offer) or offer.length == length }
+  claim old @offers.size == 9 or result.has_length(length)
 
   prices = @offers.min_by(offer => (offer.length - length).abs())?.prices else [0, 0, 0, 0]
   @with_offer(Offer { length, prices })
