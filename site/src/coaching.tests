@@ -83,3 +83,17 @@ test "a picked stem is among the worst for its habit, at her own prices" {
   others = List.filled_by(30, index => habit_score(habit, list, index + 1))
   expect picked.lost() > 0 and others.count(other => other.marks() < picked.marks()) <= 3
 }
+
+test "a drill asks before it throws away cuts that haven't been checked" {
+  set_time_limit(120s)
+  tab = open_tab("/")
+  cut(tab, ["3.1", "4.3"])
+  tab.click("Drill: Top price first")
+  expect tab.is_visible("Spruce no. 70")
+  tab.click("Keep cutting")
+  expect tab.count(css(".handle")) == 2 and not tab.is_disabled("Undo")
+
+  tab.click("Drill: Top price first")
+  tab.click("Leave it")
+  expect brief(tab) == "Picked to punish Top price first" and tab.count(css(".handle")) == 0
+}
