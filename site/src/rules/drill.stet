@@ -53,6 +53,8 @@ pub fn Drill.new() -> Drill {
   Drill { number: first_stem, cuts: Cuts() }
 }
 
+pub fn Drill.has_unchecked_cuts(self) -> Bool { not @is_checked and not @cuts.marks.is_empty() }
+
 pub fn Drill.place(edit self, cuts: Cuts) {
   claim @is_checked == old @is_checked
   claim @cuts == if @is_checked or not cuts.fits(grow(@number)) { old @cuts } else { cuts }
