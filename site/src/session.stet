@@ -1,6 +1,7 @@
 // The page's state, and every change that the trainee can make to it.
 import storage
 import extra/undo { History }
+import widgets/dialog
 import widgets/toasts
 import ./rules/best { solve }
 import ./rules/coach { most_punishing, next_target }
@@ -95,7 +96,16 @@ pub fn try_again() { take_step(:try_again) }
 pub fn next_stem() { serve(next_target(@drill.attempts)) }
 
 // Begins a stem that punishes the habit, or an ordinary one if there's no habit or no such stem.
-pub fn serve(target: Habit?) {
+pub action serve(target: Habit?) {
+  skip if running
+
+  if @drill.has_unchecked_cuts() {
+    detail = "Your cuts on it haven't been checked, and will be lost."
+    if not await dialog.confirm("Leave this stem?", detail: detail, accept: "Leave it", decline: "Keep cutting") {
+      return
+    }
+  }
+
   forget_gestures()
   candidates = List.filled_by(candidate_count, _ => StemNumber(1 + Random.below(max_number)))
   if target is some(habit) {
