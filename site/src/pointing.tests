@@ -53,6 +53,25 @@ test "a drag stops at the next cut, and is one step to undo" {
   expect position(tab, "Cut 1") == "31" and position(tab, "Cut 2") == "74"
 }
 
+test "taking hold of a handle by its edge doesn't move the cut" {
+  tab = open_with_two_cuts()
+  tab.point_at("Cut 2", 21.0, 12.0)
+  tab.pointer_down()
+  tab.point_at("Cut 2", 21.0, 13.0)
+  tab.pointer_up()
+  expect position(tab, "Cut 2") == "74" and tally(tab)[3] == "€19.23"
+}
+
+test "a click that slips cuts the log that the gauge shows" {
+  tab = open_tab("/")
+  point_at(tab, 31)
+  tab.pointer_down()
+  point_at(tab, 34)
+  measured = tab.texts(css(".gauge dd"))[0]
+  tab.pointer_up()
+  expect tab.texts(css(".logs td:nth-child(2)"))[0] == measured
+}
+
 test "Escape puts a dragged cut back" {
   tab = open_with_two_cuts()
   tab.hover("Cut 1")
