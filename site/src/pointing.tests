@@ -62,6 +62,31 @@ test "taking hold of a handle by its edge doesn't move the cut" {
   expect position(tab, "Cut 2") == "74" and tally(tab)[3] == "€19.23"
 }
 
+test "a cut moves as far as the pointer does, wherever its handle is held" {
+  tab = open_with_two_cuts()
+  (picture, handle) = (tab.bounding_box(role(:img, "Your division")), tab.bounding_box("Cut 2"))
+  (grip, by_finger) = (each(2.0, 12.0, 22.0), each(false, true))
+  if by_finger {
+    tab.finger_down("Cut 2", grip, 12.0)
+  } else {
+    tab.point_at("Cut 2", grip, 12.0)
+    tab.pointer_down()
+  }
+
+  // The picture is 960 units wide.
+  held_at = (handle.x + grip - picture.x) * 960.0 / picture.width
+  for marks in [0, 1, -7, 30] {
+    x = held_at + x_of(marks) - x_of(0)
+    if by_finger {
+      tab.finger_move(role(:img, "Your division"), x, 100.0)
+    } else {
+      tab.point_at(role(:img, "Your division"), x, 100.0)
+    }
+
+    expect position(tab, "Cut 2") == "{74 + marks}"
+  }
+}
+
 test "a click that slips cuts the log that the gauge shows" {
   tab = open_tab("/")
   point_at(tab, 31)
@@ -70,6 +95,21 @@ test "a click that slips cuts the log that the gauge shows" {
   measured = tab.texts(css(".gauge dd"))[0]
   tab.pointer_up()
   expect tab.texts(css(".logs td:nth-child(2)"))[0] == measured
+}
+
+test "from a press until its cut, the gauge measures the log that will be cut" {
+  tab = open_with_two_cuts()
+  point_at(tab, 111)
+  tab.pointer_down()
+  for mark in [112, 60, 195, 120] {
+    point_at(tab, mark)
+    expect tab.texts(css(".gauge dd")).first() == "3.7 m"
+  }
+
+  tab.pointer_up()
+  expect position(tab, "Cut 3") == "111"
+  point_at(tab, 160)
+  expect tab.texts(css(".gauge dd")).first() == "4.9 m"
 }
 
 test "Escape puts a dragged cut back" {
