@@ -122,6 +122,13 @@ test "Escape puts a dragged cut back" {
   expect position(tab, "Cut 1") == "31" and tab.count(css(".handle")) == 2
 }
 
+test "a tap cuts the stem, and the gauge then measures that log" {
+  tab = open_tab("/")
+  tab.finger_down(role(:img, "Your division"), x_of(49), 100.0)
+  tab.finger_up()
+  expect position(tab, "Cut 1") == "49" and tab.texts(css(".gauge dd")).first() == "4.9 m"
+}
+
 test "a touch that's interrupted puts the cut back" {
   tab = open_with_two_cuts()
   tab.finger_down("Cut 1", 12.0, 12.0)

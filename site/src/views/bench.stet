@@ -14,20 +14,28 @@ pub fn show_wood_ahead() { Window.scroll_into_view("wood-ahead") }
 pub view Bench(aim: Int?, on.aim: Int?) {
   // A click's own position is rounded to a pixel, and may be a mark away from what was previewed.
   var pressed_mark = 0
+
+  // A handle is several marks wide, and is held this many pixels to the right of its cut.
+  var grip = 0.0
   live ahead = min(session.cuts.end() + 50, session.stem.last_mark())
 
-  <div
-    class="bench"
-    on.pointermove={
-      mark = @place.mark_at(event.x / event.width)
-      session.drag_to(mark)
-      on.aim(mark)
+  // While the stem is pressed, the aim stays where the cut will fall.
+  fn follow(event: PointerEvent) {
+    if session.dragged_mark is not none {
+      session.drag_to(@place.mark_at((event.x - @grip) / event.width))
+      on.aim(session.dragged_mark)
+    } else if event.pressure == 0.0 {
+      on.aim(@place.mark_at(event.x / event.width))
     }
-    on.pointerleave={on.aim(none)}
-  >
+  }
+
+  <div class="bench" on.pointermove={follow(event)} on.pointerleave={on.aim(none)}>
     <div
       role="presentation"
-      on.pointerdown={@pressed_mark = @place.mark_at(event.x / event.width)}
+      on.pointerdown={
+        @pressed_mark = @place.mark_at(event.x / event.width)
+        on.aim(@pressed_mark)
+      }
       on.click={session.cut_at(@pressed_mark)}
     >
       <StemPicture stem={session.stem} pieces={session.division.pieces} aria-label="Your division">
@@ -37,7 +45,7 @@ pub view Bench(aim: Int?, on.aim: Int?) {
       </StemPicture>
     </div>
     for index, mark in session.cuts.marks key index {
-      <Handle index={index} mark={mark} on.aim={on.aim(value)}/>
+      <Handle index={index} mark={mark} on.aim={on.aim(value)} on.grip={@grip = value}/>
     }
     <span id="wood-ahead" style.left="{@place.percent(@ahead)}%"></span>
   </div>
@@ -65,7 +73,7 @@ view Preview(piece: Piece) {
   </g>
 }
 
-view Handle(index: Int, mark: Int, on.aim: Int?) {
+view Handle(index: Int, mark: Int, on.aim: Int?, on.grip: F64) {
   fn press(event: KeyEvent) {
     step = if event.shift { 6 } else { 1 }
     match event.key {
@@ -91,7 +99,11 @@ view Handle(index: Int, mark: Int, on.aim: Int?) {
       aria-valuemax={session.stem.last_mark()}
       aria-valuenow={mark}
       aria-valuetext="{meters(mark)} from the butt"
-      on.pointerdown={if event.button == 0 { session.begin_drag(index) }}
+      on.pointerdown={
+        if event.button != 0 { return }
+        on.grip(event.x - event.width / 2.0)
+        session.begin_drag(index)
+      }
       on.pointermove={}
       on.pointerup={session.end_drag()}
       on.pointercancel={session.cancel_drag()}
