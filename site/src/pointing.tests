@@ -179,3 +179,13 @@ test "Undo in the middle of a drag drops it, and takes back the last cut" {
   tab.pointer_up()
   expect position(tab, "Cut 1") == "31" and tab.count(css(".handle")) == 1
 }
+
+test "a length that's pressed in the middle of a drag cuts a log of that length" {
+  tab = open_with_two_cuts()
+  tab.hover("Cut 2")
+  tab.pointer_down()
+  point_at(tab, 90)
+  tab.press("1")
+  tab.pointer_up()
+  expect tab.texts(css(".logs td:nth-child(2)"))[..3] == ["3.1 m", "4.3 m", "3.1 m"]
+}
