@@ -189,3 +189,22 @@ test "a length that's pressed in the middle of a drag cuts a log of that length"
   tab.pointer_up()
   expect tab.texts(css(".logs td:nth-child(2)"))[..3] == ["3.1 m", "4.3 m", "3.1 m"]
 }
+
+fn saved_after(pressed: Str, dragged_to: Int?) -> Text? {
+  tab = open_tab("/", browser: "{dragged_to else 0}")
+  for length in ["1", "3"] { tab.press(length) }
+  tab.hover("Cut 2")
+  tab.pointer_down()
+  if dragged_to is some(mark) { point_at(tab, mark) } else { tab.pointer_up() }
+  tab.press(pressed)
+  if dragged_to is not none { tab.pointer_up() }
+  tab.stored(:local, "drill")
+}
+
+// At 9.0 m the dragged piece is waste, and at 6.8 m it's a log.
+test "any key in the middle of a drag does what it would have done without the drag" {
+  set_time_limit(120s)
+  pressed = each("1", "t", "left", "shift+right", "delete", "ctrl+z", "c")
+  expected = saved_after(pressed, none)
+  for mark in [90, 68] { expect saved_after(pressed, mark) == expected }
+}
