@@ -48,18 +48,24 @@ pub fn cut_at(mark: Int) {
   if 0 < mark <= @stem.last_mark() { change_cuts(it => it.add(mark)) }
 }
 
-pub fn cut_next(length: Int) { cut_at(@cuts.end() + length) }
+pub fn cut_next(length: Int) {
+  cancel_drag()
+  cut_at(@cuts.end() + length)
+}
 
 // Wastes one more mark of wood. If the last piece is already waste, that piece grows.
 pub fn trim() {
+  cancel_drag()
   if @division.pieces.last() is some(last) and last.sale is none {
-    move_cut(@cuts.marks.size - 1, last.to + 1)
+    nudge_cut(@cuts.marks.size - 1, 1)
   } else {
     cut_next(1)
   }
 }
 
-pub fn move_cut(index: Int, mark: Int) { change_cuts(it => it.slide(index, mark, @stem)) }
+pub fn nudge_cut(index: Int, marks: Int) {
+  change_cuts(it => it.slide(index, it.marks[index] + marks, @stem))
+}
 
 pub fn remove_cut(index: Int) { change_cuts(it => it.remove(index)) }
 

@@ -77,8 +77,8 @@ view Handle(index: Int, mark: Int, on.aim: Int?, on.grip: F64) {
   fn press(event: KeyEvent) {
     step = if event.shift { 6 } else { 1 }
     match event.key {
-      "ArrowLeft" | "ArrowDown" => session.move_cut(index, mark - step)
-      "ArrowRight" | "ArrowUp" => session.move_cut(index, mark + step)
+      "ArrowLeft" | "ArrowDown" => session.nudge_cut(index, -step)
+      "ArrowRight" | "ArrowUp" => session.nudge_cut(index, step)
       "Delete" | "Backspace" => session.remove_cut(index)
       "Escape" => session.cancel_drag()
       else => return
