@@ -117,3 +117,32 @@ test "the best division is shown at her prices" {
   expect tab.texts(css(".scene h3 span"))[1] == "€54.99"
   expect tab.texts(css(".best .money")) == ["€25.65", "€19.70", "€8.11", "€1.53"]
 }
+
+test "putting her prices back asks first, if she has made others since the reset" {
+  tab = open_tab("/")
+  enter(tab, "Sawlog: 4.3 m", "100")
+  tab.click("Reset prices")
+  enter(tab, "Pulp: 3.1 m", "40")
+  tab.click("Put mine back")
+  expect tab.value("Pulp: 3.1 m") == "40"
+}
+
+test "a length that's put back has its own prices, even if she has added it again" {
+  tab = open_tab("/")
+  enter(tab, "Sawlog: 5.5 m", "100")
+  tab.click("Remove 5.5 m")
+  enter(tab, "New length in meters", "5.5")
+  tab.click("Put back 5.5 m")
+  expect tab.value("Sawlog: 5.5 m") == "100" and tab.value("Veneer: 5.5 m") == ""
+}
+
+test "a length that there's no room to put back is offered again" {
+  tab = open_tab("/")
+  tab.click("Remove 5.5 m")
+  for length in ["2", "2.5", "6", "7", "8"] { enter(tab, "New length in meters", length) }
+  tab.click("Put back 5.5 m")
+  expect tab.is_visible("Put back 5.5 m")
+  tab.click("Remove 8.0 m")
+  tab.click("Put back 5.5 m")
+  expect tab.value("Sawlog: 5.5 m") == "92"
+}
