@@ -1,4 +1,6 @@
+import json
 import test_tabs { BrowserTab, css, open_tab }
+import ./rules/prices { Offer, PriceList, standard }
 import ./steps { enter, tally }
 
 with test_tabs
@@ -145,4 +147,46 @@ test "a length that there's no room to put back is offered again" {
   tab.click("Remove 8.0 m")
   tab.click("Put back 5.5 m")
   expect tab.value("Sawlog: 5.5 m") == "92"
+}
+
+fn saved_list(tab: BrowserTab) -> PriceList {
+  json.try_decode<PriceList>(tab.stored(:local, "prices") else "") else panic("nothing was saved")
+}
+
+// The list may become anything while a notice is up, here or in another tab.
+test "putting a length back restores it or says why not, and touches nothing else" (
+  meanwhile: PriceList,
+) {
+  set_time_limit(120s)
+  tab = open_tab("/")
+  tab.click("Remove 5.5 m")
+  tab.store(:local, "prices", json.encode(meanwhile))
+  tab.click("Put back 5.5 m")
+
+  (now, others) = (saved_list(tab), meanwhile.offers.filter(offer => offer.length != 55))
+  expect now.limits == meanwhile.limits
+  expect now.offers.filter(offer => offer.length != 55) == others
+  expect now.offers.has(Offer { length: 55, prices: [0, 92, 0, 34] }) == (others.size < 9)
+  expect tab.is_visible("Put back 5.5 m") == (others.size == 9)
+}
+
+test "taking back a reset replaces a newer list only after a yes" (meanwhile: PriceList) {
+  set_time_limit(120s)
+  tab = open_tab("/")
+  tab.click("Remove 5.5 m")
+  tab.click("Reset prices")
+  tab.store(:local, "prices", json.encode(meanwhile))
+  tab.click("Put mine back")
+  if meanwhile != standard {
+    expect saved_list(tab) == meanwhile
+    if each(true, false) {
+      tab.click("Keep the new ones")
+      expect saved_list(tab) == meanwhile
+      return
+    }
+
+    tab.click("Put them back")
+  }
+
+  expect saved_list(tab) == standard.without_length(55)
 }
