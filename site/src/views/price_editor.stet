@@ -2,6 +2,7 @@
 import fields
 import icons { Icon }
 import extra/data_table
+import widgets/dialog
 import widgets/toasts
 import ../rules/prices { Grade, Limits, LogLength, Price, PriceList, max_lengths, standard }
 import ../session
@@ -70,9 +71,23 @@ action reset() {
   overlap if running
 
   before = session.change_prices(it => replace(edit it, standard))
-  if await toasts.show_with_button("The prices were reset.", "Put mine back") {
-    session.change_prices(it => it = before)
-  }
+  if not await toasts.show_with_button("The prices were reset.", "Put mine back") { return }
+  is_restored = session.change_prices(it => {
+    if it != standard { return false }
+    it = before
+    true
+  })
+
+  if not is_restored and await may_lose_new_prices() { session.change_prices(it => it = before) }
+}
+
+fn may_lose_new_prices() -> Bool {
+  await dialog.confirm(
+    "Put your earlier prices back?",
+    detail: "What you've changed since the reset will be lost.",
+    accept: "Put them back",
+    decline: "Keep the new ones",
+  )
 }
 
 action remove_length(length: Int) {
@@ -80,8 +95,15 @@ action remove_length(length: Int) {
 
   before = session.change_prices(it => replace(edit it, it.without_length(length)))
   removed = copy (before.offers.first_where(offer => offer.length == length) else return)
-  if await toasts.show_with_button("Length removed.", "Put back {meters(length)}") {
-    session.change_prices(it => it = it.with_offer(removed))
+  var message = "Length removed."
+  while await toasts.show_with_button(message, "Put back {meters(length)}") {
+    is_back = session.change_prices(it => {
+      it = it.without_length(length).with_offer(removed)
+      it.has_length(length)
+    })
+
+    if is_back { return }
+    message = "The list is full. Remove another length first."
   }
 }
 
