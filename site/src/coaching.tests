@@ -97,3 +97,16 @@ test "a drill asks before it throws away cuts that haven't been checked" {
   tab.click("Leave it")
   expect brief(tab) == "Picked to punish Top price first" and tab.count(css(".handle")) == 0
 }
+
+test "a picked stem says so when her new prices have made its habit harmless" {
+  set_time_limit(120s)
+  tab = open_tab("/")
+  tab.click("Drill: Cutting past bends")
+  for grade in ["Veneer", "Sawlog", "Pallet", "Pulp"] {
+    enter(tab, "{grade}: Max. bend, mm", "999")
+  }
+
+  expect brief(tab) == "At your new prices, this stem doesn't punish Cutting past bends"
+  tab.click("Reset prices")
+  expect brief(tab) == "Picked to punish Cutting past bends"
+}
