@@ -1,7 +1,8 @@
+import json
 import test_tabs { BrowserTab, css, open_tab }
 import ./rules/coach { habit_score }
 import ./rules/habits { Habit }
-import ./rules/prices { standard }
+import ./rules/prices { Limits, PriceList, standard }
 import ./steps { cut, enter, verdict }
 
 with test_tabs
@@ -109,4 +110,34 @@ test "a picked stem says so when her new prices have made its habit harmless" {
   expect brief(tab) == "At your new prices, this stem doesn't punish Cutting past bends"
   tab.click("Reset prices")
   expect brief(tab) == "Picked to punish Cutting past bends"
+}
+
+// On these stems, each habit loses money under some of the lists and not under others.
+test "a stem is said to punish a habit just when that habit loses money at her prices" {
+  set_time_limit(120s)
+  habit = each(Habit.all)
+  var lax = copy standard
+  for edit limits in lax.limits {
+    limits = Limits { min_thin_end: 0, max_bend: 999, max_rot: 100 }
+  }
+
+  lists = [standard, lax, standard.without_length(55), PriceList { ..standard, offers: [] }]
+
+  tab = open_tab("/")
+  var answers = Set<Bool>()
+  for number in [9, 12, 70] {
+    tab.store(
+      :local,
+      "drill",
+      `{"cuts":{"marks":[]},` + "\"number\":{number},\"target\":\"{habit.name}\"\}",
+    )
+    for list in lists {
+      tab.store(:local, "prices", json.encode(list))
+      loses = habit_score(habit, list, number).lost() > 0
+      expect (brief(tab) == "Picked to punish {habit.label}") == loses
+      answers.add(loses)
+    }
+  }
+
+  expect answers.size == 2
 }
