@@ -26,7 +26,7 @@ The stems and the standard prices are made up for the drill, and aren't any mill
 - Volume comes from the length and the thin end, with 10 mm of taper a meter, to the nearest liter. Value is rounded down to a cent, and marks to a whole percent.
 - A *trap* is one of your cuts at which following a habit was sure to lose at least 20 cents. A habit shows when, over your last 8 stems, you fell for at least two of its traps, and for more than half of them.
 - Rot is *dumped* by a piece of waste that ends within 0.5 m of where the wood turns sound again, and holds no sound stretch as long as the shortest log.
-- To punish a habit, the page grows 40 stems, and serves the one where an operator with only that fault gets the lowest marks. Where the habit leaves that operator a choice, she makes the cut that costs least. The stem stays if you then change the prices, though it may no longer punish.
+- To punish a habit, the page grows 40 stems, and serves the one where an operator with only that fault gets the lowest marks. Where the habit leaves that operator a choice, she makes the cut that costs least. The stem stays if you then change the prices, and says so if it no longer punishes.
 - Only your first check of a stem is recorded, at the prices of that moment. Changing them afterward changes the review on the screen, but not the record. If a stem that's in your record is drawn again, it's for practice.
 
 ## What's proved

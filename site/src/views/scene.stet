@@ -1,4 +1,5 @@
 // The top of the page, where a stem is first cut and then reviewed.
+import ../rules/coach { habit_score }
 import ../session
 import ./bench { Bench }
 import ./gauge { Gauge }
@@ -22,11 +23,16 @@ pub view Scene() {
 }
 
 view Brief() {
+  live number = session.drill.number
+  live target = session.drill.target
+  live punishes = @target is some(habit) and habit_score(habit, session.price_list, @number).lost() > 0
+
   <p class="brief">
     if session.drill.has_seen_best and not session.drill.is_checked {
       "This go is for practice. Only your first is recorded."
-    } else if session.drill.target is some(habit) {
-      "Picked to punish " <b>{habit.label}</b>
+    } else if @target is some(habit) {
+      if @punishes { "Picked to punish " } else { "At your new prices, this stem doesn't punish " }
+      <b>{habit.label}</b>
     } else {
       "Divide it into the logs that earn the most."
     }
