@@ -18,21 +18,30 @@ pub fn grow(number: StemNumber) -> Stem {
   last = stem.last_mark()
 
   // A tree that has leaned one way grows back the other.
-  side = if rng.chance(0.5) { 1 } else { -1 }
-  if rng.chance(0.8) {
-    add_bend(edit stem, rng.between(12, last / 3), side * rng.between(35, 90))
+  side = if chance(edit rng, 0.5) { 1 } else { -1 }
+  if chance(edit rng, 0.8) {
+    add_bend(edit stem, between(edit rng, 12, last / 3), side * between(edit rng, 35, 90))
   }
 
-  if rng.chance(0.6) {
-    add_bend(edit stem, rng.between(last / 3 + 10, last * 2 / 3), -side * rng.between(35, 80))
+  if chance(edit rng, 0.6) {
+    add_bend(
+      edit stem,
+      between(edit rng, last / 3 + 10, last * 2 / 3),
+      -side * between(edit rng, 35, 80),
+    )
   }
 
-  if rng.chance(0.45) {
-    add_rot(edit stem, 0, rng.between(6, 34), rng.between(15, 75))
+  if chance(edit rng, 0.45) {
+    add_rot(edit stem, 0, between(edit rng, 6, 34), between(edit rng, 15, 75))
   }
 
-  if rng.chance(0.35) {
-    add_rot(edit stem, rng.between(35, last * 2 / 3), rng.between(4, 12), rng.between(15, 65))
+  if chance(edit rng, 0.35) {
+    add_rot(
+      edit stem,
+      between(edit rng, 35, last * 2 / 3),
+      between(edit rng, 4, 12),
+      between(edit rng, 15, 65),
+    )
   }
 
   lay_level(edit stem)
@@ -41,9 +50,9 @@ pub fn grow(number: StemNumber) -> Stem {
 
 // Thicker trees are taller. Each flares at the butt, and tapers fastest inside its crown.
 fn sound_stem(edit rng: Rng) -> Stem {
-  thickness = rng.between(240, 400)
-  last = 85 + thickness / 4 + rng.between(0, 35)
-  even_taper = rng.between(40, 70)
+  thickness = between(edit rng, 240, 400)
+  last = 85 + thickness / 4 + between(edit rng, 0, 35)
+  even_taper = between(edit rng, 40, 70)
   discs = List.filled_by(last + 1, mark => {
     narrowing = even_taper * mark * last * last + (100 - even_taper) * mark.pow(3)
     lost = (thickness - top_diameter) * narrowing / (100 * last.pow(3))
@@ -51,7 +60,7 @@ fn sound_stem(edit rng: Rng) -> Stem {
     Disc { diameter: thickness - lost + flare }
   })
 
-  Stem { discs, tip_cm: rng.between(1, 10) }
+  Stem { discs, tip_cm: between(edit rng, 1, 10) }
 }
 
 // `turn` is how far the stem changes course, in millimeters for each meter.
@@ -79,3 +88,8 @@ fn lay_level(edit stem: Stem) {
   drift = stem.discs[last].offset
   for mark in 0..=last { stem.discs[mark].offset -= drift * mark / last }
 }
+
+// `random` promises the same `below` and `float` in every release, but not `between` or `chance`.
+fn between(edit rng: Rng, low: Int, high: Int) -> Int { low + rng.below(high - low + 1) }
+
+fn chance(edit rng: Rng, probability: F64) -> Bool { rng.float() < probability }

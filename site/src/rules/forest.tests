@@ -20,9 +20,8 @@ test "stems come with and without bends and rot" {
   expect 80 < stems.count(stem => stem.discs.any(disc => disc.offset != 0)) < 100
 }
 
-// A saved drill holds only its stem's number. So if this checksum changes, as it might with a new
-// version of `random`, saved cuts would be laid on a different stem, or be set aside with the
-// record.
+// A saved drill holds only its stem's number. So if this checksum changes, saved cuts would be laid
+// on a different stem, or be set aside with the record.
 test "every number grows a stem, and the same one that it always has" {
   set_time_limit(120s)
   var checksum: u64 = 0
