@@ -51,6 +51,19 @@ test "saved cuts that are out of order or off the stem are set aside" {
   expect tally(tab) == ["19.26 m", "0.00 m", "19.26 m", "€0.00"]
 }
 
+test "she's told when what she saved can't be read, and its text is kept" {
+  tab = open_tab("/")
+  expect tab.count(css(".unreadable")) == 0
+  (key, name, control) =
+    each(("drill", "cuts and record", "Cut 3.1 m"), ("prices", "prices", "Remove 3.1 m"))
+  text = each("\{", "[]", `{"number":70,"cuts":{"marks":[300]}}`)
+  tab.store(:local, key, text)
+  tab.reload()
+  expect tab.texts(css(".unreadable b")) == ["Your saved {name} couldn't be read."]
+  tab.click(control)
+  expect tab.count(css(".unreadable")) == 0 and tab.stored(:local, "{key}.unread") == text
+}
+
 test "when nothing can be saved, she's told, and can still finish the stem" {
   tab = open_tab("/")
   tab.click("Cut 3.1 m")
