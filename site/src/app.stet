@@ -44,6 +44,12 @@ view Page() {
       <p>"A drill for harvester operators"</p>
       <commands.KeysButton/>
     </header>
+    if session.is_drill_unreadable {
+      <Unreadable what="cuts and record">"This is a new drill."</Unreadable>
+    }
+    if session.are_prices_unreadable {
+      <Unreadable what="prices">"These are the standard ones."</Unreadable>
+    }
     <div class="desk">
       <div><Scene/><Lessons/><LogList/><Record/></div>
       <div><PriceEditor/><HabitList/></div>
@@ -51,4 +57,10 @@ view Page() {
     <dialog.ConfirmDialog/>
     <toasts.ToastList/>
   </main>
+}
+
+view Unreadable(what: Str, children: view()) {
+  <p class="unreadable" role="alert">
+    <b class="danger">"Your saved {what} couldn't be read."</b>" " children()
+  </p>
 }

@@ -29,6 +29,8 @@ live saved_prices = storage.slot("prices", standard)
 
 pub live drill = @saved_drill.value
 pub live price_list = @saved_prices.value
+pub live is_drill_unreadable = @saved_drill.is_unreadable
+pub live are_prices_unreadable = @saved_prices.is_unreadable
 live number = @drill.number
 pub live stem = grow(@number)
 pub live cuts = @drag?.cuts else @drill.cuts
