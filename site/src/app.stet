@@ -27,11 +27,11 @@ claim before Drill.begin(_, number, target) {
 
 // Cuts that she hasn't checked are given up for a new stem only when she has agreed to that.
 claim before Drill.begin(_, _, _) {
-  Drill.has_unchecked_cuts returned false or dialog.confirm returned true
+  Drill.has_unchecked_cuts returned false or dialog.confirm(title: "Leave this stem?") returned true
 }
 
 // Her record is erased only when she has agreed to that.
-claim before session.start_over() { dialog.confirm returned true }
+claim before session.start_over() { dialog.confirm(title: "Start over?") returned true }
 claim never uses Drill.new except [session.start_over, session.saved_drill]
 
 // Nothing else writes to the browser's storage, so the drill changes only by its own methods.

@@ -109,7 +109,12 @@ pub action serve(target: Habit?) {
 
   if @drill.has_unchecked_cuts() {
     detail = "Your cuts on it haven't been checked, and will be lost."
-    if not await dialog.confirm("Leave this stem?", detail: detail, accept: "Leave it", decline: "Keep cutting") {
+    if not await dialog.confirm(
+      "Leave this stem?",
+      detail: detail,
+      accept: "Leave it",
+      decline: "Keep cutting",
+    ) {
       return
     }
   }

@@ -25,7 +25,8 @@ pub view Scene() {
 view Brief() {
   live number = session.drill.number
   live target = session.drill.target
-  live punishes = @target is some(habit) and habit_score(habit, session.price_list, @number).lost() > 0
+  live punishes =
+    @target is some(habit) and habit_score(habit, session.price_list, @number).lost() > 0
 
   <p class="brief">
     if session.drill.has_seen_best and not session.drill.is_checked {
