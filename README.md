@@ -9,13 +9,22 @@ It's written in Stet, and has no server. Stet's pages are experimental, and this
     stet prove          # proves the claims
     stet release        # writes the site to site/dist
 
+## Questions for the owner
+
+The spec leaves these open.
+
+1. **Should waste that's cut in several pieces count as one?** Traps are counted at each cut. On stem 12, dumping the rot at 2.7 m is "Fell for 1 of 1", but with one more cut at 1.0 m it's 1 of 2, for the same logs. Likewise an offcut that runs more than 0.5 m past the rot counts as avoiding the trap. Either can hide a habit. Joining waste first would stop a rotten 5.5 m log from counting as "Leaving rot in".
+2. **How much is "expensive"?** A trap is a fixed 20 cents, and a picked stem need only cost its habit a cent. At the standard prices a picked stem costs it about 20 to 75 marks. With prices that hardly differ it may be 4, and at €1 a cubic meter there may be no traps at all. Both limits could be shares of the stem's value.
+3. **Should "Start over" begin on a new stem?** It goes back to no. 70, whose answer she has seen, and records that as a first go.
+4. **Is the browser's storage enough?** It can be cleared, a browser that's killed can lose a minute of saves, and of two saves within a few milliseconds in two tabs, one may be lost. A price list that's been reset can be put back for only ten seconds. Saving to a file would guard against most of that.
+
 ## Using it
 
 1. **Cut.** Click the stem, or press a length to cut the next log. Drag a handle to move a cut. Pointing at the stem measures a log before you cut it.
 2. **Check.** Your division is shown above the best one, with the money that was lost at each cut.
-3. **Go on.** Once a habit shows, two stems in three are picked to punish it. "Drill" gives you such a stem for any habit.
+3. **Go on.** Once a habit shows, two stems in three are picked to punish it. "Drill" gives you such a stem for any habit, and asks first if you have cuts that haven't been checked.
 
-You can change the price list's limits, prices and lengths at any time. The list, your cuts and your last 100 stems are kept in the browser.
+You can change the price list's limits, prices and lengths at any time. The list, your cuts and your last 100 stems are kept in the browser. If another tab has changed the drill without this one hearing of it, your next step is dropped, and you're shown the newer drill.
 
 ## How it reckons
 
@@ -41,7 +50,7 @@ These hold for every stem, price list and set of cuts. Dividing a stem, finding 
 | A log that breaks a grade's limit on thin end, bend or rot is never sold as that grade. It gets the highest price among the grades whose limits it keeps. | grading.stet, division.stet |
 | Volume follows the formula above, to the nearest liter, with 355/113 for pi. | grading.stet |
 | The losses at each cut and in the top are never negative, and add up to the money lost. | best.stet |
-| Changing a price or a grade's limits, or adding or removing a length, changes nothing else on the list. | prices.stet |
+| Changing a price or a grade's limits, or adding or removing a length, changes nothing else on the list. A length is always added if there's room. | prices.stet |
 
 | Coaching | File |
 |-|-|
@@ -57,24 +66,29 @@ These hold for every stem, price list and set of cuts. Dividing a stem, finding 
 | A first check adds just one attempt, with the marks and habits of your cuts on that stem at your own prices. It drops none, except the oldest of 100. | drill.stet, app.stet |
 | Checking again leaves the record as it was, however you've tried again and moved your cuts in between. No stem gets into the record twice. | drill.stet |
 | Nothing else changes the record, apart from "Start over", which happens only after a yes. | drill.stet, app.stet |
+| A new stem replaces cuts that haven't been checked only after a yes. | app.stet |
 
 ### Where the proofs stop
 
 - The coaching rules take as given which cuts count as following a habit. That's only tested, apart from the cuts lying on the stem.
 - No claim says what the page draws. The record and the review get their marks from the same proved function, but that the review passes it the same stem, cuts and prices is only tested.
 - That "Next stem" asks for the right target and then serves the stem that was found, and that the 40 stems are drawn at random, is only tested.
-- The claims in app.stet cover every handler, and rest on Stet's experimental model of a page. They don't cover the browser's storage: it can be cleared or edited by hand, and if two tabs save within a few milliseconds, one change may be lost.
+- The claims in app.stet cover every handler, and rest on Stet's experimental model of a page. They don't cover what the browser does with its storage (question 4).
+- Only three functions in session.stet may write to that storage. That `take_step` does nothing to the drill but call its methods, and that the drill it changes is the one on the screen and the one that she was asked about, is only tested.
+- That cuts count as unchecked just when there are some and she's still cutting is only tested.
+- The claims on the price list are about its own functions. That each field and button calls the right one is only tested.
 
 ## What's only tested
 
 - The growing of stems. All 999,999 are grown, and a checksum shows that none has changed, since a saved drill holds only its stem's number.
-- Which cuts count as following a habit. They're compared with a plain description of each habit, on generated stems and prices. A simulated operator with each of the six habits is found to have that one. None of this has been tried on real trainees.
+- Which cuts count as following a habit. They're compared with a plain description of each habit, on generated stems and prices. A simulated operator with each of the six habits is found to have that one, on one run of 8 stems. A trainee who never sells rot is found out on at least three runs in four. None of this has been tried on real trainees.
+- That a tab which has missed another's saves spoils none of them, that taking back a reset asks before it replaces newer prices, that putting a length back replaces only that length's row, and that a picked stem says when it no longer punishes.
 - Which of two grades that pay the same a log gets, the prices that a new length starts with, and the record's totals.
 - All that the page draws, and how it answers the pointer, touch and the keyboard. The tests read its figures back, at the standard prices and at edited ones, and compare them with ones that were worked out separately.
 
 ## What's checked as it runs
 
-Saved cuts have to lie on their stem, and a price list has to have at most nine lengths, in order and each once. Both are checked whenever they're loaded or changed, and cuts are checked for their order when they're loaded. Saved text that fails is set aside, and the page starts with a new drill or the standard prices.
+Saved cuts have to lie on their stem, and a price list has to have at most nine lengths, in order and each once. Both are checked whenever they're loaded or changed, and cuts are checked for their order when they're loaded. Saved text that fails is set aside, and the page says so and starts with a new drill or the standard prices.
 
 ## The code
 

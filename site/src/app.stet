@@ -34,7 +34,7 @@ claim before Drill.begin(_, _, _) {
 claim before session.start_over() { dialog.confirm(title: "Start over?") returned true }
 claim never uses Drill.new except [session.start_over, session.saved_drill]
 
-// Nothing else writes to the browser's storage, so the drill changes only by its own methods.
+// Nothing else writes to the browser's storage, so no handler can go around the drill's methods.
 claim never uses Storage.set except [session.take_step, session.change_prices, session.start_over]
 
 view Page() {
