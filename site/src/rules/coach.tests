@@ -22,18 +22,27 @@ test "an operator with one habit is found to have that one, until she has broken
 }
 
 // This trainee isn't driven by the code's idea of a habit. She makes the best cuts for a mill
-// that's stricter than the real one, and takes no rot at all.
-fn attempt_selling_no_rot(number: StemNumber) -> Attempt {
+// that's stricter than the real one, and takes no rot at all. She may take her waste off in slices
+// of half a meter.
+fn attempt_selling_no_rot(number: StemNumber, is_slicing: Bool) -> Attempt {
   var strict = copy standard
   for edit limits in strict.limits { limits.max_rot = 0 }
-  (solution, cuts) = (solve(grow(number), standard), solve(grow(number), strict).best_cuts())
+  solution = solve(grow(number), standard)
+  var cuts = solve(solution.stem, strict).best_cuts()
+  for piece in divide(solution.stem, strict, cuts).pieces {
+    if is_slicing and piece.sale is none {
+      for mark in piece.from + 5..piece.to by 5 { cuts.add(mark) }
+    }
+  }
+
   Attempt { number, target: none, score: score(solution, cuts), findings: findings(solution, cuts) }
 }
 
 // Some runs of 8 stems have too little rot to show it twice.
 test "a trainee who never sells rot is found to dump it, in most runs of 8 stems" {
   set_time_limit(120s)
-  attempts = numbers(1, 320).map(number => attempt_selling_no_rot(number))
+  is_slicing = each(false, true)
+  attempts = numbers(1, 320).map(number => attempt_selling_no_rot(number, is_slicing))
   found = List.filled_by(40, run => costliest_habit(attempts[8 * run..8 * run + 8]))
   expect found.count(habit => habit == Habit.dumps_rot) >= 30
 }

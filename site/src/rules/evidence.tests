@@ -1,6 +1,8 @@
 import ./best { solve }
-import ./forest { grow }
-import ./prices { standard }
+import ./forest { StemNumber, grow }
+import ./marking { score }
+import ./plain_habits { follows, waste_dumps_rot }
+import ./prices { Offer, standard }
 
 test "a habit isn't held against a cut where it was right" {
   // These cuts cost 27.87, nothing and 2.33 euros.
@@ -35,3 +37,99 @@ test "rot that's cut out of the middle of a stem counts as dumped" {
 expect not Evidence { chances: 1, followed: 1 }.shows_habit()
 expect not Evidence { chances: 4, followed: 2 }.shows_habit()
 expect Evidence { chances: 3, followed: 2 }.shows_habit()
+
+type Length = Int where 1 <= it <= 60
+type Stroke = listed(u8) | measured(Length)
+
+// Cuts with a mix of listed lengths and others, for as far as the stem goes.
+fn cuts_of(strokes: [Stroke], solution: Solution) -> Cuts {
+  offers = solution.list.offers
+  var cuts = Cuts()
+  for stroke in strokes {
+    length: Int = match stroke {
+      :listed(choice) => offers[choice % offers.size].length
+      :measured(marks) => marks
+    }
+
+    if cuts.end() + length <= solution.stem.last_mark() { cuts.add(cuts.end() + length) }
+  }
+
+  cuts
+}
+
+test "slicing offcuts into shorter offcuts changes neither the score nor any evidence" (
+  number: StemNumber,
+  added: Offer,
+  strokes: [Stroke; 6],
+  slice: Length,
+) {
+  list = standard.with_offer(added)
+  solution = solve(grow(number), list)
+  whole = cuts_of(strokes, solution)
+  var sliced = copy whole
+  for index, to in whole.marks {
+    for from in whole.start_of(index)..to - slice by slice {
+      if [to - from, slice, to - from - slice].any(it => list.has_length(it)) { break }
+      sliced.add(from + slice)
+    }
+  }
+
+  expect score(solution, sliced) == score(solution, whole)
+  for habit in Habit.all {
+    expect examine(solution, sliced, habit) == examine(solution, whole, habit)
+  }
+}
+
+// Goes through her pieces one by one, and looks ahead from each offcut that begins a run of them.
+fn plain_evidence(solution: Solution, cuts: Cuts, habit: Habit) -> Evidence {
+  (stem, list) = (solution.stem, solution.list)
+  pieces = divide(stem, list, cuts).pieces
+  is_offcut = pieces.map(piece => list.offers.all(it => it.length != piece.to - piece.from))
+  var chances = 0, followed = 0, cents = 0
+  for first, piece in pieces {
+    if first > 0 and is_offcut[first - 1] and is_offcut[first] { continue }
+    var last = first
+    while last + 1 < pieces.size and is_offcut[last] and is_offcut[last + 1] { last += 1 }
+
+    least = least_cost_of_following(solution, habit, piece.from) else continue
+    if least < 20 { continue }
+    chances += 1
+    fell = if last == first {
+      follows(habit, stem, list, piece.from, piece.to)
+    } else {
+      habit == :dumps_rot and waste_dumps_rot(stem, list, piece.from, pieces[last].to)
+    }
+
+    if fell {
+      followed += 1
+      cents += pieces[first..=last].sum(it => solution.cost(it.from, it.to))
+    }
+  }
+
+  Evidence { chances, followed, cents }
+}
+
+fn least_cost_of_following(solution: Solution, habit: Habit, from: Mark) -> Int? {
+  (stem, list) = (solution.stem, solution.list)
+  var costs = List<Int>(), in_thin_slices = 0
+  for to in from + 1..=stem.last_mark() {
+    in_thin_slices += solution.cost(to - 1, to)
+    if follows(habit, stem, list, from, to) { costs.push(solution.cost(from, to)) }
+    if habit == :dumps_rot and waste_dumps_rot(stem, list, from, to) { costs.push(in_thin_slices) }
+  }
+
+  costs.min()
+}
+
+test "the evidence is what a plain reading of her pieces gives" (
+  number: StemNumber,
+  added: Offer,
+  strokes: [Stroke; 5],
+) {
+  set_time_limit(120s)
+  solution = solve(grow(number), standard.with_offer(added))
+  cuts = cuts_of(strokes, solution)
+  for habit in Habit.all {
+    expect examine(solution, cuts, habit) == plain_evidence(solution, cuts, habit)
+  }
+}

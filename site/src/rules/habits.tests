@@ -1,8 +1,8 @@
 import ./best { solve }
 import ./forest { StemNumber, grow }
+import ./plain_habits { follows }
 import ./prices { Offer, Price, standard }
 import ./samples { cone, with_kink, with_rot }
-import ./stem { Disc }
 
 fn first_cuts(habit: Habit, stem: Stem) -> List<Mark> { habit.next_cuts(stem, standard, 0) }
 
@@ -59,44 +59,6 @@ test "the cheapest of a habit's cuts needn't be the shortest" {
   solution = solve(with_rot(cone(250, 86), 0, 48, 30), standard)
   expect Habit.keeps_rot.next_cuts(solution.stem, standard, 0) == [31, 37, 43, 49, 55]
   expect Habit.keeps_rot.cuts(solution).marks == [49, 86]
-}
-
-// Says of a single cut whether it follows a habit. To see what a defect costs, it sells the same
-// log from a stem that hasn't got it.
-fn follows(habit: Habit, stem: Stem, list: PriceList, from: Mark, to: Mark) -> Bool {
-  price = price_between(stem, list, from, to)
-  var shorter = List<Int>(), longer = List<Int>()
-  for other in from + 1..=stem.last_mark() {
-    paid = price_between(stem, list, from, other)
-    if paid > 0 and other < to { shorter.push(paid) }
-    if paid > 0 and other > to { longer.push(paid) }
-  }
-
-  match habit {
-    :longest => price > 0 and longer.is_empty() and not shorter.is_empty()
-    :shortest => price > 0 and shorter.is_empty() and not longer.is_empty()
-    :top_price =>
-      (shorter + longer).all(it => it <= price) and (shorter + longer).any(it => it < price)
-    :past_bends => {
-      straight = Stem { ..stem, discs: stem.discs.map(disc => Disc { ..disc, offset: 0 }) }
-      price_between(straight, list, from, to) > price
-    }
-    :keeps_rot => price_between(with_rot(stem, from, to, 0), list, from, to) > price
-    :dumps_rot => {
-      discs = stem.discs[from..=to]
-      last_rotten = discs.find_last_where(disc => disc.rot > 0) else return false
-      shortest = list.offers[0].length
-      holds_a_sound_log = any start in 0..max(0, discs.size - shortest) {
-        discs[start..=start + shortest].all(disc => disc.rot == 0)
-      }
-
-      price == 0 and 1 <= to - from - last_rotten <= 6 and not holds_a_sound_log
-    }
-  }
-}
-
-fn price_between(stem: Stem, list: PriceList, from: Mark, to: Mark) -> Int {
-  sell(stem, list, from, to)?.price else 0
 }
 
 type Start = Int where 0 <= it <= 139
