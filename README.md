@@ -13,10 +13,9 @@ It's written in Stet, and has no server. Stet's pages are experimental, and this
 
 The spec leaves these open.
 
-1. **Should waste that's cut in several pieces count as one?** Traps are counted at each cut. On stem 12, dumping the rot at 2.7 m is "Fell for 1 of 1", but with one more cut at 1.0 m it's 1 of 2, for the same logs. Likewise an offcut that runs more than 0.5 m past the rot counts as avoiding the trap. Either can hide a habit. Joining waste first would stop a rotten 5.5 m log from counting as "Leaving rot in".
-2. **How much is "expensive"?** A trap is a fixed 20 cents, and a picked stem need only cost its habit a cent. At the standard prices a picked stem costs it about 20 to 75 marks. With prices that hardly differ it may be 4, and at €1 a cubic meter there may be no traps at all. Both limits could be shares of the stem's value.
-3. **Should "Start over" begin on a new stem?** It goes back to no. 70, whose answer she has seen, and records that as a first go.
-4. **Is the browser's storage enough?** It can be cleared, a browser that's killed can lose a minute of saves, and of two saves within a few milliseconds in two tabs, one may be lost. A price list that's been reset can be put back for only ten seconds. Saving to a file would guard against most of that.
+1. **How much is "expensive"?** A trap is a fixed 20 cents, and a picked stem need only cost its habit a cent. At the standard prices a picked stem costs it about 20 to 75 marks. With prices that hardly differ it may be 4, and at €1 a cubic meter there may be no traps at all. Both limits could be shares of the stem's value.
+2. **Should "Start over" begin on a new stem?** It goes back to no. 70, whose answer she has seen, and records that as a first go.
+3. **Is the browser's storage enough?** It can be cleared, a browser that's killed can lose a minute of saves, and of two saves within a few milliseconds in two tabs, one may be lost. A price list that's been reset can be put back for only ten seconds. Saving to a file would guard against most of that.
 
 ## Using it
 
@@ -34,7 +33,10 @@ The stems and the standard prices are made up for the drill, and aren't any mill
 - A log sells as the best-paying grade that's bought in its exact length and whose limits it keeps. Its bend is the furthest that its center strays from the line between its ends. Its rot is the worst at any of its marks, as a share of the diameter.
 - Volume comes from the length and the thin end, with 10 mm of taper a meter, to the nearest liter. Value is rounded down to a cent, and marks to a whole percent.
 - A *trap* is one of your cuts at which following a habit was sure to lose at least 20 cents. A habit shows when, over your last 8 stems, you fell for at least two of its traps, and for more than half of them.
-- Rot is *dumped* by a piece of waste that ends within 0.5 m of where the wood turns sound again, and holds no sound stretch as long as the shortest log.
+- An *offcut* is a piece whose length isn't on the price list. For habits, offcuts that lie end to end count as one. Its traps are counted once, where it begins, and its loss is the sum of its pieces' losses. The picture and the table show each piece with its own loss. The top is no offcut, and isn't judged.
+- A joined offcut stays waste, even if its whole length is on the list and would have sold. It can follow no habit but "Dumping all rot".
+- Waste of a listed length is a *spoiled log*. It's never joined to anything, so a rotten 5.5 m log counts as "Leaving rot in".
+- Waste *dumps* rot if it holds some, ends in sound wood, and has no sound stretch as long as the shortest log. Dumping is a trap only if it was sure to lose 20 cents, whether in one piece or in slices.
 - To punish a habit, the page grows 40 stems, and serves the one where an operator with only that fault gets the lowest marks. Where the habit leaves that operator a choice, she makes the cut that costs least. The stem stays if you then change the prices, and says so if it no longer punishes.
 - Only your first check of a stem is recorded, at the prices of that moment. Changing them afterward changes the review on the screen, but not the record. If a stem that's in your record is drawn again, it's for practice.
 
@@ -55,7 +57,9 @@ These hold for every stem, price list and set of cuts. Dividing a stem, finding 
 | Coaching | File |
 |-|-|
 | On any one stem, a habit is never blamed for more than was lost, nor found in a division with the best value. | evidence.stet |
-| The traps that are counted are just those that were sure to lose 20 cents or more, and a habit is blamed for just the ones that you fell for. | evidence.stet |
+| Offcuts that meet are always joined, and a piece of a listed length never is. Joining leaves the total loss as it was. | spans.stet |
+| An offcut, joined or not, follows no habit but "Dumping all rot". | habits.stet |
+| Traps are counted once at the start of each log or joined offcut. They're just those that were sure to lose 20 cents or more, and a habit is blamed for just the ones that you fell for. | evidence.stet |
 | A habit shows just when the last 8 stems meet the rule above. The costliest habit is one that shows, and none that shows has cost more. | evidence.stet, coach.stet |
 | The next stem's target is the costliest habit, unless the last two in the record were both picked. | coach.stet |
 | The operator with one habit makes the cheapest cut that follows it, and a perfect cut where it doesn't apply. She stops only when nothing more would sell. | habits.stet |
@@ -70,10 +74,10 @@ These hold for every stem, price list and set of cuts. Dividing a stem, finding 
 
 ### Where the proofs stop
 
-- The coaching rules take as given which cuts count as following a habit. That's only tested, apart from the cuts lying on the stem.
+- The coaching rules take as given which cuts count as following a habit. That's only tested, apart from the cuts lying on the stem, and the rule above on offcuts.
 - No claim says what the page draws. The record and the review get their marks from the same proved function, but that the review passes it the same stem, cuts and prices is only tested.
 - That "Next stem" asks for the right target and then serves the stem that was found, and that the 40 stems are drawn at random, is only tested.
-- The claims in app.stet cover every handler, and rest on Stet's experimental model of a page. They don't cover what the browser does with its storage (question 4).
+- The claims in app.stet cover every handler, and rest on Stet's experimental model of a page. They don't cover what the browser does with its storage (question 3).
 - Only three functions in session.stet may write to that storage. That `take_step` does nothing to the drill but call its methods, and that the drill it changes is the one on the screen and the one that she was asked about, is only tested.
 - That cuts count as unchecked just when there are some and she's still cutting is only tested.
 - The claims on the price list are about its own functions. That each field and button calls the right one is only tested.
@@ -81,7 +85,7 @@ These hold for every stem, price list and set of cuts. Dividing a stem, finding 
 ## What's only tested
 
 - The growing of stems. All 999,999 are grown, and a checksum shows that none has changed, since a saved drill holds only its stem's number.
-- Which cuts count as following a habit. They're compared with a plain description of each habit, on generated stems and prices. A simulated operator with each of the six habits is found to have that one, on one run of 8 stems. A trainee who never sells rot is found out on at least three runs in four. None of this has been tried on real trainees.
+- Which cuts count as following a habit. They're compared with a plain description of each habit, on generated stems and prices, and so is all that's found in a generated division. A simulated operator with each of the six habits is found to have that one, on one run of 8 stems. A trainee who never sells rot is found out on at least three runs in four, whether she takes it off whole or in half-meter slices. None of this has been tried on real trainees.
 - That a tab which has missed another's saves spoils none of them, that taking back a reset asks before it replaces newer prices, that putting a length back replaces only that length's row, and that a picked stem says when it no longer punishes.
 - Which of two grades that pay the same a log gets, the prices that a new length starts with, and the record's totals.
 - All that the page draws, and how it answers the pointer, touch and the keyboard. The tests read its figures back, at the standard prices and at edited ones, and compare them with ones that were worked out separately.

@@ -56,6 +56,14 @@ pub fn Solution.cost(self, from: Mark, to: Mark) -> Int {
   @most[from] - worth(@stem, @list, from, to) - @most[to]
 }
 
+// The same, if nothing between the two marks is sold.
+pub fn Solution.cost_of_wasting(self, from: Mark, to: Mark) -> Int {
+  require from < to <= @stem.last_mark()
+  claim result >= @cost(from, to)
+
+  @most[from] - @most[to]
+}
+
 // Returns none if nothing above `from` would sell. Of several perfect cuts it takes the furthest,
 // so that waste comes off in one piece.
 pub fn Solution.best_next(self, from: Mark) -> Mark? {

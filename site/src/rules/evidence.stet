@@ -4,6 +4,7 @@ import ./best { Solution }
 import ./cuts { Cuts }
 import ./division { divide }
 import ./habits { Habit }
+import ./spans { Span, join_offcuts }
 import ./stem { Mark }
 
 // Nobody could judge a smaller loss than this many cents by eye.
@@ -29,29 +30,27 @@ pub fn Evidence.shows_habit(self) -> Bool {
   @followed >= 2 and @followed > @chances / 2
 }
 
-// Whether a habit allows some cut from a mark, and each one that it allows loses at least 20 cents.
-// The 20 is README.md's, and not the code's.
+// Whether a habit can be followed from a mark, and each way of following it loses at least 20
+// cents. The 20 is README.md's, and not the code's.
 spec fn is_trap(solution: Solution, habit: Habit, from: Mark) -> Bool {
   require from <= solution.stem.last_mark()
 
-  habitual = habit.next_cuts(solution.stem, solution.list, from)
-  habitual.size > 0 and (every to in habitual { solution.cost(from, to) >= 20 })
+  habitual = habit.next_spans(solution.stem, solution.list, from)
+  habitual.size > 0 and (every span in habitual { span.cost(solution) >= 20 })
 }
 
-// Whether her cut number `index` followed the habit into a trap.
-spec fn falls_for(solution: Solution, cuts: Cuts, habit: Habit, index: Int) -> Bool {
-  require cuts.fits(solution.stem) and 0 <= index < cuts.marks.size
+// Whether a span of hers followed the habit into a trap.
+spec fn falls_for(solution: Solution, habit: Habit, span: Span) -> Bool {
+  require span.to <= solution.stem.last_mark()
 
-  from = cuts.start_of(index)
-  is_trap(solution, habit, from)
-    and habit.next_cuts(solution.stem, solution.list, from).has(cuts.marks[index])
+  is_trap(solution, habit, span.from)
+    and habit.next_spans(solution.stem, solution.list, span.from).has(span)
 }
 
-spec fn blame(solution: Solution, cuts: Cuts, habit: Habit, index: Int) -> Int {
-  require cuts.fits(solution.stem) and 0 <= index < cuts.marks.size
+spec fn blame(solution: Solution, habit: Habit, span: Span) -> Int {
+  require span.to <= solution.stem.last_mark()
 
-  cost = solution.cost(cuts.start_of(index), cuts.marks[index])
-  if falls_for(solution, cuts, habit, index) { cost } else { 0 }
+  if falls_for(solution, habit, span) { span.cost(solution) } else { 0 }
 }
 
 pub fn examine(solution: Solution, cuts: Cuts, habit: Habit) -> Evidence {
@@ -62,29 +61,28 @@ pub fn examine(solution: Solution, cuts: Cuts, habit: Habit) -> Evidence {
   claim result.cents <= solution.best_cents() - earned
   claim if earned == solution.best_cents() { result.followed == 0 }
 
-  // Every trap at one of her cuts is counted, and nothing else is.
-  spec indexes = range_list(0, cuts.marks.size)
-  claim result.chances == indexes.count(at => is_trap(solution, habit, cuts.start_of(at)))
-  claim result.followed == indexes.count(at => falls_for(solution, cuts, habit, at))
-  claim result.cents == indexes.sum(at => blame(solution, cuts, habit, at))
+  // Every trap at the start of one of her spans is counted, and nothing else is.
+  spec hers = join_offcuts(solution, cuts)
+  claim result.chances == hers.count(span => is_trap(solution, habit, span.from))
+  claim result.followed == hers.count(span => falls_for(solution, habit, span))
+  claim result.cents == hers.sum(span => blame(solution, habit, span))
 
-  costs = solution.costs(cuts)
   var chances = 0, followed = 0, cents = 0
-  for index, cost in costs {
-    invariant 0 <= followed <= chances and followed <= cents <= costs[..index].sum()
-    invariant followed == range_list(0, index).count(at => falls_for(solution, cuts, habit, at))
-    invariant cents == range_list(0, index).sum(at => blame(solution, cuts, habit, at))
+  for index, span in join_offcuts(solution, cuts) {
+    invariant 0 <= followed <= chances
+      and followed <= cents <= hers[..index].sum(it => it.cost(solution))
+    invariant followed == hers[..index].count(it => falls_for(solution, habit, it))
+    invariant cents == hers[..index].sum(it => blame(solution, habit, it))
 
-    from = cuts.start_of(index)
-    habitual = habit.next_cuts(solution.stem, solution.list, from)
-    if habitual.is_empty() or habitual.any(to => solution.cost(from, to) < least_telling_cost) {
+    habitual = habit.next_spans(solution.stem, solution.list, span.from)
+    if habitual.is_empty() or habitual.any(it => it.cost(solution) < least_telling_cost) {
       continue
     }
 
     chances += 1
-    if habitual.has(cuts.marks[index]) {
+    if habitual.has(span) {
       followed += 1
-      cents += cost
+      cents += span.cost(solution)
     }
   }
 

@@ -2,7 +2,8 @@ import ./best { solve }
 import ./forest { StemNumber, grow }
 import ./marking { score }
 import ./plain_habits { follows, waste_dumps_rot }
-import ./prices { Offer, standard }
+import ./prices { Limits, Offer, PriceList, standard }
+import ./samples { cone, with_rot }
 
 test "a habit isn't held against a cut where it was right" {
   // These cuts cost 27.87, nothing and 2.33 euros.
@@ -32,6 +33,23 @@ test "rot that's cut out of the middle of a stem counts as dumped" {
   solution = solve(grow(39), standard)
   expect examine(solution, Cuts.at([5, 36, 91, 106, 143]), :dumps_rot)
     == Evidence { chances: 1, followed: 1, cents: 112 }
+}
+
+test "it's no trap if slicing the rot off costs nothing, though any single cut would" {
+  // The rotten 2 m are so thin that they sell for no cents, and the sound 2 m earn all there is.
+  var stem = with_rot(cone(300, 40), 0, 19, 10)
+  stem.discs[0].diameter = 50
+  sound = Limits { min_thin_end: 0, max_bend: 0, max_rot: 0 }
+  list = PriceList {
+    limits: [sound, sound, sound, Limits { ..sound, max_rot: 50 }],
+    offers: [Offer { length: 20, prices: [90, 0, 0, 1] }],
+  }
+
+  (solution, sliced) = (solve(stem, list), Cuts.at([10, 20, 40]))
+  expect Habit.dumps_rot.next_cuts(stem, list, 0).all(to => solution.cost(0, to) >= 20)
+  expect score(solution, sliced).marks() == 100
+  expect examine(solution, sliced, :dumps_rot) == Evidence {}
+  expect examine(solution, Cuts.at([21]), :dumps_rot) == Evidence {}
 }
 
 expect not Evidence { chances: 1, followed: 1 }.shows_habit()

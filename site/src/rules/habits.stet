@@ -5,6 +5,7 @@ import ./cuts { Cuts }
 import ./division { Piece, piece_between }
 import ./grading { best_grade, sell }
 import ./prices { PriceList }
+import ./spans { Span, one_piece }
 import ./stem { Mark, Quality, Stem }
 
 pub table Habit | label: Str {
@@ -18,14 +19,12 @@ pub table Habit | label: Str {
 
 pub Habit is Json
 
-// An offcut that ends this many marks past the rot still counts as being aimed at it.
-const rot_margin = 5
-
 // The next cuts from `from` that would follow the habit. There are none where it has nothing to
 // say.
 pub fn Habit.next_cuts(self, stem: Stem, list: PriceList, from: Mark) -> List<Mark> {
   require from <= stem.last_mark()
   claim every to in result { from < to <= stem.last_mark() }
+  claim every to in result { self == :dumps_rot or list.has_length(to - from) }
 
   lengths =
     list.offers.map(offer => offer.length).filter(length => from + length <= stem.last_mark())
@@ -41,8 +40,20 @@ pub fn Habit.next_cuts(self, stem: Stem, list: PriceList, from: Mark) -> List<Ma
       ends(pieces.filter(it => would_pay_more(it, list, Quality { ..it.quality, bend: 0 })))
     :keeps_rot =>
       ends(pieces.filter(it => would_pay_more(it, list, Quality { ..it.quality, rot: 0 })))
-    :dumps_rot => offcuts_past_rot(stem, list, from)
+    :dumps_rot => ends_past_rot(stem, list, from).filter(to => sell(stem, list, from, to) is none)
   }
+}
+
+// Every way to follow the habit from `from`. Rot can also be dumped in slices, even as far as a
+// mark where a single cut would have made a log that sells.
+pub fn Habit.next_spans(self, stem: Stem, list: PriceList, from: Mark) -> List<Span> {
+  require from <= stem.last_mark()
+  claim every span in result { span.from == from and span.to <= stem.last_mark() }
+  claim every span in result { self == :dumps_rot or not span.is_offcut }
+
+  whole = @next_cuts(stem, list, from).map(to => one_piece(list, from, to))
+  if self != :dumps_rot { return whole }
+  whole + ends_past_rot(stem, list, from).map(to => Span { from, to, is_offcut: true })
 }
 
 fn ends(pieces: [Piece]) -> List<Mark> { pieces.map(piece => piece.to) }
@@ -61,9 +72,9 @@ fn would_pay_more(piece: Piece, list: PriceList, mended: Quality) -> Bool {
   best_grade(list, mended, length) is some(grade) and list.price(grade, length) > price_of(piece)
 }
 
-// An offcut is aimed at rot if it ends just past some, and holds no sound wood that's long enough
-// for a log. So it may begin below the rot, where the last log ended.
-fn offcuts_past_rot(stem: Stem, list: PriceList, from: Mark) -> List<Mark> {
+// Waste dumps rot if it holds some, ends in sound wood, and has no sound stretch as long as the
+// shortest log. So it may begin below the rot, where the last log ended.
+fn ends_past_rot(stem: Stem, list: PriceList, from: Mark) -> List<Mark> {
   shortest = list.offers.first()?.length else return []
   var marks = List<Mark>(), sound_from = from
   for to in from..=stem.last_mark() {
@@ -71,8 +82,8 @@ fn offcuts_past_rot(stem: Stem, list: PriceList, from: Mark) -> List<Mark> {
       sound_from = to + 1
     } else if to - sound_from >= shortest {
       break
-    } else if from < sound_from and to - sound_from <= rot_margin {
-      if sell(stem, list, from, to) is none { marks.push(to) }
+    } else if from < sound_from {
+      marks.push(to)
     }
   }
 

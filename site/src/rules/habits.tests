@@ -23,11 +23,22 @@ test "where there's no choice, there's no habit" {
 expect first_cuts(:past_bends, with_kink(cone(250, 100), 40, 6)) == [49, 55]
 expect first_cuts(:keeps_rot, with_rot(cone(250, 100), 43, 45, 10)) == [43, 49, 55]
 
-// A cut at 3.1 m makes a log that sells, so it dumps nothing.
-expect first_cuts(:dumps_rot, with_rot(cone(250, 100), 0, 27, 10)) == [28, 29, 30, 32, 33]
+fn marks_between(first: Mark, last: Mark, except: [Mark]) -> List<Mark> {
+  List.filled_by(last - first + 1, at => Mark(first + at)).filter(mark => not except.has(mark))
+}
+
+// A cut at a listed length makes a log that sells, and one at 5.9 m wastes a sound log of 3.1 m.
+expect first_cuts(:dumps_rot, with_rot(cone(250, 100), 0, 27, 10))
+  == marks_between(28, 58, except: [31, 37, 43, 49, 55])
+
+// With this much rot those logs are spoiled, so they dump it too.
+expect first_cuts(:dumps_rot, with_rot(cone(250, 100), 0, 27, 70))
+  == marks_between(28, 58, except: [])
 
 // A sound log of 3.1 m fits below rot that begins at 3.2 m, but not below rot at 3.1 m.
-expect first_cuts(:dumps_rot, with_rot(cone(250, 100), 31, 37, 10)) == [38, 39, 40, 41, 42]
+expect first_cuts(:dumps_rot, with_rot(cone(250, 100), 31, 37, 10))
+  == marks_between(38, 68, except: [43, 49, 55])
+
 expect first_cuts(:dumps_rot, with_rot(cone(250, 100), 32, 37, 10)).is_empty()
 
 expect Habit.longest.cuts(solve(cone(300, 150), standard)).marks == [55, 110, 147]
@@ -50,7 +61,7 @@ test "where a habit leaves a choice, the operator makes the cut that costs least
   // From 10.3 m, two logs run past the bend. The shorter costs 1.52 euros, and the longer 1.56.
   expect Habit.past_bends.cuts(solution).marks == [17, 48, 103, 140, 171]
 
-  // The rot could be dumped anywhere from 1.7 to 2.2 m, and only the first of those is free.
+  // The rot could be dumped anywhere from 1.7 to 4.7 m, and only the first of those is free.
   expect Habit.dumps_rot.cuts(solution).marks == [17, 48, 103, 134, 171]
 }
 
