@@ -57,6 +57,7 @@ These hold for every stem, price list and set of cuts. Dividing a stem, finding 
 | Coaching | File |
 |-|-|
 | On any one stem, a habit is never blamed for more than was lost, nor found in a division with the best value. | evidence.stet |
+| Slicing an offcut into two shorter offcuts changes neither your marks, nor any habit's traps or loss. | evidence.stet |
 | Offcuts that meet are always joined, and a piece of a listed length never is. Joining leaves the total loss as it was. | spans.stet |
 | An offcut, joined or not, follows no habit but "Dumping all rot". | habits.stet |
 | Traps are counted once at the start of each log or joined offcut. They're just those that were sure to lose 20 cents or more, and a habit is blamed for just the ones that you fell for. | evidence.stet |

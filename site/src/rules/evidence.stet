@@ -4,7 +4,8 @@ import ./best { Solution }
 import ./cuts { Cuts }
 import ./division { divide }
 import ./habits { Habit }
-import ./spans { Span, join_offcuts }
+import ./marking { score }
+import ./spans { Span, join_offcuts, slices_an_offcut, slicing_keeps_the_spans }
 import ./stem { Mark }
 
 // Nobody could judge a smaller loss than this many cents by eye.
@@ -71,6 +72,7 @@ pub fn examine(solution: Solution, cuts: Cuts, habit: Habit) -> Evidence {
   for index, span in join_offcuts(solution, cuts) {
     invariant 0 <= followed <= chances
       and followed <= cents <= hers[..index].sum(it => it.cost(solution))
+    invariant chances == hers[..index].count(it => is_trap(solution, habit, it.from))
     invariant followed == hers[..index].count(it => falls_for(solution, habit, it))
     invariant cents == hers[..index].sum(it => blame(solution, habit, it))
 
@@ -87,4 +89,22 @@ pub fn examine(solution: Solution, cuts: Cuts, habit: Habit) -> Evidence {
   }
 
   Evidence { chances, followed, cents }
+}
+
+// Slicing an offcut in two changes neither her score nor the evidence of any habit.
+pub proof fn slicing_changes_nothing(
+  solution: Solution,
+  whole: Cuts,
+  sliced: Cuts,
+  index: Int,
+  habit: Habit,
+) {
+  require whole.fits(solution.stem) and slices_an_offcut(solution.list, whole, sliced, index)
+  claim score(solution, sliced) == score(solution, whole)
+  claim if examine(solution, whole, habit) returns before
+      and examine(solution, sliced, habit) returns after {
+    after == before
+  }
+
+  slicing_keeps_the_spans(solution, whole, sliced, index)
 }
