@@ -1,7 +1,9 @@
 import json
 import test_tabs { BrowserTab, css, open_tab }
-import ./rules/coach { habit_score }
+import ./rules/coach { Attempt, Finding, habit_score }
+import ./rules/evidence { Evidence }
 import ./rules/habits { Habit }
+import ./rules/marking { Score }
 import ./rules/prices { Limits, PriceList, standard }
 import ./steps { cut, enter, verdict }
 
@@ -36,6 +38,36 @@ test "always taking the longest log is noticed, and is then punished" {
 
   tab.click("Next stem")
   expect brief(tab) == "Divide it into the logs that earn the most."
+}
+
+test "the next stem punishes a habit that showed on any of the last 8 stems, and no earlier" {
+  set_time_limit(120s)
+  (count, shown_on) = if each(true, false) { (8, each(0..8)) } else { (9, 0) }
+  fell = Finding { habit: :keeps_rot, evidence: Evidence { chances: 2, followed: 2, cents: 900 } }
+  attempts = List.filled_by(count, at => Attempt {
+    number: at + 1,
+    target: none,
+    score: Score { earned: 100, best: 1000 },
+    findings: if at == shown_on { [fell] } else { [] },
+  })
+
+  tab = open_tab("/")
+  tab.store(
+    :local,
+    "drill",
+    """
+      \{"number":{count},"cuts":\{"marks":[31]\},"is_checked":true,"has_seen_best":true,
+      "attempts":{json.encode(attempts)}\}
+      """,
+  )
+  tab.reload()
+  tab.click("Next stem")
+  expect brief(tab)
+    == if count == 8 {
+      "Picked to punish Leaving rot in"
+    } else {
+      "Divide it into the logs that earn the most."
+    }
 }
 
 test "a check names the habits that cost money, and a second go adds no evidence" {
