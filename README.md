@@ -72,6 +72,7 @@ These hold for every stem, price list and set of cuts. Dividing a stem, finding 
 | Checking again leaves the record as it was, however you've tried again and moved your cuts in between. No stem gets into the record twice. | drill.stet |
 | Nothing else changes the record, apart from "Start over", which happens only after a yes. | drill.stet, app.stet |
 | A new stem replaces cuts that haven't been checked only after a yes. | app.stet |
+| Any cuts count as unchecked once you change them or try again, on a practice go too, and none do after a check. | drill.stet |
 
 ### Where the proofs stop
 
@@ -80,7 +81,6 @@ These hold for every stem, price list and set of cuts. Dividing a stem, finding 
 - That "Next stem" asks for the right target and then serves the stem that was found, and that the 40 stems are drawn at random, is only tested.
 - The claims in app.stet cover every handler, and rest on Stet's experimental model of a page. They don't cover what the browser does with its storage (question 3).
 - Only three functions in session.stet may write to that storage. That `take_step` does nothing to the drill but call its methods, and that the drill it changes is the one on the screen and the one that she was asked about, is only tested.
-- That cuts count as unchecked just when there are some and she's still cutting is only tested.
 - The claims on the price list are about its own functions. That each field and button calls the right one is only tested.
 
 ## What's only tested

@@ -131,6 +131,19 @@ test "a drill asks before it throws away cuts that haven't been checked" {
   expect brief(tab) == "Picked to punish Top price first" and tab.count(css(".handle")) == 0
 }
 
+test "a drill asks on a practice go too" {
+  tab = open_tab("/")
+  for control in ["Cut 3.1 m", "Check my cuts", "Try this stem again", "Cut 4.3 m"] {
+    tab.click(control)
+  }
+
+  tab.click("Drill: Top price first")
+  expect tab.is_visible("Leave this stem?")
+  tab.click("Keep cutting")
+  expect tab.is_visible("Spruce no. 70") and tab.count(css(".handle")) == 2
+  expect tab.texts(css(".logs td:nth-child(2)")) == ["3.1 m", "4.3 m", "11.86 m"]
+}
+
 test "a picked stem says so when her new prices have made its habit harmless" {
   set_time_limit(120s)
   tab = open_tab("/")

@@ -59,12 +59,16 @@ pub fn Drill.place(edit self, cuts: Cuts) {
   claim @is_checked == old @is_checked
   claim @cuts == if @is_checked or not cuts.fits(grow(@number)) { old @cuts } else { cuts }
 
+  // Cuts that she has just changed are unchecked, on any go.
+  claim if @cuts != old @cuts { @has_unchecked_cuts() == (@cuts.marks.size > 0) }
+
   if not @is_checked and cuts.fits(grow(@number)) { @cuts = cuts }
 }
 
 // Only the first check of a stem is recorded, since after that she has seen the answer.
 pub fn Drill.check(edit self, list: PriceList) {
   claim @is_checked and @has_seen_best and identical(@cuts, old @cuts)
+  claim not @has_unchecked_cuts()
   claim if old @has_seen_best { identical(@attempts, old @attempts) }
 
   // A first check adds just one attempt, and loses no other unless the record is full.
@@ -102,6 +106,7 @@ pub fn Drill.check(edit self, list: PriceList) {
 
 pub fn Drill.try_again(edit self) {
   claim not @is_checked and identical(@cuts, old @cuts)
+  claim @has_unchecked_cuts() == (@cuts.marks.size > 0)
 
   @is_checked = false
 }
