@@ -81,3 +81,18 @@ test "slices that cost nothing get full marks, and no credit for more traps" {
     "Not tested yet",
   ]
 }
+
+test "a finding that was recorded slice by slice stays as it is" {
+  tab = open_tab("/")
+  tab.store(
+    :local,
+    "drill",
+    `{"number":12,"cuts":{"marks":[5,10,15,20,27,82]},"has_seen_best":true,`
+      + `"attempts":[{"number":12,"score":{"earned":836,"best":3900},"findings":[`
+      + `{"habit":"dumps_rot","evidence":{"chances":5,"followed":1,"cents":372}}]}]}`,
+  )
+  tab.reload()
+  tab.click("Check my cuts")
+  expect summary(tab, :dumps_rot) == "Fell for 1 of 5 traps, losing €3.72"
+  expect tab.texts(css(".lessons small"))[0] == "Fell for 1 of 1 trap, losing €11.58"
+}
