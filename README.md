@@ -9,14 +9,6 @@ It's written in Stet, and has no server. Stet's pages are experimental, and this
     stet prove          # proves the claims
     stet release        # writes the site to site/dist
 
-## Questions for the owner
-
-The spec leaves these open.
-
-1. **How much is "expensive"?** A trap is a fixed 20 cents, and a picked stem need only cost its habit a cent. At the standard prices a picked stem costs it about 20 to 75 marks. With prices that hardly differ it may be 4, and at €1 a cubic meter there may be no traps at all. Both limits could be shares of the stem's value.
-2. **Should "Start over" begin on a new stem?** It goes back to no. 70, whose answer she has seen, and records that as a first go.
-3. **Is the browser's storage enough?** It can be cleared, a browser that's killed can lose a minute of saves, and of two saves within a few milliseconds in two tabs, one may be lost. A price list that's been reset can be put back for only ten seconds. Saving to a file would guard against most of that.
-
 ## Using it
 
 1. **Cut.** Click the stem, or press a length to cut the next log. Drag a handle to move a cut. Pointing at the stem measures a log before you cut it.
@@ -25,6 +17,10 @@ The spec leaves these open.
 
 You can change the price list's limits, prices and lengths at any time. The list, your cuts and your last 100 stems are kept in the browser. If another tab has changed the drill without this one hearing of it, your next step is dropped, and you're shown the newer drill.
 
+The browser's storage is the only copy. It can be cleared, a browser that's killed can lose a minute of saves, and of two saves within a few milliseconds in two tabs, one may be lost. A price list that's been reset can be put back for only ten seconds.
+
+"Start over" is how a computer is handed to the next trainee. So it erases the record and always goes back to stem no. 70, which then counts as a first go.
+
 ## How it reckons
 
 The stems and the standard prices are made up for the drill, and aren't any mill's.
@@ -32,12 +28,12 @@ The stems and the standard prices are made up for the drill, and aren't any mill
 - Cuts fall on marks 10 cm apart. The top, past the last cut, is always waste.
 - A log sells as the best-paying grade that's bought in its exact length and whose limits it keeps. Its bend is the furthest that its center strays from the line between its ends. Its rot is the worst at any of its marks, as a share of the diameter.
 - Volume comes from the length and the thin end, with 10 mm of taper a meter, to the nearest liter. Value is rounded down to a cent, and marks to a whole percent.
-- A *trap* is one of your cuts at which following a habit was sure to lose at least 20 cents. A habit shows when, over your last 8 stems, you fell for at least two of its traps, and for more than half of them.
+- A *trap* is the start of one of your logs or offcuts, if following a habit from there was sure to lose at least 20 cents. That limit is the same at any prices, so at €1 a cubic meter there may be no traps. A habit shows when, over your last 8 stems, you fell for at least two of its traps, and for more than half of them.
 - An *offcut* is a piece whose length isn't on the price list. For habits, offcuts that lie end to end count as one. Its traps are counted once, where it begins, and its loss is the sum of its pieces' losses. The picture and the table show each piece with its own loss. The top is no offcut, and isn't judged.
 - A joined offcut stays waste, even if its whole length is on the list and would have sold. It can follow no habit but "Dumping all rot".
 - Waste of a listed length is a *spoiled log*. It's never joined to anything, so a rotten 5.5 m log counts as "Leaving rot in".
 - Waste *dumps* rot if it holds some, ends in sound wood, and has no sound stretch as long as the shortest log. Dumping is a trap only if it was sure to lose 20 cents, whether in one piece or in slices.
-- To punish a habit, the page grows 40 stems, and serves the one where an operator with only that fault gets the lowest marks. Where the habit leaves that operator a choice, she makes the cut that costs least. The stem stays if you then change the prices, and says so if it no longer punishes.
+- To punish a habit, the page grows 40 stems, and serves the one where an operator with only that fault gets the lowest marks. Where the habit leaves that operator a choice, she makes the cut that costs least. The stem need only cost her a cent. At the standard prices it costs about 20 to 75 marks, and with prices that hardly differ it may be 4. The stem stays if you then change the prices, and says so if it no longer punishes.
 - Only your first check of a stem is recorded, at the prices of that moment. Changing them afterward changes the review on the screen, but not the record. If a stem that's in your record is drawn again, it's for practice.
 
 ## What's proved
@@ -79,7 +75,7 @@ These hold for every stem, price list and set of cuts. Dividing a stem, finding 
 - The coaching rules take as given which cuts count as following a habit. That's only tested, apart from the cuts lying on the stem, and the rule above on offcuts.
 - No claim says what the page draws. The record and the review get their marks from the same proved function, but that the review passes it the same stem, cuts and prices is only tested.
 - That "Next stem" asks for the right target and then serves the stem that was found, and that the 40 stems are drawn at random, is only tested.
-- The claims in app.stet cover every handler, and rest on Stet's experimental model of a page. They don't cover what the browser does with its storage (question 3).
+- The claims in app.stet cover every handler, and rest on Stet's experimental model of a page. They don't cover what the browser does with its storage.
 - Only three functions in session.stet may write to that storage. That `take_step` does nothing to the drill but call its methods, and that the drill it changes is the one on the screen and the one that she was asked about, is only tested.
 - The claims on the price list are about its own functions. That each field and button calls the right one is only tested.
 
