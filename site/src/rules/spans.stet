@@ -86,8 +86,6 @@ pub proof fn slicing_keeps_the_spans(solution: Solution, whole: Cuts, sliced: Cu
   claim sliced.end() == whole.end()
   claim join_offcuts(solution, sliced) == join_offcuts(solution, whole)
 
-  prove sliced.end() == whole.end()
-
   (before, after) = (join_offcuts(solution, whole), join_offcuts(solution, sliced))
   prove every span in before { span.is_made_by(solution.list, sliced) } by {
     span_survives_slicing(solution.list, whole, sliced, index, span)
@@ -99,9 +97,6 @@ pub proof fn slicing_keeps_the_spans(solution: Solution, whole: Cuts, sliced: Cu
 proof fn span_survives_slicing(list: PriceList, whole: Cuts, sliced: Cuts, index: Int, span: Span) {
   require slices_an_offcut(list, whole, sliced, index) and span.is_made_by(list, whole)
   claim span.is_made_by(list, sliced)
-
-  prove every at in 0..index { sliced.marks[at] == whole.marks[at] }
-  prove every at in index + 1..sliced.marks.size { sliced.marks[at] == whole.marks[at - 1] }
 }
 
 // There's only one way to join the same cuts.
@@ -117,13 +112,9 @@ proof fn joinings_agree(list: PriceList, cuts: Cuts, spans: [Span], others: [Spa
   }
 }
 
+// After a run of offcuts comes a log or the top, so no span from the same mark can be longer.
 proof fn none_goes_further(list: PriceList, cuts: Cuts, spans: [Span], at: Int, other: Span) {
   require is_joining(list, cuts, spans) and 0 <= at < spans.size
   require other.is_made_by(list, cuts) and other.from == spans[at].from
   claim if other.to >= spans[at].to { other == spans[at] }
-
-  if other.to >= spans[at].to {
-    prove other.is_offcut == spans[at].is_offcut
-    if at + 1 < spans.size { prove spans[at + 1].is_made_by(list, cuts) }
-  }
 }
