@@ -88,7 +88,7 @@ test "a finding that was recorded slice by slice stays as it is" {
     :local,
     "drill",
     `{"number":12,"cuts":{"marks":[5,10,15,20,27,82]},"has_seen_best":true,`
-      + `"attempts":[{"number":12,"score":{"earned":836,"best":3900},"findings":[`
+      + `"attempts":[{"number":12,"score":{"earned":836,"best":3803},"findings":[`
       + `{"habit":"dumps_rot","evidence":{"chances":5,"followed":1,"cents":372}}]}]}`,
   )
   tab.reload()
