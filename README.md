@@ -73,6 +73,7 @@ These hold for every stem, price list and set of cuts. Dividing a stem, finding 
 ### Where the proofs stop
 
 - The coaching rules take as given which cuts count as following a habit. That's only tested, apart from the cuts lying on the stem, and the rule above on offcuts.
+- The claim on a joined offcut's loss is about the total for the stem. That each one loses just the sum of its own pieces' losses is only tested.
 - No claim says what the page draws. The record and the review get their marks from the same proved function, but that the review passes it the same stem, cuts and prices is only tested.
 - That "Next stem" asks for the right target and then serves the stem that was found, and that the 40 stems are drawn at random, is only tested.
 - The claims in app.stet cover every handler, and rest on Stet's experimental model of a page. They don't cover what the browser does with its storage.
