@@ -15,24 +15,29 @@ It's written in Stet, and has no server. Stet's pages are experimental, and this
 2. **Check.** Your division is shown above the best one, with the money that was lost at each cut.
 3. **Go on.** Once a habit shows, two stems in three are picked to punish it. "Drill" gives you such a stem for any habit, and asks first if you have cuts that haven't been checked.
 
-You can change the price list's limits, prices and lengths at any time. The list, your cuts and your last 100 stems are kept in the browser. If another tab has changed the drill without this one hearing of it, your next step is dropped, and you're shown the newer drill.
+You can change the price list's limits, prices, lengths and diameter classes at any time. Each grade has a table of its classes and lengths, under "Diameter classes". "Sawmill list" loads a list with four classes of sawlog. The list, your cuts and your last 100 stems are kept in the browser. If another tab has changed the drill without this one hearing of it, your next step is dropped, and you're shown the newer drill.
 
-The browser's storage is the only copy. It can be cleared, a browser that's killed can lose a minute of saves, and of two saves within a few milliseconds in two tabs, one may be lost. A price list that's been reset can be put back for only ten seconds.
+The browser's storage is the only copy. It can be cleared, a browser that's killed can lose a minute of saves, and of two saves within a few milliseconds in two tabs, one may be lost. A length, a class or a whole list that's been removed or replaced can be put back for only ten seconds.
 
 "Start over" is how a computer is handed to the next trainee. So it erases the record and always goes back to stem no. 70, which then counts as a first go.
 
 ## How it reckons
 
-The stems and the standard prices are made up for the drill, and aren't any mill's.
+The stems, the standard prices and the sawmill list are made up for the drill, and aren't any mill's.
 
 - Cuts fall on marks 10 cm apart. The top, past the last cut, is always waste.
-- A log sells as the best-paying grade that's bought in its exact length and whose limits it keeps. Its bend is the furthest that its center strays from the line between its ends. Its rot is the worst at any of its marks, as a share of the diameter.
+- A log sells as the best-paying grade that's bought in its exact length and its class, and whose limits it keeps. Its bend is the furthest that its center strays from the line between its ends. Its rot is the worst at any of its marks, as a share of the diameter.
+- A grade has 1 to 12 *classes*, each with its own price for every length. The first begins at the grade's minimum thin end, and a log is in the last one that begins at or below its own. A blank price there means that the grade doesn't buy the log, whatever other classes pay. A class is *unused* while the next one begins at or below the minimum.
+- Where a log's grade has several classes, the gauge and the tables give its class and price, and how far it fell short of the nearest thicker class that pays more for its length.
+- A new class has to begin above the minimum, and starts with the prices of the class that it splits. A new length copies the nearest one in every class.
+- A class or a length that's put back regains all of its prices, in whichever order several are put back, and a class comes back even if the minimum has passed it. For a length that was added meanwhile, a class gets its own price for the nearest length. For a class that was added meanwhile, a length gets what it paid at that diameter.
 - Volume comes from the length and the thin end, with 10 mm of taper a meter, to the nearest liter. Value is rounded down to a cent, and marks to a whole percent.
 - A *trap* is the start of one of your logs or offcuts, if following a habit from there was sure to lose at least 20 cents. That limit is the same at any prices, so at €1 a cubic meter there may be no traps. A habit shows when, over your last 8 stems, you fell for at least two of its traps, and for more than half of them.
 - An *offcut* is a piece whose length isn't on the price list. For habits, offcuts that lie end to end count as one. Its traps are counted once, where it begins, and its loss is the sum of its pieces' losses. The picture and the table show each piece with its own loss. The top is no offcut, and isn't judged.
 - A joined offcut stays waste, even if its whole length is on the list and would have sold. It can follow no habit but "Dumping all rot".
 - Waste of a listed length is a *spoiled log*. It's never joined to anything, so a rotten 5.5 m log counts as "Leaving rot in".
 - Waste *dumps* rot if it holds some, ends in sound wood, and has no sound stretch as long as the shortest log. Dumping is a trap only if it was sure to lose 20 cents, whether in one piece or in slices.
+- A sold log *drops a class* if a shorter one from the same start would have sold as the same grade, in a class that pays more than the log's own. Both prices are those for the log's own length. Stems that were recorded before this habit was added have no traps of it.
 - To punish a habit, the page grows 40 stems, and serves the one where an operator with only that fault gets the lowest marks. Where the habit leaves that operator a choice, she makes the cut that costs least. The stem need only cost her a cent. At the standard prices it costs about 20 to 75 marks, and with prices that hardly differ it may be 4. The stem stays if you then change the prices, and says so if it no longer punishes.
 - Only your first check of a stem is recorded, at the prices of that moment. Changing them afterward changes the review on the screen, but not the record. If a stem that's in your record is drawn again, it's for practice.
 
