@@ -3,7 +3,7 @@ import ./forest { StemNumber, grow }
 import ./marking { score }
 import ./plain_habits { follows, waste_dumps_rot }
 import ./prices { Limits, Offer, PriceList, standard }
-import ./samples { cone, with_rot }
+import ./samples { cone, with_offer, with_rot }
 
 test "a habit isn't held against a cut where it was right" {
   // These cuts cost 27.87, nothing and 2.33 euros.
@@ -81,7 +81,7 @@ test "slicing offcuts into shorter offcuts changes neither the score nor any evi
   strokes: [Stroke; 6],
   slice: Length,
 ) {
-  list = standard.with_offer(added)
+  list = with_offer(standard, added)
   solution = solve(grow(number), list)
   whole = cuts_of(strokes, solution)
   var sliced = copy whole
@@ -145,7 +145,7 @@ test "the evidence is what a plain reading of her pieces gives" (
   strokes: [Stroke; 5],
 ) {
   set_time_limit(120s)
-  solution = solve(grow(number), standard.with_offer(added))
+  solution = solve(grow(number), with_offer(standard, added))
   cuts = cuts_of(strokes, solution)
   for habit in Habit.all {
     expect examine(solution, cuts, habit) == plain_evidence(solution, cuts, habit)

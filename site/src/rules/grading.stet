@@ -44,19 +44,21 @@ pub fn liters(thin_end: Millimeters, length: Mark) -> Int {
 // Returns the best-paying grade that takes the piece, or none if it's waste.
 pub fn sell(stem: Stem, list: PriceList, from: Mark, to: Mark) -> Sale? {
   require from < to <= stem.last_mark()
+  spec thin_end = min(stem.discs[from].diameter, stem.discs[to].diameter)
 
-  // A log that breaks a grade's limits never earns that grade's price.
+  // A log that breaks a grade's limits never earns that grade's price, and it earns only the price
+  // of the class that its thin end is in.
   claim if result is some(sale) { keeps_limits(stem, from, to, list.limits_of(sale.grade)) }
-  claim if result is some(sale) { sale.price == list.price(sale.grade, to - from) > 0 }
   claim if result is some(sale) {
-    thin_end = min(stem.discs[from].diameter, stem.discs[to].diameter)
-    sale.cents == liters(thin_end, to - from) * sale.price / 10
+    sale.price == list.price(sale.grade, to - from, thin_end) > 0
   }
+
+  claim if result is some(sale) { sale.cents == liters(thin_end, to - from) * sale.price / 10 }
 
   // Nor is a log ever sold for less than it could be, or thrown away when someone would buy it.
   claim every grade: Grade {
     if keeps_limits(stem, from, to, list.limits_of(grade)) {
-      list.price(grade, to - from) <= (result?.price else 0)
+      list.price(grade, to - from, thin_end) <= (result?.price else 0)
     }
   }
 
@@ -64,25 +66,26 @@ pub fn sell(stem: Stem, list: PriceList, from: Mark, to: Mark) -> Sale? {
   if not list.has_length(to - from) { return none }
   quality = stem.quality(from, to)
   grade = try best_grade(list, quality, to - from)
-  price = list.price(grade, to - from)
+  price = list.price(grade, to - from, quality.thin_end)
   Sale { grade, price, cents: liters(quality.thin_end, to - from) * price / 10 }
 }
 
 // If two grades pay the same, the log gets the one that's listed first.
 pub fn best_grade(list: PriceList, quality: Quality, length: Int) -> Grade? {
   claim if result is some(best) {
-    meets(quality, list.limits_of(best)) and list.price(best, length) > 0
+    meets(quality, list.limits_of(best)) and list.price(best, length, quality.thin_end) > 0
   }
 
   claim every grade: Grade {
     if meets(quality, list.limits_of(grade)) {
-      list.price(grade, length) <= if result is some(best) { list.price(best, length) } else { 0 }
+      list.price(grade, length, quality.thin_end)
+        <= if result is some(best) { list.price(best, length, quality.thin_end) } else { 0 }
     }
   }
 
   var best: Grade? = none, best_price = 0
   for grade in Grade.all {
-    price = list.price(grade, length)
+    price = list.price(grade, length, quality.thin_end)
     if price > best_price and meets(quality, list.limits_of(grade)) {
       best = grade
       best_price = price

@@ -1,4 +1,4 @@
-import ./prices { standard }
+import ./prices { sawmill, standard }
 import ./samples { cone, with_kink, with_rot }
 
 fn grade_of(stem: Stem, length: Mark) -> Grade? { sell(stem, standard, 0, length)?.grade }
@@ -40,4 +40,22 @@ test "a log sells as the grade that pays most, even if that's the humblest" {
 test "of two grades that pay the same, a log gets the one that's listed first" {
   list = standard.with_price(:pulp, 37, 78)
   expect sell(cone(400, 60), list, 0, 37)?.grade == Grade.sawlog
+}
+
+test "a log earns its own class's price, and a blank there sends it to another grade" {
+  sales = [254, 255, 294, 295, 374, 375].map(butt => sell(cone(butt, 60), sawmill, 0, 55))
+  expect sales.map(sale => sale?.price else 0) == [68, 88, 88, 102, 102, 34]
+  expect sales[5]?.grade == Grade.pulp
+}
+
+test "a class that pays little loses its logs to a humbler grade" {
+  list = sawmill.with_price(:sawlog, 43, 57, class: 320)
+  expect sell(cone(363, 60), list, 0, 43)?.grade == Grade.pallet
+  expect sell(cone(362, 60), list, 0, 43)?.grade == Grade.sawlog
+}
+
+test "a class below the grade's minimum buys nothing that's thinner than that" {
+  list = sawmill.with_limits(:sawlog, Limits { ..sawmill.limits_of(:sawlog), min_thin_end: 210 })
+  expect sell(cone(264, 60), list, 0, 55)?.grade == Grade.pulp
+  expect sell(cone(265, 60), list, 0, 55)?.price == 88
 }

@@ -69,7 +69,8 @@ fn dearest(logs: [Piece]) -> List<Piece> {
 
 fn would_pay_more(piece: Piece, list: PriceList, mended: Quality) -> Bool {
   length = piece.to - piece.from
-  best_grade(list, mended, length) is some(grade) and list.price(grade, length) > price_of(piece)
+  best_grade(list, mended, length) is some(grade)
+    and list.price(grade, length, mended.thin_end) > price_of(piece)
 }
 
 // Waste dumps rot if it holds some, ends in sound wood, and has no sound stretch as long as the

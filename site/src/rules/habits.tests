@@ -2,7 +2,7 @@ import ./best { solve }
 import ./forest { StemNumber, grow }
 import ./plain_habits { follows }
 import ./prices { Offer, Price, standard }
-import ./samples { cone, with_kink, with_rot }
+import ./samples { cone, with_kink, with_offer, with_rot }
 
 fn first_cuts(habit: Habit, stem: Stem) -> List<Mark> { habit.next_cuts(stem, standard, 0) }
 
@@ -80,7 +80,7 @@ test "a habit's cuts are those that a plain description of it allows" (
   short_prices: [Price; 4],
 ) {
   stem = grow(number)
-  list = standard.with_offer(Offer { length: 22, prices: short_prices })
+  list = with_offer(standard, Offer { length: 22, prices: short_prices })
   for habit in Habit.all {
     for from in [0, start] {
       var allowed = List<Mark>()

@@ -1,4 +1,5 @@
-// The mill's price list: what each grade demands of a log, and what it pays for each length.
+// The mill's price list: what each grade demands of a log, and what it pays for each length in
+// each diameter class.
 import json { Json }
 import ./stem { Millimeters, Percent }
 
@@ -9,7 +10,7 @@ pub table Grade | label: Str {
   pulp          | "Pulp"
 }
 
-// Euros for a cubic meter. A price of 0 means that the mill doesn't buy that grade in that length.
+// Euros for a cubic meter. A price of 0 means that the mill doesn't buy such a log as that grade.
 pub type Price = Int where 0 <= it <= 999, "Enter a whole number from 0 to 999."
 
 // A log's length is counted in marks, so this is from 2 m to 8 m.
@@ -18,15 +19,35 @@ pub type LogLength = Int where 20 <= it <= 80
 // The keyboard has a digit for each length.
 pub const max_lengths = 9
 
+pub const max_classes = 12
+
+// A class is known by the thin end at which it begins. A grade's first class moves with the grade's
+// minimum, so that one is known as 0.
+pub type ClassStart = Int where 1 <= it <= 999
+pub const first_class = 0
+
 pub data Limits is Json { min_thin_end: Millimeters, max_bend: Millimeters, max_rot: Percent }
 
-// One length, with a price for each grade.
+// One length, with a price for each grade's first class.
 pub data Offer is Json { length: LogLength, prices: [Price; 4] }
 
-// The offers run from the shortest length to the longest, so no length has two prices.
-pub data PriceList is Json { limits: [Limits; 4], offers: List<Offer> }
+// A class above the first, with a price for each of the list's offers.
+pub data UpperClass is Json { from: ClassStart, prices: List<Price> }
+
+// The offers run from the shortest length to the longest, and each grade's classes from the
+// thinnest to the thickest, so no log has two prices.
+pub data PriceList is Json {
+  limits: [Limits; 4],
+  offers: List<Offer>,
+  upper_classes: [List<UpperClass>; 4] = [[], [], [], []],
+}
   where offers.size <= max_lengths
     and (every at in 1..offers.size { offers[at - 1].length < offers[at].length })
+    and (every classes in upper_classes {
+      classes.size < max_classes
+        and (every at in 1..classes.size { classes[at - 1].from < classes[at].from })
+        and (every class in classes { class.prices.size == offers.size })
+    })
 
 pub const standard = PriceList {
   limits: [
@@ -44,29 +65,116 @@ pub const standard = PriceList {
   ],
 }
 
+pub const sawmill = PriceList {
+  limits: standard.limits,
+  offers: [
+    Offer { length: 31, prices: [135, 0, 54, 34] },
+    Offer { length: 37, prices: [0, 60, 56, 34] },
+    Offer { length: 43, prices: [0, 64, 58, 34] },
+    Offer { length: 49, prices: [140, 66, 0, 34] },
+    Offer { length: 55, prices: [0, 68, 0, 34] },
+  ],
+  upper_classes: [
+    [],
+    [
+      UpperClass { from: 200, prices: [0, 78, 84, 86, 88] },
+      UpperClass { from: 240, prices: [0, 98, 106, 104, 102] },
+      UpperClass { from: 320, prices: [0, 70, 74, 0, 0] },
+    ],
+    [],
+    [],
+  ],
+}
+
 pub fn PriceList.limits_of(self, grade: Grade) -> Limits { @limits[Int(grade)] }
 
 pub fn PriceList.has_length(self, length: Int) -> Bool {
   @offers.any(offer => offer.length == length)
 }
 
-pub fn PriceList.price(self, grade: Grade, length: Int) -> Price {
+pub fn PriceList.classes(self, grade: Grade) -> List<Millimeters> {
+  [Millimeters(first_class)] + @upper_classes[Int(grade)].map(it => Millimeters(it.from))
+}
+
+pub fn PriceList.has_class(self, grade: Grade, class: Int) -> Bool {
+  class == first_class or @upper_classes[Int(grade)].any(it => it.from == class)
+}
+
+// A log is in the last class that begins at or below its thin end.
+pub fn PriceList.class_of(self, grade: Grade, thin_end: Millimeters) -> Millimeters {
+  claim @has_class(grade, result) and result <= thin_end
+  claim every class in @upper_classes[Int(grade)] { not result < class.from <= thin_end }
+
+  @upper_classes[Int(grade)].last_where(it => it.from <= thin_end)?.from else first_class
+}
+
+// A class is unused once the grade's minimum has been raised as far as the next one.
+pub fn PriceList.is_used(self, grade: Grade, class: Millimeters) -> Bool {
+  spec least = @limits_of(grade).min_thin_end
+  claim result
+    == (any thin_end: Millimeters { thin_end >= least and @class_of(grade, thin_end) == class })
+
+  @class_of(grade, max(class, @limits_of(grade).min_thin_end)) == class
+}
+
+pub fn PriceList.price(self, grade: Grade, length: Int, thin_end: Millimeters) -> Price {
   claim if not @has_length(length) { result == 0 }
-  claim if @has_length(length) {
-    any offer in @offers {
-      offer.length == length and offer.prices[Int(grade)] == result
+
+  // It's the figure for this length in the log's own class, and no other's.
+  claim every offer in @offers {
+    if offer.length == length and @class_of(grade, thin_end) == first_class {
+      result == offer.prices[Int(grade)]
     }
   }
 
-  for offer in @offers {
-    if offer.length == length { return offer.prices[Int(grade)] }
+  claim every at, offer in @offers {
+    every class in @upper_classes[Int(grade)] {
+      if offer.length == length and @class_of(grade, thin_end) == class.from {
+        result == class.prices[at]
+      }
+    }
   }
 
-  0
+  at = @offers.find_where(offer => offer.length == length) else return 0
+  for class in reverse @upper_classes[Int(grade)] {
+    if class.from <= thin_end { return class.prices[at] }
+  }
+
+  @offers[at].prices[Int(grade)]
+}
+
+// What a grade pays for a length, in each class that buys it and that a log can reach.
+pub fn PriceList.prices_paid(self, grade: Grade, length: Int) -> List<Price> {
+  used = @classes(grade).filter(class => @is_used(grade, class))
+  used.map(class => @price(grade, length, class)).filter(price => price > 0)
+}
+
+// The price for the listed length that's nearest to this one, or the shorter of two.
+fn PriceList.nearest_price(self, grade: Grade, length: LogLength, thin_end: Millimeters) -> Price {
+  claim if @has_length(length) { result == @price(grade, length, thin_end) }
+
+  nearest = @offers.min_by(offer => (offer.length - length).abs()) else return 0
+  @price(grade, nearest.length, thin_end)
+}
+
+// Whether two lists have the same classes, whatever those pay.
+spec fn PriceList.has_classes_of(self, other: PriceList) -> Bool {
+  every grade: Grade {
+    every class: Millimeters { @has_class(grade, class) == other.has_class(grade, class) }
+  }
+}
+
+// Whether two lists pay the same for a length, in every grade and at every thin end.
+spec fn PriceList.pays_like(self, other: PriceList, length: Int) -> Bool {
+  every grade: Grade {
+    every thin_end: Millimeters {
+      @price(grade, length, thin_end) == other.price(grade, length, thin_end)
+    }
+  }
 }
 
 pub fn PriceList.with_limits(take self, grade: Grade, limits: Limits) -> PriceList {
-  claim result.offers == old @offers
+  claim result.offers == old @offers and result.upper_classes == old @upper_classes
   claim every other: Grade {
     result.limits_of(other) == if other == grade { limits } else { (old self).limits_of(other) }
   }
@@ -75,54 +183,91 @@ pub fn PriceList.with_limits(take self, grade: Grade, limits: Limits) -> PriceLi
   self
 }
 
-pub fn PriceList.with_price(take self, grade: Grade, length: Int, price: Price) -> PriceList {
-  claim result.limits == old @limits
+// Nothing changes if the length or the class isn't on the list.
+pub fn PriceList.with_price(
+  take self,
+  grade: Grade,
+  length: Int,
+  price: Price,
+  class: Millimeters = first_class,
+) -> PriceList {
+  claim result.limits == old @limits and result.has_classes_of(old self)
   claim every size: LogLength { result.has_length(size) == (old self).has_length(size) }
   claim every other: Grade {
     every size: LogLength {
-      is_edited = other == grade and size == length and result.has_length(size)
-      result.price(other, size) == if is_edited { price } else { (old self).price(other, size) }
+      every thin_end: Millimeters {
+        is_edited = other == grade
+          and size == length
+          and result.has_length(size)
+          and (old self).class_of(grade, thin_end) == class
+        result.price(other, size, thin_end)
+          == if is_edited { price } else { (old self).price(other, size, thin_end) }
+      }
     }
   }
 
-  if @offers.find_where(offer => offer.length == length) is some(at) {
+  at = @offers.find_where(offer => offer.length == length) else return self
+  if class == first_class {
     @offers[at].prices[Int(grade)] = price
+  } else if @upper_classes[Int(grade)].find_where(it => it.from == class) is some(row) {
+    @upper_classes[Int(grade)][row].prices[at] = price
   }
 
   self
 }
 
 // A new length starts with the prices of the nearest one.
-pub fn PriceList.with_length(take self, length: LogLength) -> PriceList {
-  claim result.limits == old @limits
-  claim every offer in old @offers { result.offers.has(offer) }
-  claim every offer in result.offers { old @offers.has(offer) or offer.length == length }
-  claim old @offers.size == 9 or result.has_length(length)
-
-  prices = @offers.min_by(offer => (offer.length - length).abs())?.prices else [0, 0, 0, 0]
-  @with_offer(Offer { length, prices })
+pub fn PriceList.with_length(self, length: LogLength) -> PriceList {
+  @with_length_from(self, length)
 }
 
-// Nothing changes if the length is already listed, or the list is full.
-pub fn PriceList.with_offer(take self, added: Offer) -> PriceList {
-  spec is_refused = (old self).has_length(added.length) or old @offers.size == 9
-  claim result.limits == old @limits
-  claim every offer: Offer {
-    result.offers.has(offer) == (old @offers.has(offer) or (offer == added and not is_refused))
+// Adds a length, at what `source` pays for the nearest that it has. Nothing changes if the length
+// is already listed, or the list is full.
+pub fn PriceList.with_length_from(self, source: PriceList, length: LogLength) -> PriceList {
+  spec is_refused = @has_length(length) or @offers.size == 9
+  claim if is_refused { result == self }
+  claim result.limits == @limits and result.has_classes_of(self)
+  claim every size: LogLength {
+    result.has_length(size) == (@has_length(size) or (size == length and not is_refused))
   }
 
-  if @has_length(added.length) or @offers.size == max_lengths { return self }
-  at = @offers.find_where(offer => offer.length > added.length) else @offers.size
-  @offers.insert(at, added)
-  self
+  claim every size: LogLength { size == length or result.pays_like(self, size) }
+  claim every grade: Grade {
+    every thin_end: Millimeters {
+      is_refused
+        or result.price(grade, length, thin_end)
+          == source.nearest_price(grade, length, @class_of(grade, thin_end))
+    }
+  }
+
+  if @has_length(length) or @offers.size == max_lengths { return self }
+  at = @offers.find_where(offer => offer.length > length) else @offers.size
+  var offers = copy @offers, upper_classes = copy @upper_classes
+  offers.insert(at, Offer { length, prices: [0, 0, 0, 0] })
+  for grade in Grade.all {
+    offers[at].prices[Int(grade)] = source.nearest_price(grade, length, first_class)
+    for edit class in upper_classes[Int(grade)] {
+      class.prices.insert(at, source.nearest_price(grade, length, class.from))
+    }
+  }
+
+  PriceList { ..self, offers, upper_classes }
 }
 
-pub fn PriceList.without_length(take self, length: Int) -> PriceList {
-  claim result.limits == old @limits
+pub fn PriceList.without_length(self, length: Int) -> PriceList {
+  claim result.limits == @limits and result.has_classes_of(self)
   claim every offer: Offer {
-    result.offers.has(offer) == (old @offers.has(offer) and offer.length != length)
+    result.offers.has(offer) == (@offers.has(offer) and offer.length != length)
   }
 
-  @offers.retain(offer => offer.length != length)
-  self
+  claim every size: LogLength { size == length or result.pays_like(self, size) }
+
+  at = @offers.find_where(offer => offer.length == length) else return self
+  var offers = copy @offers, upper_classes = copy @upper_classes
+  _ = offers.remove(at)
+  for edit classes in upper_classes {
+    for edit class in classes { _ = class.prices.remove(at) }
+  }
+
+  PriceList { ..self, offers, upper_classes }
 }

@@ -1,4 +1,5 @@
-// Stems that are simple enough to work out by hand.
+// Stems that are simple enough to work out by hand, and lists to sell them by.
+import ./prices { Offer, PriceList, standard }
 import ./stem { Disc, Mark, Percent, Stem }
 
 // A straight, sound stem that loses a millimeter of diameter at each mark.
@@ -15,4 +16,8 @@ pub fn with_kink(take stem: Stem, at: Mark, slope: Int) -> Stem {
 pub fn with_rot(take stem: Stem, from: Mark, to: Mark, rot: Percent) -> Stem {
   for mark in from..=to { stem.discs[mark].rot = rot }
   stem
+}
+
+pub fn with_offer(list: PriceList, added: Offer) -> PriceList {
+  list.with_length_from(PriceList { ..standard, offers: [added] }, added.length)
 }

@@ -4,7 +4,9 @@ import icons { Icon }
 import extra/data_table
 import widgets/dialog
 import widgets/toasts
-import ../rules/prices { Grade, Limits, LogLength, Price, PriceList, max_lengths, standard }
+import ../rules/prices {
+  Grade, Limits, LogLength, Price, PriceList, first_class, max_lengths, standard,
+}
 import ../session
 import ./words { meters }
 
@@ -90,15 +92,15 @@ fn may_lose_new_prices() -> Bool {
   )
 }
 
-action remove_length(length: Int) {
+action remove_length(length: LogLength) {
   overlap if running
 
   before = session.change_prices(it => replace(edit it, it.without_length(length)))
-  removed = copy (before.offers.first_where(offer => offer.length == length) else return)
+  if not before.has_length(length) { return }
   var message = "Length removed."
   while await toasts.show_with_button(message, "Put back {meters(length)}") {
     is_back = session.change_prices(it => {
-      it = it.without_length(length).with_offer(removed)
+      it = it.without_length(length).with_length_from(before, length)
       it.has_length(length)
     })
 
@@ -114,7 +116,7 @@ view Title(line: Line) {
       <button
         class="ghost icon small"
         aria-label="Remove {line.title}"
-        on.click={remove_length(line.length)}
+        on.click={remove_length(LogLength(line.length))}
       >
         <Icon name={icons.x}/>
       </button>
@@ -131,8 +133,8 @@ fn change_limits(grade: Grade, change: pure fn(Limits) -> Limits) {
 view Entry(line: Line, grade: Grade) {
   live limits = @list.limits_of(grade)
   live label = "{grade.label}: {line.title}"
-  live price: Price? = if @list.price(grade, line.length) > 0 {
-    @list.price(grade, line.length)
+  live price: Price? = if @list.price(grade, line.length, first_class) > 0 {
+    @list.price(grade, line.length, first_class)
   } else {
     none
   }

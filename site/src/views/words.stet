@@ -1,6 +1,6 @@
 // How measurements and money are written.
 import ../rules/division { Piece }
-import ../rules/prices { Grade, PriceList }
+import ../rules/prices { Grade, PriceList, first_class }
 
 pub fn euros(cents: Int) -> Text { "€{(cents / 100).with_commas()}.{(cents % 100).zero_pad(2)}" }
 
@@ -15,6 +15,10 @@ pub fn grade_class(piece: Piece) -> HtmlName {
   if piece.sale is some(sale) { "grade-{sale.grade.name}" } else { "grade-waste" }
 }
 
+pub fn class_label(list: PriceList, grade: Grade, class: Int) -> Text {
+  "{if class == first_class { list.limits_of(grade).min_thin_end } else { class }} mm"
+}
+
 // Says what kept a piece out of the next grade up, preferring one that's bought in its length.
 pub fn shortfall(piece: Piece, list: PriceList) -> Text {
   length = piece.to - piece.from
@@ -22,12 +26,19 @@ pub fn shortfall(piece: Piece, list: PriceList) -> Text {
   rank = if piece.sale is some(sale) { Int(sale.grade) } else { Grade.all.size }
   if rank == 0 { return "" }
 
-  grade = Grade.all[..rank].last_where(it => list.price(it, length) > 0) else Grade.all[rank - 1]
-  (quality, limits) = (piece.quality, list.limits_of(grade))
+  quality = piece.quality
+  grade = Grade.all[..rank].last_where(it => not list.prices_paid(it, length).is_empty())
+    else Grade.all[rank - 1]
+  limits = list.limits_of(grade)
   if quality.thin_end < limits.min_thin_end { return "Too thin for {grade.name}" }
   if quality.rot > limits.max_rot { return "Too much rot for {grade.name}" }
   if quality.bend > limits.max_bend { return "Too bent for {grade.name}" }
-  if list.price(grade, length) == 0 { return "Not a {grade.name} length" }
+  if list.prices_paid(grade, length).is_empty() { return "Not a {grade.name} length" }
+  if list.price(grade, length, quality.thin_end) == 0 {
+    class = class_label(list, grade, list.class_of(grade, quality.thin_end))
+    return "Not a {grade.name} length in the {class} class"
+  }
+
   "{grade.label} would pay less"
 }
 

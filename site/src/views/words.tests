@@ -1,5 +1,5 @@
 import ../rules/division { piece_between }
-import ../rules/prices { standard }
+import ../rules/prices { sawmill, standard }
 import ../rules/samples { cone, with_kink, with_rot }
 import ../rules/stem { Mark, Stem }
 
@@ -20,3 +20,6 @@ test "a grade may be passed over only for its price" {
   list.offers[1].prices[Int(Grade.pallet)] = 100
   expect reason(cone(300, 60), 37, list: list) == "Sawlog would pay less"
 }
+
+expect reason(cone(400, 60), 55, list: sawmill) == "Not a sawlog length in the 320 mm class"
+expect reason(cone(200, 60), 55, list: sawmill) == "Too thin for sawlog"
