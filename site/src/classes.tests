@@ -1,5 +1,8 @@
 // Diameter classes on the page. The figures are the owner's, from the ticket that asked for them.
-import test_tabs { BrowserTab, css, open_tab }
+import json
+import test_tabs { BrowserTab, css, open_tab, role }
+import ./rules/prices { Grade, PriceList, sawmill, standard }
+import ./steps { enter, open_at_sawmill, tally, verdict }
 
 with test_tabs
 
@@ -29,4 +32,170 @@ test "a record, cuts and prices from before there were classes load as they were
     "Fell for 4 of 4 traps, losing €76.75",
     "Avoided 1 trap",
   ]
+}
+
+fn class_titles(tab: BrowserTab) -> List<Text> { tab.texts(css(".classes .title")) }
+
+fn sawlog_row(tab: BrowserTab, class: Str) -> List<Text> {
+  tab.texts(css(".classes th"))[1..].map(length => tab.value("Sawlog, {class}: {length}"))
+}
+
+const sawmill_rows = ["first class", "from 200 mm", "from 240 mm", "from 320 mm"]
+
+fn sawlog_column(tab: BrowserTab, length: Str) -> List<Text> {
+  sawmill_rows.map(class => tab.value("Sawlog, {class}: {length}"))
+}
+
+fn values(tab: BrowserTab) -> List<Text> { tab.texts(css(".logs td:nth-child(6)")) }
+
+test "the sawmill list is the standard one, with four classes of sawlog" {
+  tab = open_at_sawmill(70, [])
+  tab.reload()
+  expect tab.texts(css(".classes th")) == ["From", "3.1 m", "3.7 m", "4.3 m", "4.9 m", "5.5 m"]
+  expect class_titles(tab) == ["170 mm", "200 mm", "240 mm", "320 mm"]
+  expect sawmill_rows.map(class => sawlog_row(tab, class)) == [
+    ["", "60", "64", "66", "68"],
+    ["", "78", "84", "86", "88"],
+    ["", "98", "106", "104", "102"],
+    ["", "70", "74", "", ""],
+  ]
+  expect tab.texts(css(".range")) == ["–", "60–98", "64–106", "66–104", "68–102"]
+  expect tab.is_disabled("Sawmill list")
+
+  var rest =
+    sawmill.without_class(:sawlog, 200).without_class(:sawlog, 240).without_class(:sawlog, 320)
+  for offer in standard.offers {
+    rest = rest.with_price(:sawlog, offer.length, offer.prices[1])
+  }
+
+  expect rest == standard
+}
+
+test "the sawmill list can be taken back as a reset can" {
+  tab = open_with_old_saves()
+  tab.click("Sawmill list")
+  if each(false, true) {
+    enter(tab, "Sawlog, from 240 mm: 4.3 m", "107")
+    tab.click("Put mine back")
+    expect class_titles(tab).size == 4
+    tab.click("Put them back")
+  } else {
+    tab.click("Put mine back")
+  }
+
+  expect class_titles(tab) == ["170 mm"] and tab.value("Sawlog: 4.3 m") == "100"
+  expect sawlog_row(tab, "first class") == ["", "78", "100", "88", "92"]
+}
+
+test "a reset drops the classes, until it's taken back" {
+  tab = open_tab("/")
+  tab.store(:local, "prices", json.encode(sawmill))
+  tab.click("Reset prices")
+  expect class_titles(tab) == ["170 mm"]
+  tab.click("Put mine back")
+  expect tab.is_disabled("Sawmill list")
+}
+
+test "a log earns the price of its class" {
+  (number, marks, value) = each(
+    (70, [18, 73], "€31.51"),
+    (70, [19, 74], "€27.01"),
+    (10, [55], "€20.60"),
+    (10, [43], "€36.18"),
+  )
+  expect tally(open_at_sawmill(number, marks))[3] == value
+}
+
+test "the best value and the marks go by class prices" {
+  (number, marks, outcome) = each(
+    (70, [18, 73], ["60/100", "Your logs earn €31.51 of a possible €51.73."]),
+    (12, [43, 45, 100, 143, 174], ["95/100", "Your logs earn €33.18 of a possible €34.73."]),
+    (12, [43, 45, 88, 119, 162], ["100/100", "No division earns more than your €34.73."]),
+  )
+  tab = open_at_sawmill(number, marks)
+  tab.click("Check my cuts")
+  expect [verdict(tab)[0], verdict(tab)[2]] == outcome
+}
+
+test "each field of a grade's table changes its own price, and no other" {
+  tab = open_at_sawmill(70, [18, 73])
+  enter(tab, "Sawlog, from 240 mm: 5.5 m", "")
+  enter(tab, "Sawlog, first class: 3.1 m", "7")
+  enter(tab, "Sawlog, from 200 mm: 3.7 m", "1000")
+  tab.click(role(:tab, "Pulp"))
+  enter(tab, "Pulp, first class: 5.5 m", "100")
+  expect tally(tab)[3] == "€30.90" and tab.value("Pulp: 5.5 m") == "100"
+  expect json.try_decode<PriceList>(tab.stored(:local, "prices") else "")
+    == sawmill
+      .with_price(:sawlog, 55, 0, class: 240)
+      .with_price(:sawlog, 31, 7)
+      .with_price(:pulp, 55, 100)
+}
+
+test "a length that's put back regains its prices, and a new one copies them, in every class" {
+  tab = open_at_sawmill(70, [18, 73])
+  tab.click("Remove 5.5 m")
+  expect tally(tab)[3] == "€0.00"
+  tab.click("Put back 5.5 m")
+  expect tally(tab)[3] == "€31.51" and tab.is_disabled("Sawmill list")
+  enter(tab, "New length in meters", "4.4")
+  expect sawlog_column(tab, "4.4 m") == ["64", "84", "106", "74"]
+}
+
+test "raising the minimum keeps the classes, and shows those that no log can reach" {
+  (marks, value) = each(([48, 103], "€8.02"), ([19, 74], "€27.01"))
+  tab = open_at_sawmill(70, marks)
+  enter(tab, "Sawlog: Min. thin end, mm", "210")
+  expect class_titles(tab) == ["210 mm Unused", "200 mm", "240 mm", "320 mm"]
+  expect values(tab)[1] == value and tab.texts(css(".range"))[4] == "88–102"
+  enter(tab, "Sawlog: Min. thin end, mm", "170")
+  expect tab.count(css(".unused")) == 0 and tab.is_disabled("Sawmill list")
+}
+
+test "a range of prices leads to its grade's table, where the keys move from field to field" {
+  tab = open_at_sawmill(70, [])
+  tab.click(role(:tab, "Pulp"))
+  tab.press_in("Sawlog classes: 4.3 m", "enter")
+  expect tab.is_focused("Sawlog, first class: 4.3 m")
+  tab.type("Sawlog, first class: 4.3 m", "65")
+  for pressed in ["up", "down", "down", "tab", "up"] { tab.press(pressed) }
+  expect tab.is_focused("Sawlog, from 200 mm: 4.9 m")
+  expect tab.texts(css(".range"))[2] == "65–106"
+}
+
+// Every grade has 12 classes and 9 lengths, and every price has three digits.
+pub fn full_list() -> PriceList {
+  var list = standard.with_length(20).with_length(25).with_length(61).with_length(80)
+  for grade in Grade.all {
+    for step in 1..12 {
+      _ = list.add_class(grade, list.limits_of(grade).min_thin_end + 15 * step)
+    }
+
+    for class in list.classes(grade) {
+      for offer in copy list.offers {
+        price = 500 - 100 * Int(grade) + class + offer.length % 7
+        list = list.with_price(grade, offer.length, price, class: class)
+      }
+    }
+  }
+
+  list
+}
+
+test "a full table fits a phone, and scrolls beside its classes on a narrower one" {
+  tab = open_tab("/")
+  tab.store(:local, "prices", json.encode(full_list()))
+  width = each(320, 375, 1280)
+  tab.resize(width, 800)
+  expect tab.count(css(".classes input")) == 108 and not tab.overflows_horizontally(css("html"))
+  expect tab.overflows_horizontally(css(".classes .pin-first")) == (width == 320)
+
+  for length in ["8.0", "2.0"] {
+    field = "Sawlog, from 335 mm: {length} m"
+    enter(tab, field, "888")
+    (box, title) = (tab.bounding_box(field), tab.bounding_box(css(".classes tr:last-child .title")))
+    expect 0.0 < title.x and title.x + title.width <= box.x and box.x + box.width < F64(width)
+    expect box.width >= 24.0 and not tab.overflows_horizontally(field)
+    expect tab.value(field) == "888"
+  }
 }

@@ -1,6 +1,7 @@
 // Steps that the page tests share. Their figures for the first stem were worked out from its discs
 // by a separate calculation, and not by this code.
-import test_tabs { BrowserTab, css }
+import json
+import test_tabs { BrowserTab, css, open_tab }
 
 // The stem's length, the logs' length, the waste's length and the value.
 pub fn tally(tab: BrowserTab) -> List<Text> { tab.texts(css(".tally dd")) }
@@ -17,4 +18,12 @@ pub fn verdict(tab: BrowserTab) -> List<Text> { tab.texts(css(".marks, .verdict 
 pub fn enter(tab: BrowserTab, field: Str, text: Str) {
   tab.type(field, text)
   tab.press("enter")
+}
+
+// A first go at a stem, with cuts at these marks, on the sawmill list.
+pub fn open_at_sawmill(number: Int, marks: List<Int>) -> BrowserTab {
+  tab = open_tab("/")
+  tab.store(:local, "drill", "\{\"number\":{number},\"cuts\":\{\"marks\":{json.encode(marks)}\}\}")
+  tab.click("Sawmill list")
+  tab
 }

@@ -5,9 +5,10 @@ import extra/data_table
 import widgets/dialog
 import widgets/toasts
 import ../rules/prices {
-  Grade, Limits, LogLength, Price, PriceList, first_class, max_lengths, standard,
+  Grade, Limits, LogLength, PriceList, first_class, max_lengths, sawmill, standard,
 }
 import ../session
+import ./class_table { Classes, PriceField, go_to_prices }
 import ./words { meters }
 
 type Meters = Decimal(1)
@@ -39,11 +40,24 @@ pub view PriceEditor() {
   <section class="panel prices">
     <header>
       <h2>"Price list"</h2>
-      <button class="ghost small" disabled={@list == standard} on.click={reset()}>
-        "Reset prices"
-      </button>
+      <div class="row">
+        <button
+          class="ghost small"
+          disabled={@list == sawmill}
+          on.click={reset(sawmill, "Sawmill list loaded.")}
+        >
+          "Sawmill list"
+        </button>
+        <button
+          class="ghost small"
+          disabled={@list == standard}
+          on.click={reset(standard, "The prices were reset.")}
+        >
+          "Reset prices"
+        </button>
+      </div>
     </header>
-    <data_table.Table table={@table} label="Limits and prices" cards={false}>
+    <data_table.Table table={@table} label="Limits and prices" class="grades" cards={false}>
       view header(_, column) {
         <th scope="col">
           if Grade.from_name(column.field) is some(grade) {
@@ -62,20 +76,22 @@ pub view PriceEditor() {
       }
     </data_table.Table>
     <NewLength/>
+    <Classes/>
     <small class="muted">
-      "A log sells as the best-paying grade whose limits it keeps. A blank price isn't bought. "
+      "A log sells as the best-paying grade whose limits it keeps, in the last class that begins at or below its thin end. "
+      "A blank price isn't bought. "
       "Volume is reckoned from the thin end, with 10 mm of taper a meter."
     </small>
   </section>
 }
 
-action reset() {
+action reset(loaded: PriceList, message: Text) {
   overlap if running
 
-  before = session.change_prices(it => replace(edit it, standard))
-  if not await toasts.show_with_button("The prices were reset.", "Put mine back") { return }
+  before = session.change_prices(it => replace(edit it, loaded))
+  if not await toasts.show_with_button(message, "Put mine back") { return }
   is_restored = session.change_prices(it => {
-    if it != standard { return false }
+    if it != loaded { return false }
     it = before
     true
   })
@@ -86,7 +102,7 @@ action reset() {
 fn may_lose_new_prices() -> Bool {
   await dialog.confirm(
     "Put your earlier prices back?",
-    detail: "What you've changed since the reset will be lost.",
+    detail: "What you've changed since then will be lost.",
     accept: "Put them back",
     decline: "Keep the new ones",
   )
@@ -133,11 +149,6 @@ fn change_limits(grade: Grade, change: pure fn(Limits) -> Limits) {
 view Entry(line: Line, grade: Grade) {
   live limits = @list.limits_of(grade)
   live label = "{grade.label}: {line.title}"
-  live price: Price? = if @list.price(grade, line.length, first_class) > 0 {
-    @list.price(grade, line.length, first_class)
-  } else {
-    none
-  }
 
   match line.topic {
     :thin_end => <input
@@ -158,14 +169,32 @@ view Entry(line: Line, grade: Grade) {
       value={@limits.max_rot}
       on.change={change_limits(grade, it => Limits { ..it, max_rot: value })}
     />
-    :price => <input
-      inputmode="numeric"
+    :price if @list.classes(grade).size > 1 => <PriceRange line={line} grade={grade}/>
+    :price => <PriceField
+      grade={grade}
+      class={first_class}
+      length={line.length}
       aria-label={@label}
-      placeholder="–"
-      value={@price}
-      on.change={session.change_prices(it => it = it.with_price(grade, line.length, value else 0))}
     />
   }
+}
+
+// A grade with several classes has no one price for a length, so this leads to its own table.
+view PriceRange(line: Line, grade: Grade) {
+  live paid = @list.prices_paid(grade, line.length)
+  live range: Text = match (@paid.min(), @paid.max()) {
+    (some(least), some(most)) => if least == most { "{least}" } else { "{least}–{most}" }
+    else => "–"
+  }
+
+  <button
+    class="link range"
+    aria-label="{grade.label} classes: {line.title}"
+    aria-description={@range}
+    on.click={go_to_prices(grade, line.length)}
+  >
+    {@range}
+  </button>
 }
 
 view NewLength() {
