@@ -199,3 +199,70 @@ test "a full table fits a phone, and scrolls beside its classes on a narrower on
     expect tab.value(field) == "888"
   }
 }
+
+const new_class = "New sawlog class, from millimeters"
+
+test "a new class starts with the prices of the one that it splits, and then has its own" {
+  tab = open_at_sawmill(12, [43, 45, 100, 143, 174])
+  enter(tab, new_class, "185")
+  expect class_titles(tab) == ["170 mm", "185 mm", "200 mm", "240 mm", "320 mm"]
+  expect sawlog_row(tab, "from 185 mm") == ["", "60", "64", "66", "68"]
+  tab.click("Check my cuts")
+  expect verdict(tab)[0] == "95/100" and tally(tab)[3] == "€33.18" and tab.value(new_class) == ""
+  enter(tab, "Sawlog, from 185 mm: 5.5 m", "90")
+  expect verdict(tab)[0] == "100/100" and tally(tab)[3] == "€37.63"
+}
+
+test "a class that's refused gets a reason, and leaves the list as it was" {
+  out_of_range = "Enter a whole number of millimeters, above the grade's minimum and up to 999."
+  (typed, reason) = each(
+    ("200", "There's already a 200 mm class."),
+    ("170", "A class has to begin above the grade's minimum of 170 mm."),
+    ("1000", out_of_range),
+    ("185.5", out_of_range),
+    ("0", out_of_range),
+    ("", out_of_range),
+  )
+  tab = open_at_sawmill(70, [])
+  enter(tab, new_class, typed)
+  expect tab.is_visible(reason) and tab.is_disabled("Sawmill list")
+}
+
+test "a thirteenth class is refused, and one that there's no room to put back is offered again" {
+  tab = open_at_sawmill(70, [])
+  tab.click("Remove the 240 mm sawlog class")
+  for from in 991..=999 { enter(tab, new_class, "{from}") }
+  enter(tab, new_class, "500")
+  expect tab.is_visible("A grade can have only 12 classes. Remove one to add another.")
+  tab.click("Put back the 240 mm sawlog class")
+  expect tab.is_visible("The grade is full. Remove another class first.")
+  expect class_titles(tab).size == 12 and not class_titles(tab).has("240 mm")
+  tab.click("Remove the 999 mm sawlog class")
+  tab.click("Put back the 240 mm sawlog class")
+  expect sawlog_row(tab, "from 240 mm") == ["", "98", "106", "104", "102"]
+}
+
+test "a class is added to the grade that's shown" {
+  tab = open_tab("/")
+  tab.click(role(:tab, "Pulp"))
+  enter(tab, "New pulp class, from millimeters", "100")
+  expect class_titles(tab) == ["60 mm", "100 mm"] and tab.count(css(".classes button")) == 1
+  expect tab.is_visible("Pulp classes: 3.1 m") and tab.value("Sawlog: 3.7 m") == "78"
+}
+
+test "a removed class's logs fall to the class below, until it's put back" {
+  tab = open_at_sawmill(70, [18, 73])
+  tab.click("Remove the 240 mm sawlog class")
+  expect tally(tab)[3] == "€27.19"
+  if each(false, true) { enter(tab, new_class, "240") }
+  tab.click("Put back the 240 mm sawlog class")
+  expect tally(tab)[3] == "€31.51" and tab.is_disabled("Sawmill list")
+}
+
+test "a class and a length can be removed and put back in any order, with the price that they share" {
+  orders = [["5.5 m", "the 240 mm sawlog class"], ["the 240 mm sawlog class", "5.5 m"]]
+  tab = open_at_sawmill(70, [18, 73])
+  for part in each(orders) { tab.click("Remove {part}") }
+  for part in each(orders) { tab.click("Put back {part}") }
+  expect tally(tab)[3] == "€31.51" and tab.is_disabled("Sawmill list")
+}

@@ -1,5 +1,7 @@
 // A tab that's frozen, or in the back/forward cache, doesn't hear what other tabs save.
+import json
 import test_tabs { BrowserTab, css, open_tab }
+import ./rules/prices { sawmill }
 import ./steps { cut, enter }
 
 with test_tabs
@@ -76,4 +78,37 @@ fn prices_after(edit_made: PriceEdit, is_heard: Bool) -> Text {
 test "each edit to the price list comes out the same in a tab that's behind" {
   edit_made = each(PriceEdit.all)
   expect prices_after(edit_made, false) == prices_after(edit_made, true)
+}
+
+type ClassEdit = price | add | add_again | remove | put_back | sawmill_and_put_back
+
+// Another tab adds a class and a length just before the edit.
+fn classes_after(edit_made: ClassEdit, is_heard: Bool) -> Text {
+  tab = open_tab("/", browser: "{is_heard}")
+  tab.store(:local, "prices", json.encode(sawmill))
+  tab.click("Remove the 320 mm sawlog class")
+  var newer = sawmill.without_class(:sawlog, 320).with_length(25)
+  expect newer.add_class(:sawlog, 185) is none
+  tab.store(
+    :local,
+    "prices",
+    json.encode(newer.with_price(:sawlog, 55, 9, class: 185)),
+    is_heard: is_heard,
+  )
+
+  match edit_made {
+    :price => enter(tab, "Sawlog, from 200 mm: 3.7 m", "9")
+    :add => enter(tab, "New sawlog class, from millimeters", "190")
+    :add_again => enter(tab, "New sawlog class, from millimeters", "185")
+    :remove => tab.click("Remove the 200 mm sawlog class")
+    :put_back => tab.click("Put back the 320 mm sawlog class")
+    :sawmill_and_put_back => for control in ["Sawmill list", "Put mine back"] { tab.click(control) }
+  }
+
+  saved(tab, "prices")
+}
+
+test "each edit to the classes comes out the same in a tab that's behind" {
+  edit_made = each(ClassEdit.all)
+  expect classes_after(edit_made, false) == classes_after(edit_made, true)
 }

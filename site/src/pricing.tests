@@ -168,6 +168,7 @@ test "putting a length back restores it or says why not, and touches nothing els
   expect now.offers.filter(offer => offer.length != 55) == others
   expect now.offers.has(Offer { length: 55, prices: [0, 92, 0, 34] }) == (others.size < 9)
   expect tab.is_visible("Put back 5.5 m") == (others.size == 9)
+  expect now.without_length(55) == meanwhile.without_length(55)
 }
 
 test "taking back a reset replaces a newer list only after a yes" (meanwhile: PriceList) {

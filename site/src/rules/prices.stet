@@ -218,6 +218,25 @@ pub fn PriceList.with_price(
   self
 }
 
+// The last class that both lists have, at or below a thin end. A class that the other list lacks
+// was split from that one.
+fn PriceList.shared_class(
+  self,
+  other: PriceList,
+  grade: Grade,
+  thin_end: Millimeters,
+) -> Millimeters {
+  claim if other.has_class(grade, @class_of(grade, thin_end)) {
+    result == @class_of(grade, thin_end)
+  }
+
+  for class in reverse @upper_classes[Int(grade)] {
+    if class.from <= thin_end and other.has_class(grade, class.from) { return class.from }
+  }
+
+  first_class
+}
+
 // A new length starts with the prices of the nearest one.
 pub fn PriceList.with_length(self, length: LogLength) -> PriceList {
   @with_length_from(self, length)
@@ -238,7 +257,7 @@ pub fn PriceList.with_length_from(self, source: PriceList, length: LogLength) ->
     every thin_end: Millimeters {
       is_refused
         or result.price(grade, length, thin_end)
-          == source.nearest_price(grade, length, @class_of(grade, thin_end))
+          == source.nearest_price(grade, length, @shared_class(source, grade, thin_end))
     }
   }
 
@@ -249,7 +268,10 @@ pub fn PriceList.with_length_from(self, source: PriceList, length: LogLength) ->
   for grade in Grade.all {
     offers[at].prices[Int(grade)] = source.nearest_price(grade, length, first_class)
     for edit class in upper_classes[Int(grade)] {
-      class.prices.insert(at, source.nearest_price(grade, length, class.from))
+      class.prices.insert(
+        at,
+        source.nearest_price(grade, length, @shared_class(source, grade, class.from)),
+      )
     }
   }
 

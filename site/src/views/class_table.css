@@ -14,3 +14,8 @@ th:not(:first-child) { text-align: center }
 
 input { width: 100%; min-width: 1.65rem; height: 1.9rem; min-height: 0; padding: 0 0.4rem; border-color: var(--border); text-align: right; font-variant-numeric: tabular-nums }
 .classes input { padding: 0; font-size: 0.78rem; text-align: center }
+.title :global(button) { width: 1.5rem; min-width: 0 }
+
+form { display: flex; flex-flow: row wrap; align-items: center; gap: 0.5rem; margin-top: 0.75rem }
+form input { width: 4rem }
+form button { align-self: center }

@@ -2,9 +2,10 @@
 import fields
 import extra/data_table
 import widgets/tabs
-import ../rules/prices { Grade, Price, first_class }
+import ../rules/prices { ClassRefusal, ClassStart, Grade, Price, first_class, max_classes }
 import ../rules/stem { Millimeters }
 import ../session
+import ./removing { RemoveButton }
 import ./words { class_label, meters }
 
 data Line { title: Text, class: Millimeters, row: Int }
@@ -33,7 +34,10 @@ pub view Classes() {
   >
     view label(grade) { {grade.label} }
   </tabs.Tabs>
-  <tabs.Panel id="classes"><ClassTable key={@shown_grade.name} grade={@shown_grade}/></tabs.Panel>
+  <tabs.Panel id="classes">
+    <ClassTable key={@shown_grade.name} grade={@shown_grade}/>
+    <NewClass key={@shown_grade.name} grade={@shown_grade}/>
+  </tabs.Panel>
 }
 
 view ClassTable(grade: Grade) {
@@ -86,6 +90,7 @@ view Title(grade: Grade, line: Line) {
       <b>{line.title}</b>
       if not @list.is_used(grade, line.class) { " " <small class="unused">"Unused"</small> }
     </span>
+    if ClassStart.of(line.class) is some(from) { <RemoveButton part={:class(grade, from)}/> }
   </span>
 }
 
@@ -102,4 +107,41 @@ pub view PriceField(grade: Grade, class: Millimeters, length: Int, ...input) {
     )}
     ...
   />
+}
+
+fn add_class(grade: Grade, from: ClassStart) -> ClassRefusal? {
+  session.change_prices(it => it.add_class(grade, from))
+}
+
+view NewClass(grade: Grade) {
+  var typed = ""
+  var problem = ""
+
+  fn add() {
+    from = ClassStart.of(@typed.trim().to_int() else 0) else {
+      @problem = "Enter a whole number of millimeters, above the grade's minimum and up to 999."
+      return
+    }
+
+    @problem = match add_class(grade, from) {
+      none => ""
+      some(:already_there) => "There's already a {from} mm class."
+      some(:not_above_minimum) => "A class has to begin above the grade's minimum of {@list.limits_of(grade).min_thin_end} mm."
+      some(:full) => "A grade can have only {max_classes} classes. Remove one to add another."
+    }
+
+    if @problem.is_empty() { @typed = "" }
+  }
+
+  <form on.submit={add()}>
+    <input
+      inputmode="numeric"
+      aria-label="New {grade.name} class, from millimeters"
+      placeholder="mm"
+      value={edit @typed}
+      on.input={@problem = ""}
+    />
+    <button class="small">"Add class"</button>
+    <small class="danger" role="alert">{@problem}</small>
+  </form>
 }

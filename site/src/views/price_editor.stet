@@ -1,6 +1,5 @@
 // The price list, with a column for each grade. Every figure in it can be changed.
 import fields
-import icons { Icon }
 import extra/data_table
 import widgets/dialog
 import widgets/toasts
@@ -9,6 +8,7 @@ import ../rules/prices {
 }
 import ../session
 import ./class_table { Classes, PriceField, go_to_prices }
+import ./removing { RemoveButton }
 import ./words { meters }
 
 type Meters = Decimal(1)
@@ -108,34 +108,11 @@ fn may_lose_new_prices() -> Bool {
   )
 }
 
-action remove_length(length: LogLength) {
-  overlap if running
-
-  before = session.change_prices(it => replace(edit it, it.without_length(length)))
-  if not before.has_length(length) { return }
-  var message = "Length removed."
-  while await toasts.show_with_button(message, "Put back {meters(length)}") {
-    is_back = session.change_prices(it => {
-      it = it.without_length(length).with_length_from(before, length)
-      it.has_length(length)
-    })
-
-    if is_back { return }
-    message = "The list is full. Remove another length first."
-  }
-}
-
 view Title(line: Line) {
   if line.topic == :price {
     <span class="length">
       <span><b>{line.title}</b>" " <span class="muted">"€/m³"</span></span>
-      <button
-        class="ghost icon small"
-        aria-label="Remove {line.title}"
-        on.click={remove_length(LogLength(line.length))}
-      >
-        <Icon name={icons.x}/>
-      </button>
+      <RemoveButton part={:length(LogLength(line.length))}/>
     </span>
   } else {
     {line.title}

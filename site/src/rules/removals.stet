@@ -1,0 +1,41 @@
+// Taking a length or a class off the price list, and putting it back.
+import ./prices { ClassStart, Grade, LogLength, PriceList }
+
+pub type Part = length(LogLength) | class(Grade, ClassStart)
+
+// `source` is a list that has the part, with all of its prices.
+pub data Removal { part: Part, source: PriceList }
+
+pub fn Part.is_on(self, list: PriceList) -> Bool {
+  match self {
+    :length(length) => list.has_length(length)
+    :class(grade, from) => list.has_class(grade, from)
+  }
+}
+
+pub fn Part.taken_off(self, list: PriceList) -> PriceList {
+  match self {
+    :length(length) => list.without_length(length)
+    :class(grade, from) => list.without_class(grade, from)
+  }
+}
+
+// A length and a class share a price, which goes with whichever is removed first. The later removal
+// remembers it too, so that the two can be put back in either order.
+pub fn Removal.new(part: Part, take before: PriceList, pending: [Removal]) -> Removal {
+  for earlier in reverse pending { before = earlier.added_to(before) }
+  Removal { part, source: before }
+}
+
+fn Removal.added_to(self, list: PriceList) -> PriceList {
+  match @part {
+    :length(length) => list.with_length_from(@source, length)
+    :class(grade, from) => list.with_class_from(@source, grade, from)
+  }
+}
+
+// The part replaces one that has been added again meanwhile. Returns false if there's no room.
+pub fn Removal.put_back(self, edit list: PriceList) -> Bool {
+  list = @added_to(@part.taken_off(list))
+  @part.is_on(list)
+}
