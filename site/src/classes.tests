@@ -2,7 +2,7 @@
 import json
 import test_tabs { BrowserTab, css, open_tab, role }
 import ./rules/prices { Grade, PriceList, sawmill, standard }
-import ./steps { enter, open_at_sawmill, tally, verdict }
+import ./steps { cut, enter, open_at_sawmill, tally, verdict }
 
 with test_tabs
 
@@ -265,4 +265,48 @@ test "a class and a length can be removed and put back in any order, with the pr
   for part in each(orders) { tab.click("Remove {part}") }
   for part in each(orders) { tab.click("Put back {part}") }
   expect tally(tab)[3] == "€31.51" and tab.is_disabled("Sawmill list")
+}
+
+fn notes(tab: BrowserTab) -> List<Text> { tab.texts(css(".logs .class-note")) }
+
+test "the gauge and the table give a log's class and price, and the class that it fell short of" {
+  (number, marks, note) = each(
+    (70, [18, 73], "240 mm class, €102/m³"),
+    (70, [19, 74], "200 mm class, €88/m³ · 1 mm short of the 240 mm class"),
+    (10, [43], "320 mm class, €74/m³"),
+  )
+  tab = open_at_sawmill(number, marks)
+  expect tab.texts(css(".gauge .class-note")) == [note] and notes(tab) == [note]
+  tab.click("Reset prices")
+  expect tab.count(css(".class-note")) == 0
+}
+
+test "a log that's too thick for sawlog goes as pulp, which has no classes to give" {
+  tab = open_at_sawmill(10, [55])
+  expect tab.texts(css(".gauge p *")) == ["Pulp €20.60", "No sawlog price at 347 mm"]
+  expect tab.texts(css(".class-note")) == [""]
+}
+
+test "both tables give the classes after a check, and a new class isn't one to fall short of" {
+  tab = open_at_sawmill(12, [43, 45, 100, 143, 174])
+  tab.click("Check my cuts")
+  expect values(tab)[2] == "€13.73"
+  expect notes(tab) == ["170 mm class, €68/m³ · 11 mm short of the 200 mm class"]
+  enter(tab, new_class, each("185", "195"))
+  expect notes(tab)[0].ends_with(" class, €68/m³ · 11 mm short of the 200 mm class")
+  tab.click("The best logs")
+  expect notes(tab) == ["200 mm class, €84/m³ · 36 mm short of the 240 mm class"]
+}
+
+test "a log's class fits the gauge and the table, and doesn't move the keys" {
+  tab = open_at_sawmill(70, [])
+  tab.resize(each(320, 375, 780, 1250), 800)
+  offset = tab.bounding_box(css(".controls")).y - tab.bounding_box(css(".gauge")).y
+  cut(tab, ["3.1", "4.3"])
+  (keys, note) = (tab.bounding_box(css(".controls")), tab.bounding_box(css(".gauge .class-note")))
+  expect tab.has_text(css(".gauge .class-note"), "short of") and note.y + note.height <= keys.y
+  expect (keys.y - tab.bounding_box(css(".gauge")).y - offset).abs() < 1.0
+  tab.click("Check my cuts")
+  expect not tab.overflows_horizontally(css("html"))
+    and not tab.overflows_horizontally(css(".logs"))
 }

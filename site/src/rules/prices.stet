@@ -145,6 +145,31 @@ pub fn PriceList.price(self, grade: Grade, length: Int, thin_end: Millimeters) -
   @offers[at].prices[Int(grade)]
 }
 
+// The nearest thicker class that pays more for this length than a log's own does.
+pub fn PriceList.better_class(
+  self,
+  grade: Grade,
+  length: Int,
+  thin_end: Millimeters,
+) -> ClassStart? {
+  spec paid = @price(grade, length, thin_end)
+  claim if result is some(from) { from > thin_end and @price(grade, length, from) > paid }
+
+  // No log that's thicker by less than that would get a higher price.
+  claim every thicker: Millimeters {
+    if thin_end < thicker < (result else 1000) { @price(grade, length, thicker) <= paid }
+  }
+
+  for class in @upper_classes[Int(grade)] {
+    if class.from > thin_end
+        and @price(grade, length, class.from) > @price(grade, length, thin_end) {
+      return class.from
+    }
+  }
+
+  none
+}
+
 // What a grade pays for a length, in each class that buys it and that a log can reach.
 pub fn PriceList.prices_paid(self, grade: Grade, length: Int) -> List<Price> {
   used = @classes(grade).filter(class => @is_used(grade, class))

@@ -1,10 +1,12 @@
 // The measurements of the piece that ends at a mark, beside the face that the saw leaves there.
 import ../rules/stem { Disc }
 import ../session
-import ./words { euros, grade_class, grade_label, meters, shortfall }
+import ./words { class_note, euros, grade_class, grade_label, meters, shortfall }
 
 pub view Gauge(mark: Int) {
-  <div class="gauge">
+  live has_classes = session.price_list.upper_classes.any(classes => not classes.is_empty())
+
+  <div class="gauge" class.has-classes={@has_classes}>
     if session.piece_ending_at(mark) is some(piece) {
       <Face disc={session.stem.discs[piece.to]}/>
       <dl class="figures">
@@ -13,10 +15,15 @@ pub view Gauge(mark: Int) {
         <div><dt>"Bend"</dt><dd>"{piece.quality.bend} mm"</dd></div>
         <div><dt>"Worst rot"</dt><dd>"{piece.quality.rot}%"</dd></div>
       </dl>
-      <p>
-        <b class="grade {grade_class(piece)}">"{grade_label(piece)} {euros(piece.cents())}"</b>
-        <span>{shortfall(piece, session.price_list)}</span>
-      </p>
+      <div class="sale">
+        <p>
+          <b class="grade {grade_class(piece)}">"{grade_label(piece)} {euros(piece.cents())}"</b>
+          <span>{shortfall(piece, session.price_list)}</span>
+        </p>
+        if @has_classes {
+          <small class="class-note">{class_note(piece, session.price_list)}</small>
+        }
+      </div>
     } else {
       <Face disc={session.stem.discs[0]}/>
       <p class="hint">

@@ -1,5 +1,6 @@
 // How measurements and money are written.
 import ../rules/division { Piece }
+import ../rules/grading { Sale }
 import ../rules/prices { Grade, PriceList, first_class }
 
 pub fn euros(cents: Int) -> Text { "€{(cents / 100).with_commas()}.{(cents % 100).zero_pad(2)}" }
@@ -19,6 +20,17 @@ pub fn class_label(list: PriceList, grade: Grade, class: Int) -> Text {
   "{if class == first_class { list.limits_of(grade).min_thin_end } else { class }} mm"
 }
 
+// A log's class and price, and the better class that it missed. It's empty if its grade has just
+// one.
+pub fn class_note(piece: Piece, list: PriceList) -> Text {
+  Sale { grade, price, .. } = piece.sale else return ""
+  if list.classes(grade).size == 1 { return "" }
+  thin_end = piece.quality.thin_end
+  own = "{class_label(list, grade, list.class_of(grade, thin_end))} class, €{price}/m³"
+  better = list.better_class(grade, piece.to - piece.from, thin_end) else return own
+  "{own} · {better - thin_end} mm short of the {better} mm class"
+}
+
 // Says what kept a piece out of the next grade up, preferring one that's bought in its length.
 pub fn shortfall(piece: Piece, list: PriceList) -> Text {
   length = piece.to - piece.from
@@ -35,8 +47,7 @@ pub fn shortfall(piece: Piece, list: PriceList) -> Text {
   if quality.bend > limits.max_bend { return "Too bent for {grade.name}" }
   if list.prices_paid(grade, length).is_empty() { return "Not a {grade.name} length" }
   if list.price(grade, length, quality.thin_end) == 0 {
-    class = class_label(list, grade, list.class_of(grade, quality.thin_end))
-    return "Not a {grade.name} length in the {class} class"
+    return "No {grade.name} price at {quality.thin_end} mm"
   }
 
   "{grade.label} would pay less"
