@@ -122,6 +122,7 @@ fn expect_record_at_her_prices(tab: BrowserTab) {
     "Avoided 1 trap",
     "Fell for 1 of 1 trap, losing €27.43",
     "Not tested yet",
+    "Not tested yet",
   ]
 }
 

@@ -31,6 +31,7 @@ test "a record, cuts and prices from before there were classes load as they were
     "Not tested yet",
     "Fell for 4 of 4 traps, losing €76.75",
     "Avoided 1 trap",
+    "Not tested yet",
   ]
 }
 
@@ -309,4 +310,52 @@ test "a log's class fits the gauge and the table, and doesn't move the keys" {
   tab.click("Check my cuts")
   expect not tab.overflows_horizontally(css("html"))
     and not tab.overflows_horizontally(css(".logs"))
+}
+
+fn summaries(tab: BrowserTab) -> List<Text> { tab.texts(css(".habits li small")) }
+
+test "a log that's too long for a better class drops it" {
+  tab = open_at_sawmill(12, [43, 45, 100, 143, 174])
+  tab.click("Check my cuts")
+  expect summaries(tab)[6] == "Fell for 1 of 1 trap, losing €1.55"
+  expect tab.texts(css(".habits li b"))[6] == "Dropping a class"
+  expect tab.texts(css(".lessons h2")).has("Dropping a class")
+  expect tab.has_text(css(".lessons"), "See whether a shorter one stays in a better class.")
+}
+
+test "a log that's shortened to keep its class avoids the trap" {
+  tab = open_at_sawmill(12, [43, 45, 88, 119, 162])
+  tab.click("Check my cuts")
+  expect summaries(tab)[6] == "Avoided 1 trap"
+}
+
+test "a new class changes nothing that she's told about her habits" {
+  told = [false, true].map(is_added => {
+    tab = open_at_sawmill(12, [43, 45, 100, 143, 174])
+    if is_added { enter(tab, new_class, "185") }
+    tab.click("Check my cuts")
+    said = tab.texts(css(".habits li, .lessons div"))
+    tab.click("Reset prices")
+    tab.close()
+    said
+  })
+
+  expect told[0] == told[1] and told[0].size > 7
+}
+
+test "at the standard prices there's no class to drop, and no stem to punish it" {
+  set_time_limit(120s)
+  tab = open_at_sawmill(12, [43, 45, 100, 143, 174])
+  tab.click("Reset prices")
+  tab.click("Check my cuts")
+  expect verdict(tab)[0] == "100/100" and tally(tab)[3] == "€38.03"
+  expect summaries(tab)[6] == "Not tested yet"
+  tab.press_in("Drill: Dropping a class", "enter")
+  expect tab.has_text(css("body"), "no stem was found to punish “Dropping a class”")
+  expect tab.texts(css(".brief")) == ["Divide it into the logs that earn the most."]
+
+  tab.click("Sawmill list")
+  tab.press_in("Drill: Dropping a class", "enter")
+  tab.reload()
+  expect tab.texts(css(".brief")) == ["Picked to punish Dropping a class"]
 }

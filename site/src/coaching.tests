@@ -5,6 +5,7 @@ import ./rules/evidence { Evidence }
 import ./rules/habits { Habit }
 import ./rules/marking { Score }
 import ./rules/prices { Limits, PriceList, standard }
+import ./rules/samples { list_to_try }
 import ./steps { cut, enter, verdict }
 
 with test_tabs
@@ -104,9 +105,10 @@ test "a picked stem is among the worst for its habit, at her own prices" {
   set_time_limit(120s)
   habit = each(Habit.all)
   tab = open_tab("/")
+  if habit == :drops_class { tab.click("Sawmill list") }
   tab.click("Remove 5.5 m")
-  enter(tab, "Sawlog: 3.1 m", "150")
-  list = standard.without_length(55).with_price(:sawlog, 31, 150)
+  enter(tab, "Sawlog, first class: 3.1 m", "150")
+  list = list_to_try(habit).without_length(55).with_price(:sawlog, 31, 150)
   tab.click("Drill: {habit.label}")
   expect brief(tab) == "Picked to punish {habit.label}"
 
@@ -166,7 +168,8 @@ test "a stem is said to punish a habit just when that habit loses money at her p
     limits = Limits { min_thin_end: 0, max_bend: 999, max_rot: 100 }
   }
 
-  lists = [standard, lax, standard.without_length(55), PriceList { ..standard, offers: [] }]
+  usual = list_to_try(habit)
+  lists = [usual, lax, usual.without_length(55), PriceList { ..standard, offers: [] }]
 
   tab = open_tab("/")
   var answers = Set<Bool>()

@@ -28,6 +28,7 @@ test "a rotten butt that's taken off in slices is judged like one that's taken o
     "Fell for 1 of 1 trap, losing €10.24",
     "Not tested yet",
     "Fell for 1 of 1 trap, losing €11.58",
+    "Not tested yet",
   ]
   expect tab.texts(css(".lessons h2"))
     == ["Dumping all rot", "Longest log first", "Cutting past bends"]
@@ -78,6 +79,7 @@ test "slices that cost nothing get full marks, and no credit for more traps" {
     "Not tested yet",
     "Avoided 1 trap",
     "Avoided 1 trap",
+    "Not tested yet",
     "Not tested yet",
   ]
 }

@@ -1,5 +1,5 @@
 import ./prices { Offer, Price, standard }
-import ./samples { cone, with_kink, with_rot }
+import ./samples { SampleClass, cone, with_classes, with_kink, with_rot }
 import ./stem { Percent }
 
 type Place = Int where 0 <= it <= 60
@@ -27,13 +27,11 @@ test "the best value is what trying everything finds" (
   patch: Place,
   rot: Percent,
   short_prices: [Price; 4],
+  classes: List<SampleClass>,
 ) {
   stem = with_rot(with_kink(cone(butt, 70), kink, slope), patch, patch + 4, rot)
-  list = PriceList {
-    ..standard,
-    offers: [Offer { length: 22, prices: short_prices }] + standard.offers,
-  }
-
+  offers = [Offer { length: 22, prices: short_prices }] + standard.offers
+  list = with_classes(PriceList { ..standard, offers }, classes)
   solution = solve(stem, list)
   expect solution.best_cents() == most_by_trial(stem, list, 0)
   expect divide(stem, list, solution.best_cuts()).cents() == solution.best_cents()

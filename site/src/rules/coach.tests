@@ -1,4 +1,5 @@
 import ./prices { standard }
+import ./samples { list_to_try }
 
 fn numbers(first: Int, count: Int) -> List<StemNumber> {
   List.filled_by(count, at => StemNumber(first + at))
@@ -6,7 +7,7 @@ fn numbers(first: Int, count: Int) -> List<StemNumber> {
 
 // An attempt by someone who has just this habit, or by a perfect operator.
 fn attempt_by(habit: Habit?, number: StemNumber) -> Attempt {
-  solution = solve(grow(number), standard)
+  solution = solve(grow(number), habit.map(list_to_try) else standard)
   cuts = habit?.cuts(solution) else solution.best_cuts()
   Attempt { number, target: none, score: score(solution, cuts), findings: findings(solution, cuts) }
 }
@@ -67,10 +68,10 @@ test "of two habits, the costlier one is the target, even if the other is more f
 
 test "a habit loses far more on the chosen stem than on an average one" {
   habit = each(Habit.all)
-  candidates = numbers(1, 40)
-  chosen = most_punishing(habit, standard, candidates) else panic("no stem was chosen")
-  average = candidates.sum(number => habit_score(habit, standard, number).marks()) / 40
-  expect habit_score(habit, standard, chosen).marks() <= average - 15
+  (list, candidates) = (list_to_try(habit), numbers(1, 40))
+  chosen = most_punishing(habit, list, candidates) else panic("no stem was chosen")
+  average = candidates.sum(number => habit_score(habit, list, number).marks()) / 40
+  expect habit_score(habit, list, chosen).marks() <= average - 15
 }
 
 test "no stem is said to punish a habit that the price list makes harmless" {

@@ -2,8 +2,8 @@ import ./best { solve }
 import ./forest { StemNumber, grow }
 import ./marking { score }
 import ./plain_habits { follows, waste_dumps_rot }
-import ./prices { Limits, Offer, PriceList, standard }
-import ./samples { cone, with_offer, with_rot }
+import ./prices { Grade, Limits, Offer, PriceList, sawmill, standard }
+import ./samples { Diameter, SampleClass, cone, with_classes, with_offer, with_rot }
 
 test "a habit isn't held against a cut where it was right" {
   // These cuts cost 27.87, nothing and 2.33 euros.
@@ -142,12 +142,31 @@ fn least_cost_of_following(solution: Solution, habit: Habit, from: Mark) -> Int?
 test "the evidence is what a plain reading of her pieces gives" (
   number: StemNumber,
   added: Offer,
+  classes: List<SampleClass>,
   strokes: [Stroke; 5],
 ) {
   set_time_limit(120s)
-  solution = solve(grow(number), with_offer(standard, added))
+  solution = solve(grow(number), with_classes(with_offer(standard, added), classes))
   cuts = cuts_of(strokes, solution)
   for habit in Habit.all {
     expect examine(solution, cuts, habit) == plain_evidence(solution, cuts, habit)
+  }
+}
+
+test "adding a class changes no score, no evidence and no habit's cuts" (
+  number: StemNumber,
+  classes: List<SampleClass>,
+  added: [(Grade, Diameter); 4],
+  strokes: [Stroke; 5],
+) {
+  set_time_limit(120s)
+  var list = with_classes(sawmill, classes)
+  before = solve(grow(number), list)
+  for (grade, from) in added { _ = list.add_class(grade, from) }
+  (after, cuts) = (solve(grow(number), list), cuts_of(strokes, before))
+  expect score(after, cuts) == score(before, cuts)
+  for habit in Habit.all {
+    expect examine(after, cuts, habit) == examine(before, cuts, habit)
+    expect habit.cuts(after) == habit.cuts(before)
   }
 }

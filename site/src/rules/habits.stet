@@ -15,6 +15,7 @@ pub table Habit | label: Str {
   past_bends    | "Cutting past bends"
   keeps_rot     | "Leaving rot in"
   dumps_rot     | "Dumping all rot"
+  drops_class   | "Dropping a class"
 }
 
 pub Habit is Json
@@ -41,6 +42,8 @@ pub fn Habit.next_cuts(self, stem: Stem, list: PriceList, from: Mark) -> List<Ma
     :keeps_rot =>
       ends(pieces.filter(it => would_pay_more(it, list, Quality { ..it.quality, rot: 0 })))
     :dumps_rot => ends_past_rot(stem, list, from).filter(to => sell(stem, list, from, to) is none)
+    :drops_class =>
+      ends(logs.filter(log => logs.any(other => keeps_a_better_class(other, log, list))))
   }
 }
 
@@ -71,6 +74,15 @@ fn would_pay_more(piece: Piece, list: PriceList, mended: Quality) -> Bool {
   length = piece.to - piece.from
   best_grade(list, mended, length) is some(grade)
     and list.price(grade, length, mended.thin_end) > price_of(piece)
+}
+
+// Both classes are priced at the longer log's length, so a list that only pays more for short logs
+// has no class to drop.
+fn keeps_a_better_class(shorter: Piece, log: Piece, list: PriceList) -> Bool {
+  shorter.to < log.to
+    and log.sale is some(sale)
+    and shorter.sale?.grade == sale.grade
+    and list.price(sale.grade, log.to - log.from, shorter.quality.thin_end) > sale.price
 }
 
 // Waste dumps rot if it holds some, ends in sound wood, and has no sound stretch as long as the

@@ -1,8 +1,8 @@
 import ./best { solve }
 import ./forest { StemNumber, grow }
 import ./plain_habits { follows }
-import ./prices { Offer, Price, standard }
-import ./samples { cone, with_kink, with_offer, with_rot }
+import ./prices { Offer, Price, sawmill, standard }
+import ./samples { SampleClass, cone, with_classes, with_kink, with_offer, with_rot }
 
 fn first_cuts(habit: Habit, stem: Stem) -> List<Mark> { habit.next_cuts(stem, standard, 0) }
 
@@ -78,9 +78,10 @@ test "a habit's cuts are those that a plain description of it allows" (
   number: StemNumber,
   start: Start,
   short_prices: [Price; 4],
+  classes: List<SampleClass>,
 ) {
   stem = grow(number)
-  list = with_offer(standard, Offer { length: 22, prices: short_prices })
+  list = with_classes(with_offer(standard, Offer { length: 22, prices: short_prices }), classes)
   for habit in Habit.all {
     for from in [0, start] {
       var allowed = List<Mark>()
@@ -95,3 +96,27 @@ test "a habit's cuts are those that a plain description of it allows" (
 
 // With no sound wood above it, there's no end of the rot to aim at.
 expect first_cuts(:dumps_rot, with_rot(cone(250, 60), 0, 60, 70)).is_empty()
+
+fn class_droppers(stem: Stem, list: PriceList = sawmill) -> List<Mark> {
+  Habit.drops_class.next_cuts(stem, list, 0)
+}
+
+// A 4.3 m log is just in the 200 mm class, and the longer ones aren't.
+expect class_droppers(cone(243, 60)) == [49, 55]
+
+// Only a 3.1 m log would be in the 200 mm class, and it wouldn't sell as a sawlog.
+expect class_droppers(cone(236, 60)).is_empty()
+
+// The shorter logs are in the 320 mm class, which pays less.
+expect class_droppers(cone(363, 60)).is_empty()
+
+// The longer logs are rotten, and drop a grade and not a class.
+expect class_droppers(with_rot(cone(243, 60), 45, 46, 10)).is_empty()
+
+test "the classes are compared at the log's own length, and not at the shorter one's" {
+  expect class_droppers(cone(243, 60), list: sawmill.with_price(:sawlog, 55, 68, class: 200))
+    == [49]
+  cheap = sawmill.with_price(:sawlog, 37, 57, class: 200).with_price(:sawlog, 43, 59, class: 200)
+  expect class_droppers(cone(243, 60), list: cheap) == [49, 55]
+  expect class_droppers(cone(243, 60), list: standard.with_price(:sawlog, 37, 200)).is_empty()
+}

@@ -27,7 +27,19 @@ pub fn follows(habit: Habit, stem: Stem, list: PriceList, from: Mark, to: Mark) 
     }
     :keeps_rot => price_between(with_rot(stem, from, to, 0), list, from, to) > price
     :dumps_rot => price == 0 and waste_dumps_rot(stem, list, from, to)
+    :drops_class => drops_a_class(stem, list, from, to)
   }
+}
+
+fn drops_a_class(stem: Stem, list: PriceList, from: Mark, to: Mark) -> Bool {
+  sale = sell(stem, list, from, to) else return false
+  for end in from + 1..to {
+    if sell(stem, list, from, end)?.grade != sale.grade { continue }
+    thin_end = min(stem.discs[from].diameter, stem.discs[end].diameter)
+    if list.price(sale.grade, to - from, thin_end) > sale.price { return true }
+  }
+
+  false
 }
 
 pub fn waste_dumps_rot(stem: Stem, list: PriceList, from: Mark, to: Mark) -> Bool {

@@ -1,5 +1,6 @@
 // Stems that are simple enough to work out by hand, and lists to sell them by.
-import ./prices { Offer, PriceList, standard }
+import ./habits { Habit }
+import ./prices { Grade, Offer, Price, PriceList, sawmill, standard }
 import ./stem { Disc, Mark, Percent, Stem }
 
 // A straight, sound stem that loses a millimeter of diameter at each mark.
@@ -20,4 +21,25 @@ pub fn with_rot(take stem: Stem, from: Mark, to: Mark, rot: Percent) -> Stem {
 
 pub fn with_offer(list: PriceList, added: Offer) -> PriceList {
   list.with_length_from(PriceList { ..standard, offers: [added] }, added.length)
+}
+
+// The standard list has no class to drop.
+pub fn list_to_try(habit: Habit) -> PriceList {
+  if habit == :drops_class { sawmill } else { standard }
+}
+
+// A class for tests to generate, at a diameter that stems have. Its prices repeat along the
+// lengths.
+pub type Diameter = Int where 100 <= it <= 360
+pub data SampleClass { grade: Grade, from: Diameter, prices: [Price; 3] }
+
+pub fn with_classes(take list: PriceList, classes: [SampleClass]) -> PriceList {
+  for class in classes {
+    _ = list.add_class(class.grade, class.from)
+    for at, offer in copy list.offers {
+      list = list.with_price(class.grade, offer.length, class.prices[at % 3], class: class.from)
+    }
+  }
+
+  list
 }

@@ -6,12 +6,13 @@ import ../session
 import ./words { euros }
 
 table advice(habit: Habit) -> Str {
-  :longest    => "A long log is graded by its worst part. See whether a shorter one keeps a better grade, or leaves room for another."
-  :shortest   => "Short logs feel safe. See whether a longer one would carry more wood at as good a price."
-  :top_price  => "The best price for this log can spoil the next. Plan two or three logs ahead."
-  :past_bends => "A bend does most harm in the middle of a log, and little near its end. Try to cut close to it."
-  :keeps_rot  => "A little rot downgrades a whole log. Trim it off, or keep it inside one short, cheap log."
-  :dumps_rot  => "Rotten wood isn't always waste. Check how much rot the cheaper grades allow."
+  :longest     => "A long log is graded by its worst part. See whether a shorter one keeps a better grade, or leaves room for another."
+  :shortest    => "Short logs feel safe. See whether a longer one would carry more wood at as good a price."
+  :top_price   => "The best price for this log can spoil the next. Plan two or three logs ahead."
+  :past_bends  => "A bend does most harm in the middle of a log, and little near its end. Try to cut close to it."
+  :keeps_rot   => "A little rot downgrades a whole log. Trim it off, or keep it inside one short, cheap log."
+  :dumps_rot   => "Rotten wood isn't always waste. Check how much rot the cheaper grades allow."
+  :drops_class => "A longer log has a thinner end, and all of it is paid at that class's price. See whether a shorter one stays in a better class."
 }
 
 fn summary(evidence: Evidence) -> Text {
