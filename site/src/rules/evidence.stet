@@ -108,3 +108,33 @@ pub proof fn slicing_changes_nothing(
 
   slicing_keeps_the_spans(solution, whole, sliced, index)
 }
+
+// The evidence depends on the prices only through her spans, the habit's spans and what cuts cost.
+pub proof fn evidence_agrees(one: Solution, other: Solution, cuts: Cuts, habit: Habit) {
+  require one.stem == other.stem and cuts.fits(one.stem)
+  require join_offcuts(one, cuts) == join_offcuts(other, cuts)
+  require every from in 0..=one.stem.last_mark() {
+    habit.next_spans(one.stem, one.list, from) == habit.next_spans(one.stem, other.list, from)
+  }
+
+  require every span: Span {
+    span.to > one.stem.last_mark() or span.cost(one) == span.cost(other)
+  }
+
+  claim if examine(one, cuts, habit) returns found and examine(other, cuts, habit) returns again {
+    found == again
+  }
+
+  hers = join_offcuts(one, cuts)
+  prove every span in hers { span.to <= one.stem.last_mark() }
+  prove every span in hers {
+    is_trap(one, habit, span.from) == is_trap(other, habit, span.from)
+  }
+
+  prove every span in hers { falls_for(one, habit, span) == falls_for(other, habit, span) }
+  prove every span in hers { blame(one, habit, span) == blame(other, habit, span) }
+  prove hers.count(it => is_trap(one, habit, it.from))
+    == hers.count(it => is_trap(other, habit, it.from))
+  prove hers.count(it => falls_for(one, habit, it)) == hers.count(it => falls_for(other, habit, it))
+  prove hers.sum(it => blame(one, habit, it)) == hers.sum(it => blame(other, habit, it))
+}

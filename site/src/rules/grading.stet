@@ -83,6 +83,12 @@ pub fn best_grade(list: PriceList, quality: Quality, length: Int) -> Grade? {
     }
   }
 
+  claim every grade: Grade {
+    if result is some(best) and Int(grade) < Int(best) and meets(quality, list.limits_of(grade)) {
+      list.price(grade, length, quality.thin_end) < list.price(best, length, quality.thin_end)
+    }
+  }
+
   var best: Grade? = none, best_price = 0
   for grade in Grade.all {
     price = list.price(grade, length, quality.thin_end)

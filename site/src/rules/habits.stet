@@ -20,17 +20,43 @@ pub table Habit | label: Str {
 
 pub Habit is Json
 
+// Whether a log sells, and a shorter one would have sold as the same grade, in a class that pays
+// more for the log's length than its own does.
+spec fn drops_a_class(stem: Stem, list: PriceList, from: Mark, to: Mark) -> Bool {
+  require from < to <= stem.last_mark()
+
+  sell(stem, list, from, to) is some(sale)
+    and (any end in from + 1..to {
+      sell(stem, list, from, end)?.grade == sale.grade
+        and list.price(sale.grade, to - from, stem.quality(from, end).thin_end) > sale.price
+    })
+}
+
 // The next cuts from `from` that would follow the habit. There are none where it has nothing to
 // say.
 pub fn Habit.next_cuts(self, stem: Stem, list: PriceList, from: Mark) -> List<Mark> {
   require from <= stem.last_mark()
   claim every to in result { from < to <= stem.last_mark() }
   claim every to in result { self == :dumps_rot or list.has_length(to - from) }
+  claim every to in from + 1..=stem.last_mark() {
+    if self == :drops_class { result.has(to) == drops_a_class(stem, list, from, to) }
+  }
 
-  lengths =
-    list.offers.map(offer => offer.length).filter(length => from + length <= stem.last_mark())
-  pieces = lengths.map(length => piece_between(stem, list, from, from + length))
+  pieces = listed_pieces(stem, list, from)
   logs = pieces.filter(piece => piece.sale is not none)
+  prove every log in logs {
+    is_outclassed(log, logs, list) == drops_a_class(stem, list, from, log.to)
+  }
+
+  prove every to in from + 1..=stem.last_mark() {
+    sell(stem, list, from, to) is none or logs.has(piece_between(stem, list, from, to))
+  }
+
+  prove every to in from + 1..=stem.last_mark() {
+    not drops_a_class(stem, list, from, to)
+      or logs.filter(log => is_outclassed(log, logs, list)).has(piece_between(stem, list, from, to))
+  }
+
   match self {
     // Taking the only log that sells shows no preference.
     :longest | :shortest if logs.size < 2 => []
@@ -42,8 +68,7 @@ pub fn Habit.next_cuts(self, stem: Stem, list: PriceList, from: Mark) -> List<Ma
     :keeps_rot =>
       ends(pieces.filter(it => would_pay_more(it, list, Quality { ..it.quality, rot: 0 })))
     :dumps_rot => ends_past_rot(stem, list, from).filter(to => sell(stem, list, from, to) is none)
-    :drops_class =>
-      ends(logs.filter(log => logs.any(other => keeps_a_better_class(other, log, list))))
+    :drops_class => ends(logs.filter(log => is_outclassed(log, logs, list)))
   }
 }
 
@@ -57,6 +82,23 @@ pub fn Habit.next_spans(self, stem: Stem, list: PriceList, from: Mark) -> List<S
   whole = @next_cuts(stem, list, from).map(to => one_piece(list, from, to))
   if self != :dumps_rot { return whole }
   whole + ends_past_rot(stem, list, from).map(to => Span { from, to, is_offcut: true })
+}
+
+// A piece of each listed length that the stem has room for, from the shortest to the longest.
+fn listed_pieces(stem: Stem, list: PriceList, from: Mark) -> List<Piece> {
+  claim every piece in result {
+    from < piece.to <= stem.last_mark()
+      and list.has_length(piece.to - from)
+      and piece == piece_between(stem, list, from, piece.to)
+  }
+
+  claim every to in from + 1..=stem.last_mark() {
+    if list.has_length(to - from) { result.has(piece_between(stem, list, from, to)) }
+  }
+
+  lengths =
+    list.offers.map(offer => offer.length).filter(length => from + length <= stem.last_mark())
+  lengths.map(length => piece_between(stem, list, from, from + length))
 }
 
 fn ends(pieces: [Piece]) -> List<Mark> { pieces.map(piece => piece.to) }
@@ -76,13 +118,15 @@ fn would_pay_more(piece: Piece, list: PriceList, mended: Quality) -> Bool {
     and list.price(grade, length, mended.thin_end) > price_of(piece)
 }
 
-// Both classes are priced at the longer log's length, so a list that only pays more for short logs
-// has no class to drop.
-fn keeps_a_better_class(shorter: Piece, log: Piece, list: PriceList) -> Bool {
-  shorter.to < log.to
-    and log.sale is some(sale)
-    and shorter.sale?.grade == sale.grade
-    and list.price(sale.grade, log.to - log.from, shorter.quality.thin_end) > sale.price
+// Both classes are priced at this log's length, so a list that only pays more for short logs has no
+// class to drop.
+fn is_outclassed(log: Piece, logs: [Piece], list: PriceList) -> Bool {
+  sale = log.sale else return false
+  logs.any(shorter => {
+    shorter.to < log.to
+      and shorter.sale?.grade == sale.grade
+      and list.price(sale.grade, log.to - log.from, shorter.quality.thin_end) > sale.price
+  })
 }
 
 // Waste dumps rot if it holds some, ends in sound wood, and has no sound stretch as long as the
@@ -134,5 +178,70 @@ pub fn Habit.cuts(self, solution: Solution) -> Cuts {
     from = cuts.end()
     habitual = @next_cuts(solution.stem, solution.list, from).min_by(to => solution.cost(from, to))
     cuts.add(habitual else solution.best_next(from) else return cuts)
+  }
+}
+
+// Habits see a list only through what it pays.
+pub proof fn next_cuts_agree(
+  habit: Habit,
+  stem: Stem,
+  list: PriceList,
+  other: PriceList,
+  from: Mark,
+) {
+  require from <= stem.last_mark() and list.offers == other.offers
+  require every length: Int { list.pays_like(other, length) }
+  require every length: Int {
+    every quality: Quality {
+      best_grade(list, quality, length) == best_grade(other, quality, length)
+    }
+  }
+
+  require every to in from + 1..=stem.last_mark() {
+    sell(stem, list, from, to) == sell(stem, other, from, to)
+  }
+
+  claim habit.next_cuts(stem, list, from) == habit.next_cuts(stem, other, from)
+
+  pieces = listed_pieces(stem, list, from)
+  logs = pieces.filter(piece => piece.sale is not none)
+  prove pieces == listed_pieces(stem, other, from)
+  prove ends_past_rot(stem, list, from) == ends_past_rot(stem, other, from)
+  (cuts, others) = (habit.next_cuts(stem, list, from), habit.next_cuts(stem, other, from))
+  if habit == :past_bends {
+    prove cuts
+      == ends(pieces.filter(it => would_pay_more(it, list, Quality { ..it.quality, bend: 0 })))
+    prove others
+      == ends(pieces.filter(it => would_pay_more(it, other, Quality { ..it.quality, bend: 0 })))
+    filter_same(
+      pieces,
+      it => would_pay_more(it, list, Quality { ..it.quality, bend: 0 }),
+      it => would_pay_more(it, other, Quality { ..it.quality, bend: 0 }),
+    )
+  } else if habit == :keeps_rot {
+    prove cuts
+      == ends(pieces.filter(it => would_pay_more(it, list, Quality { ..it.quality, rot: 0 })))
+    prove others
+      == ends(pieces.filter(it => would_pay_more(it, other, Quality { ..it.quality, rot: 0 })))
+    filter_same(
+      pieces,
+      it => would_pay_more(it, list, Quality { ..it.quality, rot: 0 }),
+      it => would_pay_more(it, other, Quality { ..it.quality, rot: 0 }),
+    )
+  } else if habit == :dumps_rot {
+    marks = ends_past_rot(stem, list, from)
+    prove cuts == marks.filter(to => sell(stem, list, from, to) is none)
+    prove others == marks.filter(to => sell(stem, other, from, to) is none)
+    filter_same(
+      marks,
+      to => sell(stem, list, from, to) is none,
+      to => sell(stem, other, from, to) is none,
+    )
+  } else if habit == :drops_class {
+    prove cuts == ends(logs.filter(it => is_outclassed(it, logs, list)))
+    prove others == ends(logs.filter(it => is_outclassed(it, logs, other)))
+    filter_same(logs, it => is_outclassed(it, logs, list), it => is_outclassed(it, logs, other))
+  } else {
+    prove cuts == others
   }
 }

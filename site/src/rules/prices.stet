@@ -137,12 +137,17 @@ pub fn PriceList.price(self, grade: Grade, length: Int, thin_end: Millimeters) -
     }
   }
 
-  at = @offers.find_where(offer => offer.length == length) else return 0
-  for class in reverse @upper_classes[Int(grade)] {
-    if class.from <= thin_end { return class.prices[at] }
-  }
+  @class_price(grade, length, @class_of(grade, thin_end))
+}
 
-  @offers[at].prices[Int(grade)]
+fn PriceList.class_price(self, grade: Grade, length: Int, class: Millimeters) -> Price {
+  require @has_class(grade, class)
+
+  at = @offers.find_where(offer => offer.length == length) else return 0
+  match @upper_classes[Int(grade)].find_where(it => it.from == class) {
+    some(row) => @upper_classes[Int(grade)][row].prices[at]
+    none => @offers[at].prices[Int(grade)]
+  }
 }
 
 // The nearest thicker class that pays more for this length than a log's own does.
@@ -192,7 +197,7 @@ spec fn PriceList.has_classes_of(self, other: PriceList) -> Bool {
 }
 
 // Whether two lists pay the same for a length, in every grade and at every thin end.
-spec fn PriceList.pays_like(self, other: PriceList, length: Int) -> Bool {
+pub spec fn PriceList.pays_like(self, other: PriceList, length: Int) -> Bool {
   every grade: Grade {
     every thin_end: Millimeters {
       @price(grade, length, thin_end) == other.price(grade, length, thin_end)
@@ -255,6 +260,11 @@ fn PriceList.shared_class(
     result == @class_of(grade, thin_end)
   }
 
+  claim @has_class(grade, result) and other.has_class(grade, result) and result <= thin_end
+  claim every class in @upper_classes[Int(grade)] {
+    not (result < class.from <= thin_end and other.has_class(grade, class.from))
+  }
+
   for class in reverse @upper_classes[Int(grade)] {
     if class.from <= thin_end and other.has_class(grade, class.from) { return class.from }
   }
@@ -288,19 +298,108 @@ pub fn PriceList.with_length_from(self, source: PriceList, length: LogLength) ->
 
   if @has_length(length) or @offers.size == max_lengths { return self }
   at = @offers.find_where(offer => offer.length > length) else @offers.size
-  var offers = copy @offers, upper_classes = copy @upper_classes
-  offers.insert(at, Offer { length, prices: [0, 0, 0, 0] })
-  for grade in Grade.all {
-    offers[at].prices[Int(grade)] = source.nearest_price(grade, length, first_class)
-    for edit class in upper_classes[Int(grade)] {
-      class.prices.insert(
-        at,
-        source.nearest_price(grade, length, @shared_class(source, grade, class.from)),
-      )
+  var added = Offer { length, prices: [0, 0, 0, 0] }, upper_classes = copy @upper_classes
+  for index, grade in Grade.all {
+    // The grades so far have their new prices.
+    invariant every done in Grade.all[..index] {
+      added.prices[Int(done)] == source.nearest_price(done, length, first_class)
+        and upper_classes[Int(done)] == @lengthened_classes(source, done, length, at)
     }
+
+    added.prices[Int(grade)] = source.nearest_price(grade, length, first_class)
+    upper_classes[Int(grade)] = @lengthened_classes(source, grade, length, at)
   }
 
-  PriceList { ..self, offers, upper_classes }
+  list = PriceList { ..self, offers: @offers[..at] + [added] + @offers[at..], upper_classes }
+  prove every grade: Grade {
+    list.upper_classes[Int(grade)] == @lengthened_classes(source, grade, length, at)
+  }
+
+  prove every grade: Grade {
+    list.offers[at].prices[Int(grade)] == source.nearest_price(grade, length, first_class)
+  }
+
+  prove every grade: Grade {
+    every thin_end: Millimeters {
+      list.price(grade, length, thin_end)
+        == source.nearest_price(grade, length, @shared_class(source, grade, thin_end))
+    }
+  } by {
+    new_length_is_priced(self, list, source, grade, length, at, thin_end)
+  }
+
+  prove every size: LogLength {
+    every grade: Grade {
+      every thin_end: Millimeters {
+        size == length or list.price(grade, size, thin_end) == @price(grade, size, thin_end)
+      }
+    }
+  } by {
+    other_lengths_stay(self, list, source, grade, length, at, size, thin_end)
+  }
+
+  list
+}
+
+proof fn new_length_is_priced(
+  before: PriceList,
+  after: PriceList,
+  source: PriceList,
+  grade: Grade,
+  length: LogLength,
+  at: Int,
+  thin_end: Millimeters,
+) {
+  require 0 <= at <= before.offers.size
+    and at < after.offers.size
+    and after.offers[at].length == length
+  require after.offers[at].prices[Int(grade)] == source.nearest_price(grade, length, first_class)
+  require after.upper_classes[Int(grade)] == before.lengthened_classes(source, grade, length, at)
+  claim after.price(grade, length, thin_end)
+    == source.nearest_price(grade, length, before.shared_class(source, grade, thin_end))
+
+  prove after.class_of(grade, thin_end) == before.class_of(grade, thin_end)
+  prove before.shared_class(source, grade, thin_end)
+    == before.shared_class(source, grade, before.class_of(grade, thin_end))
+}
+
+proof fn other_lengths_stay(
+  before: PriceList,
+  after: PriceList,
+  source: PriceList,
+  grade: Grade,
+  length: LogLength,
+  at: Int,
+  size: LogLength,
+  thin_end: Millimeters,
+) {
+  require 0 <= at <= before.offers.size
+    and at < after.offers.size
+    and after.offers[at].length == length
+  require after.offers == before.offers[..at] + [after.offers[at]] + before.offers[at..]
+  require after.upper_classes[Int(grade)] == before.lengthened_classes(source, grade, length, at)
+  claim size == length or after.price(grade, size, thin_end) == before.price(grade, size, thin_end)
+
+  prove after.class_of(grade, thin_end) == before.class_of(grade, thin_end)
+
+  if before.offers.find_where(offer => offer.length == size) is some(was) {
+    prove after.offers[if was < at { was } else { was + 1 }] == before.offers[was]
+  }
+}
+
+fn PriceList.lengthened_classes(
+  self,
+  source: PriceList,
+  grade: Grade,
+  length: LogLength,
+  at: Int,
+) -> List<UpperClass> {
+  require 0 <= at <= @offers.size
+
+  @upper_classes[Int(grade)].map(class => {
+    price = source.nearest_price(grade, length, @shared_class(source, grade, class.from))
+    UpperClass { ..class, prices: class.prices[..at] + [price] + class.prices[at..] }
+  })
 }
 
 pub fn PriceList.without_length(self, length: Int) -> PriceList {
@@ -315,7 +414,7 @@ pub fn PriceList.without_length(self, length: Int) -> PriceList {
   var offers = copy @offers, upper_classes = copy @upper_classes
   _ = offers.remove(at)
   for edit classes in upper_classes {
-    for edit class in classes { _ = class.prices.remove(at) }
+    classes = classes.map(it => UpperClass { ..it, prices: it.prices[..at] + it.prices[at + 1..] })
   }
 
   PriceList { ..self, offers, upper_classes }

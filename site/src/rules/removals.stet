@@ -1,5 +1,6 @@
 // Taking a length or a class off the price list, and putting it back.
 import ./prices { ClassStart, Grade, LogLength, PriceList }
+import ./stem { Millimeters }
 
 pub type Part = length(LogLength) | class(Grade, ClassStart)
 
@@ -34,8 +35,35 @@ fn Removal.added_to(self, list: PriceList) -> PriceList {
   }
 }
 
+spec fn has_cell(list: PriceList, grade: Grade, class: Millimeters, length: LogLength) -> Bool {
+  list.has_class(grade, class) and list.has_length(length)
+}
+
 // The part replaces one that has been added again meanwhile. Returns false if there's no room.
 pub fn Removal.put_back(self, edit list: PriceList) -> Bool {
+  spec before = old list
+  claim list.limits == before.limits
+  claim result
+    == (@part.is_on(before) or match @part {
+      :length(_) => before.offers.size < 9
+      :class(grade, _) => before.classes(grade).size < 12
+    })
+
+  // It regains its price for each class or length that's still on the list.
+  claim every grade: Grade {
+    every class: Millimeters {
+      every length: LogLength {
+        is_its_own = @part == :length(length) or (class > 0 and @part == :class(grade, class))
+        if result
+            and is_its_own
+            and has_cell(list, grade, class, length)
+            and has_cell(@source, grade, class, length) {
+          list.price(grade, length, class) == @source.price(grade, length, class)
+        }
+      }
+    }
+  }
+
   list = @added_to(@part.taken_off(list))
   @part.is_on(list)
 }
