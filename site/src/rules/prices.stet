@@ -316,10 +316,6 @@ pub fn PriceList.with_length_from(self, source: PriceList, length: LogLength) ->
   }
 
   prove every grade: Grade {
-    list.offers[at].prices[Int(grade)] == source.nearest_price(grade, length, first_class)
-  }
-
-  prove every grade: Grade {
     every thin_end: Millimeters {
       list.price(grade, length, thin_end)
         == source.nearest_price(grade, length, @shared_class(source, grade, thin_end))

@@ -20,26 +20,19 @@ spec fn are_alike(one: Solution, other: Solution) -> Bool {
   one.stem == other.stem and one.list.sells_like(other.list)
 }
 
-proof fn prices_agree(list: PriceList, other: PriceList, length: Int) {
-  require list.sells_like(other)
-  claim list.pays_like(other, length)
-}
-
 proof fn grades_agree(list: PriceList, other: PriceList, quality: Quality, length: Int) {
   require list.sells_like(other)
   claim best_grade(list, quality, length) == best_grade(other, quality, length)
-
-  prices_agree(list, other, length)
 }
 
 proof fn sales_agree(stem: Stem, list: PriceList, other: PriceList, from: Mark, to: Mark) {
   require list.sells_like(other) and from < to <= stem.last_mark()
   claim sell(stem, list, from, to) == sell(stem, other, from, to)
 
-  prices_agree(list, other, to - from)
   grades_agree(list, other, stem.quality(from, to), to - from)
 }
 
+// By induction from the top: either list's best next cut earns as much on the other.
 proof fn best_values_agree(one: Solution, other: Solution, from: Mark) {
   require are_alike(one, other) and from <= one.stem.last_mark()
   decreases one.stem.last_mark() - from
@@ -63,6 +56,8 @@ proof fn scores_agree(one: Solution, other: Solution, cuts: Cuts) {
   claim score(one, cuts) == score(other, cuts)
 
   best_values_agree(one, other, 0)
+
+  // Each of her pieces sells as it did.
   prove every index, to in cuts.marks {
     sell(one.stem, one.list, cuts.start_of(index), to)
       == sell(one.stem, other.list, cuts.start_of(index), to)
@@ -76,19 +71,11 @@ proof fn habits_agree(habit: Habit, stem: Stem, list: PriceList, other: PriceLis
   claim habit.next_cuts(stem, list, from) == habit.next_cuts(stem, other, from)
   claim habit.next_spans(stem, list, from) == habit.next_spans(stem, other, from)
 
+  // Each piece that the habit could make sells as it did.
   prove every to in from + 1..=stem.last_mark() {
     sell(stem, list, from, to) == sell(stem, other, from, to)
   } by {
     sales_agree(stem, list, other, from, to)
-  }
-
-  prove every length: Int { list.pays_like(other, length) } by { prices_agree(list, other, length) }
-  prove every length: Int {
-    every quality: Quality {
-      best_grade(list, quality, length) == best_grade(other, quality, length)
-    }
-  } by {
-    grades_agree(list, other, quality, length)
   }
 
   next_cuts_agree(habit, stem, list, other, from)
