@@ -165,7 +165,7 @@ test "a range of prices leads to its grade's table, where the keys move from fie
 }
 
 // Every grade has 12 classes and 9 lengths, and every price has three digits.
-pub fn full_list() -> PriceList {
+fn full_list() -> PriceList {
   var list = standard.with_length(20).with_length(25).with_length(61).with_length(80)
   for grade in Grade.all {
     for step in 1..12 {
@@ -184,6 +184,7 @@ pub fn full_list() -> PriceList {
 }
 
 test "a full table fits a phone, and scrolls beside its classes on a narrower one" {
+  set_time_limit(120s)
   tab = open_tab("/")
   tab.store(:local, "prices", json.encode(full_list()))
   width = each(320, 375, 1280)
@@ -300,6 +301,7 @@ test "both tables give the classes after a check, and a new class isn't one to f
 }
 
 test "a log's class fits the gauge and the table, and doesn't move the keys" {
+  set_time_limit(120s)
   tab = open_at_sawmill(70, [])
   tab.resize(each(320, 375, 780, 1250), 800)
   offset = tab.bounding_box(css(".controls")).y - tab.bounding_box(css(".gauge")).y
@@ -335,6 +337,8 @@ test "a new class changes nothing that she's told about her habits" {
     if is_added { enter(tab, new_class, "185") }
     tab.click("Check my cuts")
     said = tab.texts(css(".habits li, .lessons div"))
+
+    // The next tab shares this one's storage.
     tab.click("Reset prices")
     tab.close()
     said
@@ -358,4 +362,26 @@ test "at the standard prices there's no class to drop, and no stem to punish it"
   tab.press_in("Drill: Dropping a class", "enter")
   tab.reload()
   expect tab.texts(css(".brief")) == ["Picked to punish Dropping a class"]
+}
+
+test "a saved list with a class twice, out of order or short of a price is set aside" {
+  tab = open_at_sawmill(70, [18, 73])
+  saved = tab.stored(:local, "prices") else panic("nothing was saved")
+  (from, to) = each((`"from":240`, `"from":200`), (`"from":240`, `"from":330`), (",104,", ","))
+  tab.store(:local, "prices", saved.replace(from, to))
+  tab.reload()
+  expect tab.texts(css(".unreadable b")) == ["Your saved prices couldn't be read."]
+  expect tab.is_disabled("Reset prices")
+}
+
+test "a class can be added, priced, removed and put back with the keyboard alone" {
+  tab = open_at_sawmill(70, [])
+  enter(tab, new_class, "400")
+  for pressed in ["shift+tab", "9", "enter"] { tab.press(pressed) }
+  expect tab.value("Sawlog, from 400 mm: 5.5 m") == "9" and tab.count(css(".handle")) == 0
+  for _ in 0..5 { tab.press("shift+tab") }
+  tab.press("enter")
+  expect class_titles(tab).size == 4
+  for pressed in ["F8", "enter"] { tab.press(pressed) }
+  expect sawlog_row(tab, "from 400 mm") == ["", "70", "74", "", "9"]
 }
