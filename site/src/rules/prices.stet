@@ -274,6 +274,12 @@ fn PriceList.shared_class(
 
 // A new length starts with the prices of the nearest one.
 pub fn PriceList.with_length(self, length: LogLength) -> PriceList {
+  claim result.limits == @limits and result.has_classes_of(self)
+  claim every offer in @offers { result.offers.has(offer) }
+  claim every offer in result.offers { @offers.has(offer) or offer.length == length }
+  claim every size: LogLength { size == length or result.pays_like(self, size) }
+  claim @offers.size == 9 or result.has_length(length)
+
   @with_length_from(self, length)
 }
 
@@ -287,6 +293,8 @@ pub fn PriceList.with_length_from(self, source: PriceList, length: LogLength) ->
     result.has_length(size) == (@has_length(size) or (size == length and not is_refused))
   }
 
+  claim every offer in @offers { result.offers.has(offer) }
+  claim every offer in result.offers { @offers.has(offer) or offer.length == length }
   claim every size: LogLength { size == length or result.pays_like(self, size) }
   claim every grade: Grade {
     every thin_end: Millimeters {
