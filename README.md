@@ -15,7 +15,7 @@ It's written in Stet, and has no server. Stet's pages are experimental, and this
 2. **Check.** Your division is shown above the best one, with the money that was lost at each cut.
 3. **Go on.** Once a habit shows, two stems in three are picked to punish it. "Drill" gives you such a stem for any habit, and asks first if you have cuts that haven't been checked.
 
-You can change the price list's limits, prices, lengths and diameter classes at any time. Each grade has a table of its classes and lengths, under "Diameter classes". "Sawmill list" loads a list with four classes of sawlog. The list, your cuts and your last 100 stems are kept in the browser. If another tab has changed the drill without this one hearing of it, your next step is dropped, and you're shown the newer drill.
+You can change the price list's limits, prices, lengths and diameter classes at any time. Each grade has a table of its classes and lengths, under "Diameter classes", where Tab and the up and down arrows move between prices. If a grade has several classes, the main table shows the range of its prices, which leads there. "Sawmill list" loads a list with four classes of sawlog. The list, your cuts and your last 100 stems are kept in the browser. If another tab has changed the drill without this one hearing of it, your next step is dropped, and you're shown the newer drill.
 
 The browser's storage is the only copy. It can be cleared, a browser that's killed can lose a minute of saves, and of two saves within a few milliseconds in two tabs, one may be lost. A length, a class or a whole list that's been removed or replaced can be put back for only ten seconds.
 
@@ -38,7 +38,7 @@ The stems, the standard prices and the sawmill list are made up for the drill, a
 - Waste of a listed length is a *spoiled log*. It's never joined to anything, so a rotten 5.5 m log counts as "Leaving rot in".
 - Waste *dumps* rot if it holds some, ends in sound wood, and has no sound stretch as long as the shortest log. Dumping is a trap only if it was sure to lose 20 cents, whether in one piece or in slices.
 - A sold log *drops a class* if a shorter one from the same start would have sold as the same grade, in a class that pays more than the log's own. Both prices are those for the log's own length. Stems that were recorded before this habit was added have no traps of it.
-- To punish a habit, the page grows 40 stems, and serves the one where an operator with only that fault gets the lowest marks. Where the habit leaves that operator a choice, she makes the cut that costs least. The stem need only cost her a cent. At the standard prices it costs about 20 to 75 marks, and with prices that hardly differ it may be 4. The stem stays if you then change the prices, and says so if it no longer punishes.
+- To punish a habit, the page grows 40 stems, and serves the one where an operator with only that fault gets the lowest marks. Where the habit leaves that operator a choice, she makes the cut that costs least. The stem need only cost her a cent. At the standard prices it costs about 20 to 75 marks, and with prices that hardly differ it may be 4. "Dropping a class" costs about 15 to 25 on the sawmill list, and nothing on the standard one. The stem stays if you then change the prices, and says so if it no longer punishes.
 - Only your first check of a stem is recorded, at the prices of that moment. Changing them afterward changes the review on the screen, but not the record. If a stem that's in your record is drawn again, it's for practice.
 
 ## What's proved
@@ -51,9 +51,14 @@ These hold for every stem, price list and set of cuts. Dividing a stem, finding 
 | The best value is exact: no cuts at the marks earn more, and the best cuts earn just that. | best.stet |
 | A division gets full marks if it matches the best value, and only then. Other marks are its share of that value, rounded down. | marking.stet |
 | A log that breaks a grade's limit on thin end, bend or rot is never sold as that grade. It gets the highest price among the grades whose limits it keeps. | grading.stet, division.stet |
+| In each grade, a log's price is the one for its length in the last class that begins at or below its thin end, and no other class's. | prices.stet, grading.stet |
+| A class is unused just when no log that keeps the grade's minimum is in it. The class that a log fell short of pays more for its length, no nearer one does, and there's none only if no thicker class pays more. | prices.stet |
 | Volume follows the formula above, to the nearest liter, with 355/113 for pi. | grading.stet |
 | The losses at each cut and in the top are never negative, and add up to the money lost. | best.stet |
 | Changing a price or a grade's limits, or adding or removing a length, changes nothing else on the list. A length is always added if there's room. | prices.stet |
+| A class is refused just when it's already there, isn't above the minimum or would be the thirteenth, and the list then stays as it was. Removing one sends its logs to the class below, and changes no other price. | prices.stet |
+| A length or a class is always put back if there's room, with the prices that were set aside for it, in each class or length that's still listed. | removals.stet |
+| Adding a class changes no piece's grade or value, nor the best value or your marks, nor any habit's traps or loss. | splitting.stet |
 
 | Coaching | File |
 |-|-|
@@ -61,6 +66,7 @@ These hold for every stem, price list and set of cuts. Dividing a stem, finding 
 | Slicing an offcut into two shorter offcuts changes neither your marks, nor any habit's traps or loss. | evidence.stet |
 | Offcuts that meet are always joined, and a piece of a listed length never is. Joining leaves the total loss as it was. | spans.stet |
 | An offcut, joined or not, follows no habit but "Dumping all rot". | habits.stet |
+| A cut follows "Dropping a class" just when it meets the rule above. | habits.stet |
 | Traps are counted once at the start of each log or joined offcut. They're just those that were sure to lose 20 cents or more, and a habit is blamed for just the ones that you fell for. | evidence.stet |
 | A habit shows just when the last 8 stems meet the rule above. The costliest habit is one that shows, and none that shows has cost more. | evidence.stet, coach.stet |
 | The next stem's target is the costliest habit, unless the last two in the record were both picked. | coach.stet |
@@ -77,25 +83,26 @@ These hold for every stem, price list and set of cuts. Dividing a stem, finding 
 
 ### Where the proofs stop
 
-- The coaching rules take as given which cuts count as following a habit. That's only tested, apart from the cuts lying on the stem, and the rule above on offcuts.
+- The coaching rules take as given which cuts count as following a habit. That's only tested, apart from the cuts lying on the stem, and the rules above on offcuts and on dropping a class.
 - The claim on a joined offcut's loss is about the total for the stem. That each one loses just the sum of its own pieces' losses is only tested.
 - No claim says what the page draws. The record and the review get their marks from the same proved function, but that the review passes it the same stem, cuts and prices is only tested.
 - That "Next stem" asks for the right target and then serves the stem that was found, and that the 40 stems are drawn at random, is only tested.
 - The claims in app.stet cover every handler, and rest on Stet's experimental model of a page. They don't cover what the browser does with its storage.
 - Only three functions in session.stet may write to that storage. That `take_step` does nothing to the drill but call its methods, and that the drill it changes is the one on the screen and the one that she was asked about, is only tested.
-- The claims on the price list are about its own functions. That each field and button calls the right one is only tested.
+- The claims on the price list are about its own functions. That each field and button calls the right one is only tested. So is that a removal sets the right prices aside, and that adding a class leaves the one-habit operator's cuts, and so the picking of stems, as they were.
 
 ## What's only tested
 
 - The growing of stems. All 999,999 are grown, and a checksum shows that none has changed, since a saved drill holds only its stem's number.
-- Which cuts count as following a habit. They're compared with a plain description of each habit, on generated stems and prices, and so is all that's found in a generated division. A simulated operator with each of the six habits is found to have that one, on one run of 8 stems. A trainee who never sells rot is found out on at least three runs in four, whether she takes it off whole or in half-meter slices. None of this has been tried on real trainees.
-- That a tab which has missed another's saves spoils none of them, that taking back a reset asks before it replaces newer prices, that putting a length back replaces only that length's row, and that a picked stem says when it no longer punishes.
-- Which of two grades that pay the same a log gets, the prices that a new length starts with, and the record's totals.
+- Which cuts count as following a habit. They're compared with a plain description of each habit, on generated stems and prices, and so is all that's found in a generated division. A simulated operator with each of the seven habits is found to have that one, on one run of 8 stems, with the sawmill list for the seventh. A trainee who never sells rot is found out on at least three runs in four, whether she takes it off whole or in half-meter slices. None of this has been tried on real trainees.
+- That a tab which has missed another's saves spoils none of them, that taking back a reset or the sawmill list asks before it replaces newer prices, that putting a length or a class back replaces only its own prices, and that a picked stem says when it no longer punishes.
+- Which of two grades that pay the same a log gets, which length is the nearest for a new one to copy, and the record's totals. Runs of changes to the list are compared with a plain sheet of figures.
+- That a record, cuts and prices from before there were classes load as they were. The test's files were saved by that version of the page.
 - All that the page draws, and how it answers the pointer, touch and the keyboard. The tests read its figures back, at the standard prices and at edited ones, and compare them with ones that were worked out separately.
 
 ## What's checked as it runs
 
-Saved cuts have to lie on their stem, and a price list has to have at most nine lengths, in order and each once. Both are checked whenever they're loaded or changed, and cuts are checked for their order when they're loaded. Saved text that fails is set aside, and the page says so and starts with a new drill or the standard prices.
+Saved cuts have to lie on their stem, and a price list has to have at most nine lengths, in order and each once, and in each grade at most 12 classes, in order, each once and with a price for every length. Both are checked whenever they're loaded or changed, and cuts are checked for their order when they're loaded. Saved text that fails is set aside, and the page says so and starts with a new drill or the standard prices.
 
 ## The code
 
@@ -105,5 +112,5 @@ It uses Stet's look, data_table, undo, tabs, dialog, toasts, shortcuts and icons
 
 - **zoomable**, since it takes drags and double clicks, which here move and place cuts. On a narrow screen the stem scrolls, under an overview.
 - **panes** and **range_slider** for the cuts, since panes are sized in pixels and not marks, and the slider has only two thumbs.
-- **data_table's grid** for the price list, since a grade's column mixes limits and prices, whose ranges differ. Its cells are plain fields.
+- **data_table's grid** for the price list, since a grade's column mixes limits and prices, whose ranges differ. A grade's classes leave it too, since it edits the fixed fields of a row's type, while the lengths here come and go, and nine of them have to fit a phone. The cells of both are plain fields, which take one tap.
 - **tooltips**, since the gauge under the stem does that job, and works by touch too.
