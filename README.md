@@ -21,6 +21,17 @@ The browser's storage is the only copy. It can be cleared, a browser that's kill
 
 "Start over" is how a computer is handed to the next trainee. So it erases the record and always goes back to stem no. 70, which then counts as a first go.
 
+### Opening a stem by its number
+
+Type a number beside the stem's heading and press "Open", or press a stem's number in your record. The page's address always ends in the number of the stem on the screen, as in `?stem=345`, so you can copy it and send it. **The link carries only the stem. Everyone cuts it at her own prices,** so a class that wants to compare its marks has to agree on a price list first.
+
+- A stem that's opened comes up uncut, and isn't picked for a habit. If it's in your record already, it's for practice.
+- If you have cuts that haven't been checked, you're asked first, by a link too. If you keep them, the stem and its address stay.
+- Asking for the stem that's on the screen changes nothing. Nor does a reload, even in a tab whose address is behind another tab's. An address without a number shows the stem that you were on.
+- A number is written in digits alone, from 1 to 999999, with any spaces around it. Anything else gets a message, and the stem stays.
+- Changing stems adds no steps to Back. But if you've gone from one link to another, Back goes to the earlier address, and opens its stem.
+- A browser has one drill, so a link that's opened in a new tab changes the stem in your other tabs too.
+
 ## How it reckons
 
 The stems, the standard prices and the sawmill list are made up for the drill, and aren't any mill's.
