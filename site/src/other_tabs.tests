@@ -2,7 +2,7 @@
 import json
 import test_tabs { BrowserTab, css, open_tab }
 import ./rules/prices { sawmill }
-import ./steps { cut, enter }
+import ./steps { cut, enter, heading, open_number, tally }
 
 with test_tabs
 
@@ -111,4 +111,24 @@ fn classes_after(edit_made: ClassEdit, is_heard: Bool) -> Text {
 test "each edit to the classes comes out the same in a tab that's behind" {
   edit_made = each(ClassEdit.all)
   expect classes_after(edit_made, false) == classes_after(edit_made, true)
+}
+
+test "a stem that's opened in a tab that's behind doesn't replace cuts that she hasn't seen" {
+  tab = open_tab("/")
+  tab.store(:local, "drill", `{"number":5,"cuts":{"marks":[31]}}`, is_heard: false)
+  open_number(tab, each("5", "12"))
+  expect heading(tab) == "Spruce no. 5" and tab.count(css(".handle")) == 1
+  expect tab.has_text(css("body"), "Another tab has changed the drill")
+}
+
+test "if two tabs ask about opening the same stem, the later yes keeps her cuts on it" {
+  (first, second) = (open_tab("/"), open_tab("/"))
+  cut(first, ["3.1"])
+  for tab in [first, second] { open_number(tab, "345") }
+  first.click("Leave it")
+  cut(first, ["4.3"])
+  second.click("Leave it")
+  for tab in [first, second] {
+    expect heading(tab) == "Spruce no. 345" and tally(tab)[3] == "€12.37"
+  }
 }

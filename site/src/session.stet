@@ -107,18 +107,7 @@ pub fn next_stem() { serve(next_target(@drill.attempts)) }
 pub action serve(target: Habit?) {
   skip if running
 
-  if @drill.has_unchecked_cuts() {
-    detail = "Your cuts on it haven't been checked, and will be lost."
-    if not await dialog.confirm(
-      "Leave this stem?",
-      detail: detail,
-      accept: "Leave it",
-      decline: "Keep cutting",
-    ) {
-      return
-    }
-  }
-
+  if not await may_leave_stem() { return }
   forget_gestures()
   candidates = List.filled_by(candidate_count, _ => StemNumber(1 + Random.below(max_number)))
   if target is some(habit) {
@@ -133,6 +122,29 @@ pub action serve(target: Habit?) {
   }
 
   take_step(:begin(candidates[0], none))
+}
+
+// Begins the stem that she has asked for, unless she's on it. Returns whether she's on it now.
+pub fn open_stem(wanted: StemNumber) -> Bool {
+  if wanted != @number and not await may_leave_stem() { return false }
+
+  // Another tab may have opened it while she was being asked.
+  if wanted != @number {
+    forget_gestures()
+    take_step(:begin(wanted, none))
+  }
+
+  wanted == @number
+}
+
+fn may_leave_stem() -> Bool {
+  if not @drill.has_unchecked_cuts() { return true }
+  await dialog.confirm(
+    "Leave this stem?",
+    detail: "Your cuts on it haven't been checked, and will be lost.",
+    accept: "Leave it",
+    decline: "Keep cutting",
+  )
 }
 
 pub fn start_over() {

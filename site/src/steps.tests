@@ -27,3 +27,18 @@ pub fn open_at_sawmill(number: Int, marks: List<Int>) -> BrowserTab {
   tab.click("Sawmill list")
   tab
 }
+
+pub fn heading(tab: BrowserTab) -> Text { tab.texts(css(".scene h2"))[0] }
+
+pub fn open_number(tab: BrowserTab, text: Str) {
+  tab.type("Stem number", text)
+  tab.click("Open")
+}
+
+// What the page says about a stem's number that it can't read.
+pub fn refusal(tab: BrowserTab) -> Text { tab.texts(css(".refusal")).join("") }
+
+pub fn expect_uncut(tab: BrowserTab, number: Int, length: Str) {
+  expect heading(tab) == "Spruce no. {number}" and tally(tab) == [length, "0.00 m", length, "€0.00"]
+  expect tab.count(css(".handle")) == 0 and tab.is_disabled("Undo")
+}

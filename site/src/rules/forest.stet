@@ -1,5 +1,6 @@
 // Grows spruce stems. A stem is known by its number, and the same number always gives the same one.
 import random { Rng }
+import unicode
 import ./stem { Disc, Mark, Stem }
 
 pub const max_number = 999_999
@@ -11,6 +12,11 @@ const top_diameter = 45
 
 // A bend turns the stem gradually, over this many marks on each side of its middle.
 const bend_reach = 3
+
+// Reads a number as someone has typed it or put it in a link.
+pub fn read_number(text: Str) -> StemNumber? {
+  StemNumber.of(try unicode.trim(text).bytes.parse_digits(10))
+}
 
 pub fn grow(number: StemNumber) -> Stem {
   var rng = random.new(number)

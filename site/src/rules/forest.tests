@@ -36,3 +36,17 @@ test "every number grows a stem, and the same one that it always has" {
 
   expect checksum == 11_188_616_920_378_423_806
 }
+
+test "a number is read back, whatever spaces are around it" (number: StemNumber) {
+  space = each("", " ", "  \t", "\u{a0}")
+  expect read_number("{space}{number}{space}") == number
+}
+
+test "only a whole number from 1 to 999999 is read" {
+  expect ["1", "999999", "007"].map(read_number) == [some(1), some(999_999), some(7)]
+  wrong = each("", " ", "0", "1000000", "-5", "+5", "12.5", "12.0", "1,000", "1 2", "1e3", "12a")
+  expect read_number(wrong) is none
+
+  // This would be 12 if it wrapped around at 64 bits.
+  expect read_number("18446744073709551628") is none
+}

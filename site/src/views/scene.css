@@ -6,9 +6,9 @@
 }
 
 header { display: flex; flex-wrap: wrap; justify-content: space-between; gap: 0.75rem 2rem; padding: 1rem 1.25rem }
-h2 { font-size: 1.35rem }
-hgroup { flex: 1 1 20rem }
-hgroup p { color: #d5e2d8 }
+h2 { margin: 0; font-size: 1.35rem }
+.title { display: flex; flex: 1 1 22rem; flex-wrap: wrap; align-items: center; gap: 0.15rem 0.75rem }
+.brief { flex-basis: 100%; margin: 0; color: #d5e2d8 }
 .brief b { color: #ff9a57 }
 
 @media (max-width: 48rem) { .scene { background-position: left 0 bottom 11rem, 0 0 } }

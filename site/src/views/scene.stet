@@ -4,6 +4,7 @@ import ../session
 import ./bench { Bench }
 import ./gauge { Gauge }
 import ./keypad { Keypad }
+import ./opener { Opener }
 import ./picture { Overview }
 import ./review { Review }
 import ./words { euros, exact_meters }
@@ -11,10 +12,11 @@ import ./words { euros, exact_meters }
 pub view Scene() {
   <section id="scene" class="scene dark" aria-label="The stem" tabindex="-1">
     <header>
-      <hgroup>
+      <div class="title">
         <h2>"Spruce no. {session.drill.number}"</h2>
+        <Opener/>
         <Brief/>
-      </hgroup>
+      </div>
       <Tally/>
     </header>
     <Overview stem={session.stem} pieces={session.division.pieces}/>
