@@ -1,6 +1,6 @@
 // These open the page on a full record, which is written out as the page saves it.
 import test_tabs { BrowserTab, css, open_tab }
-import ./steps { cut }
+import ./steps { cut, expect_uncut, heading }
 
 with test_tabs
 
@@ -61,4 +61,52 @@ test "one more check drops the oldest stem, and the ninth last no longer counts 
   cut(tab, ["3.1"])
   tab.click("Check my cuts")
   expect tab.texts(css(".record td"))[2] == "Dumping all rot"
+}
+
+test "a stem's number opens that stem, on any page and in any order" {
+  tab = open_with_a_full_record()
+  tab.click("No. 199")
+  expect heading(tab) == "Spruce no. 199"
+  tab.click(each("Page 10", "Marks"))
+  tab.press_in("No. 102", "enter")
+  expect heading(tab) == "Spruce no. 102" and tab.is_focused(css(".scene"))
+}
+
+test "a stem that's opened from the record is for practice, and isn't picked any more" {
+  tab = open_with_a_full_record()
+  record = tab.texts(css(".record :is(dd, td)"))
+  tab.click("No. 199")
+  cut(tab, ["3.1"])
+  expect tab.texts(css(".brief")) == ["This go is for practice. Only your first is recorded."]
+  tab.click("Check my cuts")
+  expect tab.texts(css(".brief")) == ["Divide it into the logs that earn the most."]
+  expect tab.texts(css(".record :is(dd, td)")) == record
+
+  // It's on the screen now, so its review stays.
+  tab.click("No. 199")
+  expect tab.is_visible("Try this stem again")
+}
+
+test "a number in the record asks before unchecked cuts are given up" {
+  tab = open_tab("/")
+  for control in [
+    "Cut 3.1 m", "Check my cuts", "Next stem", "Cut 4.3 m", "No. 70", "Keep cutting",
+  ] {
+    tab.click(control)
+  }
+
+  expect heading(tab) != "Spruce no. 70" and tab.count(css(".handle")) == 1
+  for control in ["No. 70", "Leave it"] { tab.click(control) }
+  expect_uncut(tab, 70, "19.26 m")
+}
+
+test "on a phone, a number in the record brings its stem into sight" {
+  tab = open_with_a_full_record()
+  tab.resize(375, 800)
+  for _ in 0..2 {
+    tab.tap("No. 195")
+    expect heading(tab) == "Spruce no. 195" and 0.0 <= tab.bounding_box(css(".scene h2")).y < 400.0
+  }
+
+  expect not tab.overflows_horizontally(css("html"))
 }

@@ -5,6 +5,7 @@ import widgets/dialog
 import ../rules/coach { Attempt, total_score }
 import ../rules/drill { max_attempts }
 import ../session
+import ./opener { go_to_stem }
 import ./words { euros }
 
 const max_bars = 16
@@ -90,7 +91,16 @@ view Attempts() {
 
   <data_table.Table table={@table} label="Your stems" cards={false}>
     view cell(line, field) {
-      if field == "lost" { "{euros(line.lost)}" } else { "{@table.cell_text(line, field)}" }
+      match field {
+        "stem" => <button
+          class="link"
+          on.click={_ = await go_to_stem(@attempts[line.order - 1].number)}
+        >
+          {line.stem}
+        </button>
+        "lost" => "{euros(line.lost)}"
+        else => "{@table.cell_text(line, field)}"
+      }
     }
   </data_table.Table>
   if @lines.size > 10 { <data_table.Footer table={@table}/> }
