@@ -1,4 +1,5 @@
-// Opens a stem by its number.
+// Opens a stem by its number, from a field or from the page's address.
+import router
 import ../rules/forest { StemNumber, max_number, read_number }
 import ../session
 
@@ -13,6 +14,9 @@ pub view Opener() {
   var typed = ""
   var is_refused = false
 
+  // This is read before `show_address` writes over it.
+  var linked = router.query("stem")
+
   fn open_typed() {
     number = read_number(@typed)
     @is_refused = number is none
@@ -23,6 +27,21 @@ pub view Opener() {
     restart on session.drill.number
 
     @is_refused = false
+  }
+
+  task follow_link {
+    number = read_number(@linked else return) else {
+      @is_refused = true
+      return
+    }
+
+    _ = await session.open_stem(number)
+  }
+
+  task show_address {
+    restart on session.drill.number, router.url
+
+    router.replace("?stem={session.drill.number}")
   }
 
   <form on.submit={await open_typed()}>

@@ -1,0 +1,141 @@
+// The stem's number in the page's address. The figures are the owner's, from the ticket.
+import test_tabs { BrowserTab, css, open_tab }
+import ./rules/forest { StemNumber, grow }
+import ./steps { cut, enter, expect_uncut, heading, open_number, refusal, tally, verdict }
+import ./views/words { exact_meters }
+
+with test_tabs
+
+fn expect_address_of_its_stem(tab: BrowserTab) {
+  expect tab.address() == heading(tab).replace("Spruce no. ", "/?stem=")
+}
+
+fn open_345_checked() -> BrowserTab {
+  tab = open_tab("/?stem=345")
+  expect_uncut(tab, 345, "18.91 m")
+  cut(tab, ["4.3"])
+  tab.click("Check my cuts")
+  tab
+}
+
+test "a link's stem is marked and recorded as any other, and its review outlasts a reload" {
+  tab = open_345_checked()
+  for _ in 0..2 {
+    expect verdict(tab)
+      == ["13/100", "You lost €80.27", "Your logs earn €12.37 of a possible €92.64."]
+    expect tab.texts(css(".record td")) == ["1", "No. 345", "–", "13", "€80.27"]
+    tab.reload()
+  }
+}
+
+test "the address follows Next stem, the record, the field, Drill and Start over" {
+  set_time_limit(120s)
+  tab = open_345_checked()
+  tab.click("Next stem")
+  next = heading(tab)
+  expect next != "Spruce no. 345"
+  expect_address_of_its_stem(tab)
+  tab.reload()
+  expect heading(tab) == next
+
+  tab.click("No. 345")
+  expect_uncut(tab, 345, "18.91 m")
+  expect tab.address() == "/?stem=345"
+  open_number(tab, "12")
+  expect tab.address() == "/?stem=12"
+  tab.click("Drill: Leaving rot in")
+  expect_address_of_its_stem(tab)
+  for control in ["Start over", "Erase"] { tab.click(control) }
+  tab.reload()
+  expect tab.address() == "/?stem=70" and heading(tab) == "Spruce no. 70"
+}
+
+test "a link's stem is cut at her own prices" {
+  tab = open_tab("/")
+  tab.click("Sawmill list")
+  tab.visit("/?stem=12")
+  expect tab.is_disabled("Sawmill list")
+  for control in ["Cut 4.3 m", "Check my cuts"] { tab.click(control) }
+  expect verdict(tab)[2].ends_with("of a possible €34.73.")
+}
+
+test "a number gives the same stem and keeps her prices, however it's opened" {
+  set_time_limit(120s)
+  number = StemNumber(each(1, 345, 65_536, 999_999))
+  tab = open_tab("/")
+  enter(tab, "Sawlog: 4.3 m", "100")
+  prices = tab.stored(:local, "prices")
+  open_number(tab, "{number}")
+  expect_uncut(tab, number, exact_meters(grow(number).length_cm()))
+  ruler = tab.texts(css(".ruler text"))
+  for control in ["Cut 4.3 m", "Check my cuts"] { tab.click(control) }
+  tab.visit("/?stem={number % 999_999 + 1}")
+  tab.click("No. {number}")
+  expect tab.texts(css(".ruler text")) == ruler and tab.stored(:local, "prices") == prices
+  expect open_tab("/?stem={number}", browser: "other").texts(css(".ruler text")) == ruler
+}
+
+test "an address without a number, or with the same one, shows her stem as she left it" {
+  set_time_limit(120s)
+  tab = open_tab("/")
+  tab.click("Drill: Longest log first")
+  cut(tab, ["3.1"])
+  address = tab.address()
+  tab.visit(each("/", "/?other=12", address))
+  expect tab.address() == address and tab.count(css(".handle")) == 1 and refusal(tab) == ""
+  expect tab.texts(css(".brief")) == ["Picked to punish Longest log first"]
+  expect not tab.is_visible("Leave this stem?")
+}
+
+test "the address ends in the plain number, whatever else the link had" {
+  tab = open_tab(each("/?stem=%2012+", "/?stem=012", "/?a=1&stem=12&b=2", "/?stem=12#top"))
+  expect_uncut(tab, 12, "18.70 m")
+  expect tab.address() == "/?stem=12"
+}
+
+test "a link with anything else is refused, and the address goes back to her stem's" {
+  link = "/?stem=" + each("0", "abc", "", "1000000", "12.5", "-1", "%", "%FF")
+  tab = open_tab(link)
+  expect refusal(tab) == "Enter a number from 1 to 999999." and tab.address() == "/?stem=70"
+  expect_uncut(tab, 70, "19.26 m")
+
+  open_number(tab, "345")
+  cut(tab, ["4.3"])
+  expect refusal(tab) == ""
+  tab.visit(link)
+  expect refusal(tab) == "Enter a number from 1 to 999999." and tab.address() == "/?stem=345"
+  expect tally(tab)[3] == "€12.37"
+}
+
+test "a link asks before unchecked cuts are given up, and the address is her stem's till then" {
+  tab = open_tab("/")
+  cut(tab, ["3.1", "4.3"])
+  tab.visit("/?stem=12")
+  expect tab.is_visible("Leave this stem?") and tab.address() == "/?stem=70"
+  if each(true, false) { tab.click("Keep cutting") } else { tab.reload() }
+  expect not tab.is_visible("Leave this stem?")
+  expect tab.address() == "/?stem=70" and tally(tab)[3] == "€19.23"
+
+  tab.visit("/?stem=12")
+  tab.click("Leave it")
+  expect_uncut(tab, 12, "18.70 m")
+  expect tab.address() == "/?stem=12"
+}
+
+test "a link in a new tab takes her other tab along" {
+  first = open_tab("/?stem=12")
+  second = open_tab("/?stem=345")
+  for tab in [first, second] {
+    expect_uncut(tab, 345, "18.91 m")
+    expect tab.address() == "/?stem=345"
+  }
+}
+
+test "changing stems adds no steps to Back" {
+  tab = open_tab("/earlier")
+  tab.visit("/?stem=345")
+  for control in ["Cut 4.3 m", "Check my cuts", "Next stem", "No. 345"] { tab.click(control) }
+  open_number(tab, "12")
+  tab.back()
+  expect tab.address().starts_with("/earlier?stem=")
+}
