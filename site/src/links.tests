@@ -139,3 +139,25 @@ test "changing stems adds no steps to Back" {
   tab.back()
   expect tab.address().starts_with("/earlier?stem=")
 }
+
+test "a reload doesn't go back to the stem of a tab that's behind" {
+  tab = open_tab("/?stem=12")
+  newer = each(`{"number":5,"cuts":{"marks":[]}}`, `{"number":5,"cuts":{"marks":[31]}}`)
+  tab.store(:local, "drill", newer, is_heard: false)
+  tab.reload()
+  expect heading(tab) == "Spruce no. 5" and tab.address() == "/?stem=5"
+  expect tab.stored(:local, "drill") == newer and not tab.is_visible("Leave this stem?")
+}
+
+// A browser may load the earlier page afresh, or bring it back just as it was left.
+test "Back and Forward between two links open their stems, and ask first about cuts" {
+  tab = open_tab("/?stem=12")
+  tab.visit("/?stem=345")
+  tab.back()
+  expect_uncut(tab, 12, "18.70 m")
+  cut(tab, ["4.3"])
+  tab.forward()
+  expect heading(tab) == "Spruce no. 12" and tab.address() == "/?stem=12"
+  tab.click("Leave it")
+  expect_uncut(tab, 345, "18.91 m")
+}

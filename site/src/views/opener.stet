@@ -1,4 +1,5 @@
 // Opens a stem by its number, from a field or from the page's address.
+import browser
 import router
 import ../rules/forest { StemNumber, max_number, read_number }
 import ../session
@@ -8,6 +9,11 @@ pub fn go_to_stem(number: StemNumber) -> Bool {
   is_open = await session.open_stem(number)
   if is_open { Window.focus("scene") }
   is_open
+}
+
+fn was_reloaded() -> Bool {
+  window.performance.get_entries_by_type("navigation")
+    .any(entry => { entry.as<PerformanceNavigationTiming>()?.type == :reload })
 }
 
 pub view Opener() {
@@ -35,7 +41,19 @@ pub view Opener() {
       return
     }
 
-    _ = await session.open_stem(number)
+    // A tab that was frozen may have an old address, and a reload mustn't take the drill back
+    // there.
+    if number != session.drill.number and not was_reloaded() { _ = await session.open_stem(number) }
+  }
+
+  // Back and Forward may bring the page out of the browser's cache, with no new load.
+  task follow_history {
+    loop {
+      await Window.wait_for(["pagehide"])
+      left_on = session.drill.number
+      await Window.wait_for(["pageshow"])
+      _ = await session.open_stem(left_on)
+    }
   }
 
   task show_address {
