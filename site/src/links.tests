@@ -1,5 +1,5 @@
 // The stem's number in the page's address. The figures are the owner's, from the ticket.
-import test_tabs { BrowserTab, css, open_tab }
+import test_tabs { BrowserTab, css, open_blank_tab, open_tab }
 import ./rules/forest { StemNumber, grow }
 import ./steps { cut, enter, expect_uncut, heading, open_number, refusal, tally, verdict }
 import ./views/words { exact_meters }
@@ -160,4 +160,23 @@ test "Back and Forward between two links open their stems, and ask first about c
   expect heading(tab) == "Spruce no. 12" and tab.address() == "/?stem=12"
   tab.click("Leave it")
   expect_uncut(tab, 345, "18.91 m")
+}
+
+test "a link doesn't hide that her saved drill couldn't be read" {
+  tab = open_blank_tab()
+  tab.store(:local, "drill", "[]")
+  tab.visit("/?stem=12")
+  expect_uncut(tab, 12, "18.70 m")
+  expect tab.texts(css(".unreadable b")) == ["Your saved cuts and record couldn't be read."]
+  expect tab.stored(:local, "drill.unread") == "[]"
+  cut(tab, ["3.1"])
+  expect tab.count(css(".unreadable")) == 0
+}
+
+test "on a phone, a link's refusal is in sight, before a check and after one" {
+  tab = open_345_checked()
+  if each(true, false) { tab.click("Try this stem again") }
+  tab.resize(375, 560)
+  tab.visit("/?stem=abc")
+  expect 0.0 <= tab.bounding_box(css(".refusal")).y < 540.0
 }

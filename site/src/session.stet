@@ -23,13 +23,16 @@ type Step = place(Cuts) | check(PriceList) | try_again | begin(StemNumber, Habit
 var drag: Drag? = none
 var history = History<Cuts>.new()
 
+// A link's stem is saved as the page loads, before she can see that her old drill was unreadable.
+var has_opened_over_unreadable = false
+
 live saved_drill = storage.slot("drill", Drill(), on.outside_change: forget_gestures())
 
 live saved_prices = storage.slot("prices", standard)
 
 pub live drill = @saved_drill.value
 pub live price_list = @saved_prices.value
-pub live is_drill_unreadable = @saved_drill.is_unreadable
+pub live is_drill_unreadable = @saved_drill.is_unreadable or @has_opened_over_unreadable
 pub live are_prices_unreadable = @saved_prices.is_unreadable
 live number = @drill.number
 pub live stem = grow(@number)
@@ -130,8 +133,10 @@ pub fn open_stem(wanted: StemNumber) -> Bool {
 
   // Another tab may have opened it while she was being asked.
   if wanted != @number {
+    was_unreadable = @saved_drill.is_unreadable
     forget_gestures()
     take_step(:begin(wanted, none))
+    @has_opened_over_unreadable = was_unreadable
   }
 
   wanted == @number
@@ -181,6 +186,7 @@ fn forget_gestures() {
 // A tab that was frozen may be showing an older drill than the one that's saved. A step was meant
 // for what she saw, so it's then dropped.
 fn take_step(step: Step) {
+  @has_opened_over_unreadable = false
   seen = copy @drill
   is_taken = @saved_drill.change(it => {
     if it != seen { return false }

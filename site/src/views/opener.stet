@@ -38,6 +38,10 @@ pub view Opener() {
   task follow_link {
     number = read_number(@linked else return) else {
       @is_refused = true
+
+      // A review scrolls to its verdict as it appears, and this has to come after that.
+      await next_draw()
+      Window.scroll_into_view("refusal")
       return
     }
 
@@ -73,7 +77,7 @@ pub view Opener() {
     />
     <button>"Open"</button>
   </form>
-  <small class="refusal" role="alert">
+  <small id="refusal" class="refusal" role="alert">
     if @is_refused { "Enter a number from 1 to {max_number}." }
   </small>
 }
