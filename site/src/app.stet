@@ -30,6 +30,12 @@ claim before Drill.begin(_, _, _) {
   Drill.has_unchecked_cuts returned false or dialog.confirm(title: "Leave this stem?") returned true
 }
 
+// Unless a stem was drawn at random, it isn't picked for a habit, and isn't the one that she's on.
+claim before Drill.begin(_, number, target) {
+  session.draw_numbers returned _
+    or (target is none and session.is_on_screen(number) returned false)
+}
+
 // Her record is erased only when she has agreed to that.
 claim before session.start_over() { dialog.confirm(title: "Start over?") returned true }
 claim never uses Drill.new except [session.start_over, session.saved_drill]

@@ -112,7 +112,7 @@ pub action serve(target: Habit?) {
 
   if not await may_leave_stem() { return }
   forget_gestures()
-  candidates = List.filled_by(candidate_count, _ => StemNumber(1 + Random.below(max_number)))
+  candidates = draw_numbers()
   if target is some(habit) {
     if most_punishing(habit, prices_in_force(), candidates) is some(chosen) {
       take_step(:begin(chosen, habit))
@@ -127,17 +127,33 @@ pub action serve(target: Habit?) {
   take_step(:begin(candidates[0], none))
 }
 
+fn draw_numbers() -> List<StemNumber> {
+  claim result.size == candidate_count
+
+  List.filled_by(candidate_count, _ => StemNumber(1 + Random.below(max_number)))
+}
+
 // Begins the stem that she has asked for, unless she's on it. Returns whether she's on it now.
 pub fn open_stem(wanted: StemNumber) -> Bool {
-  if wanted != @number and not await may_leave_stem() { return false }
+  // Her price list is left alone.
+  claim never uses change_prices
+
+  if not is_on_screen(wanted) and not await may_leave_stem() { return false }
 
   // Another tab may have opened it while she was being asked.
-  if wanted != @number {
+  if not is_on_screen(wanted) {
     was_unreadable = @saved_drill.is_unreadable
     forget_gestures()
     take_step(:begin(wanted, none))
     @has_opened_over_unreadable = was_unreadable
   }
+
+  is_on_screen(wanted)
+}
+
+// The claims in app.stet can name a call of this, though they can't read the drill itself.
+fn is_on_screen(wanted: StemNumber) -> Bool {
+  claim result == (wanted == @saved_drill.value.number)
 
   wanted == @number
 }

@@ -15,6 +15,10 @@ const bend_reach = 3
 
 // Reads a number as someone has typed it or put it in a link.
 pub fn read_number(text: Str) -> StemNumber? {
+  spec digits = unicode.trim(text).bytes
+  claim if result is some(number) { digits.parse_digits(10) == number and 1 <= number <= 999_999 }
+  claim if digits.parse_digits(10) is some(1..=999_999) { result is not none }
+
   StemNumber.of(try unicode.trim(text).bytes.parse_digits(10))
 }
 
