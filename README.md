@@ -50,7 +50,7 @@ The stems, the standard prices and the sawmill list are made up for the drill, a
 - Waste *dumps* rot if it holds some, ends in sound wood, and has no sound stretch as long as the shortest log. Dumping is a trap only if it was sure to lose 20 cents, whether in one piece or in slices.
 - A sold log *drops a class* if a shorter one from the same start would have sold as the same grade, in a class that pays more than the log's own. Both prices are those for the log's own length. Stems that were recorded before this habit was added have no traps of it.
 - To punish a habit, the page grows 40 stems, and serves the one where an operator with only that fault gets the lowest marks. Where the habit leaves that operator a choice, she makes the cut that costs least. The stem need only cost her a cent. At the standard prices it costs about 20 to 75 marks, and with prices that hardly differ it may be 4. "Dropping a class" costs about 15 to 25 on the sawmill list, and nothing on the standard one. The stem stays if you then change the prices, and says so if it no longer punishes.
-- Only your first check of a stem is recorded, at the prices of that moment. Changing them afterward changes the review on the screen, but not the record. If a stem that's in your record is drawn again, it's for practice.
+- Only your first check of a stem is recorded, at the prices of that moment. Changing them afterward changes the review on the screen, but not the record. If a stem that's in your record is drawn or opened again, it's for practice.
 
 ## What's proved
 
@@ -89,7 +89,9 @@ These hold for every stem, price list and set of cuts. Dividing a stem, finding 
 | A first check adds just one attempt, with the marks and habits of your cuts on that stem at your own prices. It drops none, except the oldest of 100. | drill.stet, app.stet |
 | Checking again leaves the record as it was, however you've tried again and moved your cuts in between. No stem gets into the record twice. | drill.stet |
 | Nothing else changes the record, apart from "Start over", which happens only after a yes. | drill.stet, app.stet |
-| A new stem replaces cuts that haven't been checked only after a yes. | app.stet |
+| A new stem replaces cuts that haven't been checked only after a yes, whether it's served or opened by its number. | app.stet |
+| A stem that's opened by its number begins uncut, and isn't picked for a habit. Asking for the one that you're on never begins it again. | drill.stet, app.stet |
+| Text is read as a stem's number just when, without the spaces around it, it's the digits of a number from 1 to 999999, and it's read as that number. | forest.stet |
 | Any cuts count as unchecked once you change them or try again, on a practice go too, and none do after a check. | drill.stet |
 
 ### Where the proofs stop
@@ -100,11 +102,13 @@ These hold for every stem, price list and set of cuts. Dividing a stem, finding 
 - That "Next stem" asks for the right target and then serves the stem that was found, and that the 40 stems are drawn at random, is only tested.
 - The claims in app.stet cover every handler, and rest on Stet's experimental model of a page. They don't cover what the browser does with its storage.
 - Only three functions in session.stet may write to that storage. That `take_step` does nothing to the drill but call its methods, and that the drill it changes is the one on the screen and the one that she was asked about, is only tested.
+- The function that opens a stem can't reach the one that changes the price list, which the compiler checks. That `take_step` leaves the saved prices alone is only tested. So is that the field, the record and a link each open the number that was asked for.
 - The claims on the price list are about its own functions. That each field and button calls the right one is only tested. So is that a removal sets the right prices aside, and that adding a class leaves the one-habit operator's cuts, and so the picking of stems, as they were.
 
 ## What's only tested
 
-- The growing of stems. All 999,999 are grown, and a checksum shows that none has changed, since a saved drill holds only its stem's number.
+- The growing of stems. All 999,999 are grown, and a checksum shows that none has changed, since a saved drill or a link holds only its stem's number. Growing one takes nothing but that number, and a few are compared across browser profiles and ways of opening them, though only in Chromium.
+- That the address follows the stem, adds no steps to Back, and is ignored by a reload.
 - Which cuts count as following a habit. They're compared with a plain description of each habit, on generated stems and prices, and so is all that's found in a generated division. A simulated operator with each of the seven habits is found to have that one, on one run of 8 stems, with the sawmill list for the seventh. A trainee who never sells rot is found out on at least three runs in four, whether she takes it off whole or in half-meter slices. None of this has been tried on real trainees.
 - That a tab which has missed another's saves spoils none of them, that taking back a reset or the sawmill list asks before it replaces newer prices, that putting a length or a class back replaces only its own prices, and that a picked stem says when it no longer punishes.
 - Which of two grades that pay the same a log gets, which length is the nearest for a new one to copy, and the record's totals. Runs of changes to the list are compared with a plain sheet of figures.
