@@ -27,7 +27,7 @@ Type a number beside the stem's heading and press "Open", or press a stem's numb
 
 - A stem that's opened comes up uncut, and isn't picked for a habit. If it's in your record already, it's for practice.
 - If you have cuts that haven't been checked, you're asked first, by a link too. If you keep them, the stem and its address stay.
-- Asking for the stem that's on the screen changes nothing. Nor does a reload, even in a tab whose address is behind another tab's. An address without a number shows the stem that you were on.
+- Asking for the stem that's on the screen changes nothing. Nor does a reload, even in a tab whose address is behind another tab's, unless it's of a link that failed to load. An address without a number shows the stem that you were on.
 - A number is written in digits alone, from 1 to 999999, with any spaces around it. Anything else gets a message, and the stem stays.
 - Changing stems adds no steps to Back. But if you've gone from one link to another, Back goes to the earlier address, and opens its stem.
 - A browser has one drill, so a link that's opened in a new tab changes the stem in your other tabs too.

@@ -91,6 +91,8 @@ test "the address ends in the plain number, whatever else the link had" {
   tab = open_tab(each("/?stem=%2012+", "/?stem=012", "/?a=1&stem=12&b=2", "/?stem=12#top"))
   expect_uncut(tab, 12, "18.70 m")
   expect tab.address() == "/?stem=12"
+  tab.visit("/?stem=12#scene")
+  expect tab.address() == "/?stem=12"
 }
 
 test "a link with anything else is refused, and the address goes back to her stem's" {
@@ -179,4 +181,13 @@ test "on a phone, a link's refusal is in sight, before a check and after one" {
   tab.resize(375, 560)
   tab.visit("/?stem=abc")
   expect 0.0 <= tab.bounding_box(css(".refusal")).y < 540.0
+}
+
+test "a link that failed to load is followed when it's reloaded" {
+  tab = open_tab("/?stem=12")
+  tab.set_network(:offline)
+  tab.visit("/?stem=345")
+  tab.set_network(:ok)
+  tab.reload()
+  expect_uncut(tab, 345, "18.91 m")
 }

@@ -1,6 +1,5 @@
 // Opens a stem by its number, from a field or from the page's address.
 import browser
-import router
 import ../rules/forest { StemNumber, max_number, read_number }
 import ../session
 
@@ -20,8 +19,9 @@ pub view Opener() {
   var typed = ""
   var is_refused = false
 
-  // This is read before `show_address` writes over it.
-  var linked = router.query("stem")
+  // These are read before `show_address` writes over them.
+  var linked = URLSearchParams(window.location.search).get("stem")
+  var is_own_address = window.history.state?.as_json() == "true"
 
   fn open_typed() {
     number = read_number(@typed)
@@ -46,8 +46,9 @@ pub view Opener() {
     }
 
     // A tab that was frozen may have an old address, and a reload mustn't take the drill back
-    // there.
-    if number != session.drill.number and not was_reloaded() { _ = await session.open_stem(number) }
+    // there. But a link that failed to load the first time has yet to be followed.
+    if number == session.drill.number or (@is_own_address and was_reloaded()) { return }
+    _ = await session.open_stem(number)
   }
 
   // Back and Forward may bring the page out of the browser's cache, with no new load.
@@ -60,10 +61,14 @@ pub view Opener() {
     }
   }
 
+  // The `true` marks the address as the page's own. The router would write over such a mark.
   task show_address {
-    restart on session.drill.number, router.url
+    restart on session.drill.number
 
-    router.replace("?stem={session.drill.number}")
+    loop {
+      window.history.replace_state(true, "", "?stem={session.drill.number}")
+      await Window.wait_for(["popstate"])
+    }
   }
 
   <form on.submit={await open_typed()}>
