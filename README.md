@@ -68,7 +68,7 @@ These hold for every stem, price list and set of cuts. Dividing a stem, finding 
 | The losses at each cut and in the top are never negative, and add up to the money lost. | best.stet |
 | Changing a price or a grade's limits, or adding or removing a length, changes nothing else on the list. A length is always added if there's room. | prices.stet |
 | A class is refused just when it's already there, isn't above the minimum or would be the thirteenth, and the list then stays as it was. Removing one sends its logs to the class below, and changes no other price. | prices.stet |
-| A length or a class is always put back if there's room, with the prices that were set aside for it, in each class or length that's still listed. | removals.stet |
+| A length or a class is always put back if there's room, and gets the prices that were set aside when it was removed. It isn't proved that all of its prices are set aside, and some can be missed (REVIEWS.md, bug 2). | removals.stet |
 | Adding a class changes no piece's grade or value, nor the best value or your marks, nor any habit's traps or loss. | splitting.stet |
 
 | Coaching | File |
@@ -77,7 +77,7 @@ These hold for every stem, price list and set of cuts. Dividing a stem, finding 
 | Slicing an offcut into two shorter offcuts changes neither your marks, nor any habit's traps or loss. | evidence.stet |
 | Offcuts that meet are always joined, and a piece of a listed length never is. Joining leaves the total loss as it was. | spans.stet |
 | An offcut, joined or not, follows no habit but "Dumping all rot". | habits.stet |
-| A cut follows "Dropping a class" just when it meets the rule above. | habits.stet |
+| A cut follows "Dropping a class" just when it meets the rule above. It's only tested that the habit's traps come from those cuts. | habits.stet |
 | Traps are counted once at the start of each log or joined offcut. They're just those that were sure to lose 20 cents or more, and a habit is blamed for just the ones that you fell for. | evidence.stet |
 | A habit shows just when the last 8 stems meet the rule above. The costliest habit is one that shows, and none that shows has cost more. | evidence.stet, coach.stet |
 | The next stem's target is the costliest habit, unless the last two in the record were both picked. | coach.stet |
@@ -87,28 +87,27 @@ These hold for every stem, price list and set of cuts. Dividing a stem, finding 
 | Your record | File |
 |-|-|
 | A first check adds just one attempt, with the marks and habits of your cuts on that stem at your own prices. It drops none, except the oldest of 100. | drill.stet, app.stet |
-| Checking again leaves the record as it was, however you've tried again and moved your cuts in between. No stem gets into the record twice. | drill.stet |
+| Checking again leaves the record as it was, however you've tried again and moved your cuts in between. No stem is in the record twice, but one that has dropped out of your last 100 counts as new. | drill.stet |
 | Nothing else changes the record, apart from "Start over", which happens only after a yes. | drill.stet, app.stet |
-| A new stem replaces cuts that haven't been checked only after a yes, whether it's served or opened by its number. | app.stet |
-| A stem that's opened by its number begins uncut, and isn't picked for a habit. Asking for the one that you're on never begins it again. | drill.stet, app.stet |
+| A new stem replaces cuts that haven't been checked only after a yes, whether it's served or opened by its number. The yes also covers any cuts that another tab has made since you were asked. | app.stet |
+| A stem that's opened by its number begins uncut, and isn't picked for a habit. Asking for the one that you're on never begins it again. It isn't proved that a stem opens only when you ask: a tab that the browser has put to sleep can reopen its old one (REVIEWS.md, bug 1). | drill.stet, app.stet |
 | Text is read as a stem's number just when, without the spaces around it, it's the digits of a number from 1 to 999999, and it's read as that number. | forest.stet |
-| Any cuts count as unchecked once you change them or try again, on a practice go too, and none do after a check. | drill.stet |
+| Any cuts count as unchecked once you change them or try again, on a practice go too, and none do after a check. So a new stem can replace checked cuts without asking. | drill.stet |
 
 ### Where the proofs stop
 
-- The coaching rules take as given which cuts count as following a habit. That's only tested, apart from the cuts lying on the stem, and the rules above on offcuts and on dropping a class.
-- The claim on a joined offcut's loss is about the total for the stem. That each one loses just the sum of its own pieces' losses is only tested.
-- No claim says what the page draws. The record and the review get their marks from the same proved function, but that the review passes it the same stem, cuts and prices is only tested.
-- That "Next stem" asks for the right target and then serves the stem that was found, and that the 40 stems are drawn at random, is only tested.
-- The claims in app.stet cover every handler, and rest on Stet's experimental model of a page. They don't cover what the browser does with its storage.
-- Only three functions in session.stet may write to that storage. That `take_step` does nothing to the drill but call its methods, and that the drill it changes is the one on the screen and the one that she was asked about, is only tested.
-- The function that opens a stem can't reach the one that changes the price list, which the compiler checks. That `take_step` leaves the saved prices alone is only tested. So is that the field, the record and a link each open the number that was asked for.
-- The claims on the price list are about its own functions. That each field and button calls the right one is only tested. So is that a removal sets the right prices aside, and that adding a class leaves the one-habit operator's cuts, and so the picking of stems, as they were.
+- **What the page draws** is only tested. The record and the review get their marks from the same proved calculation, but nothing proves that the review gives it the right stem, cuts and prices.
+- **That each control does the right thing** is only tested. This covers the price list's fields and buttons, which number a link or a press opens, and that "Next stem" asks for the right habit and serves the stem that was found among 40 random ones.
+- **Saving.** It's proved that the page saves in only three ways: a step in the drill, a change of prices and "Start over". Opening a stem can't reach the change of prices. That a step changes only the drill on the screen, and only by the rules above, is only tested. Nothing is proved about what the browser then does with its storage.
+- **Which cuts count as following a habit** is only tested, apart from the rules above on offcuts and on dropping a class. The other coaching rules take it as given.
+- **A joined offcut's loss** is proved only as part of the stem's total. That each one loses just the sum of its own pieces' losses is only tested.
+- **Adding a class** leaves the picking of stems as it was, but that's only tested.
+- The claims in app.stet cover every control, but rest on Stet's experimental model of a page.
 
 ## What's only tested
 
 - The growing of stems. All 999,999 are grown, and a checksum shows that none has changed, since a saved drill or a link holds only its stem's number. Growing one takes nothing but that number, and a few are compared across browser profiles and ways of opening them, though only in Chromium.
-- That the address follows the stem, adds no steps to Back, and is ignored by a reload.
+- That the address follows the stem, adds no steps to Back, and is ignored when you reload.
 - Which cuts count as following a habit. They're compared with a plain description of each habit, on generated stems and prices, and so is all that's found in a generated division. A simulated operator with each of the seven habits is found to have that one, on one run of 8 stems, with the sawmill list for the seventh. A trainee who never sells rot is found out on at least three runs in four, whether she takes it off whole or in half-meter slices. None of this has been tried on real trainees.
 - That a tab which has missed another's saves spoils none of them, that taking back a reset or the sawmill list asks before it replaces newer prices, that putting a length or a class back replaces only its own prices, and that a picked stem says when it no longer punishes.
 - Which of two grades that pay the same a log gets, which length is the nearest for a new one to copy, and the record's totals. Runs of changes to the list are compared with a plain sheet of figures.
