@@ -55,3 +55,54 @@ README.md names or allows each of these. Each was seen, and could hurt a trainee
 - Double clicks on "Check my cuts" and "Next stem" at seven screen sizes, and the layout at 360 pixels.
 
 Not tried: other browsers, touch and dragging. Which cuts follow each habit was only read, and not compared with a model.
+
+## 2027-01-09, second review, at b96e4be
+
+This one looked at what the first left out: touch, dragging and habits. Two more bugs were found, both in the built page in Chromium 156. They're numbered on from the two above, whose code hasn't changed.
+
+### 3. The stem changes when the browser loads a link ahead of time, though she never goes to it
+
+Chromium loads and runs a page out of sight when it expects a visit. The address that it remembers for this page always has a stem's number in it. The harm is that of bug 1, but here there's no old tab, and the page is never shown.
+
+**Input**, in a new browser, with the site served over HTTPS
+
+1. Go to `?stem=12`, and open a new tab. Its page has a tile for the drill.
+2. In the first tab, open no. 345 from the field, press "4.3 m", and check. The review gives 13 marks.
+3. In the new tab, hold the mouse down on the tile for a second, move off it, and let go. That tab goes nowhere.
+4. Switch to the first tab.
+
+**Right answer:** it still shows no. 345 and its review. The ticket has a stem open on "going to such an address", and she didn't go to it.
+
+**What it did:** it showed no. 12, uncut, with no question or notice. The review and her cuts were gone for good, though the line in the record stayed.
+
+It also happens with no press at all, on opening another page of the same site that asks to prerender `/?stem=12`. Only prefetching it, or hovering over the tile, changes nothing. Chromium can also prerender an address that it completes as you type, which would be the likeliest way to meet this. That couldn't be tried here.
+
+### 4. While one finger holds a cut's handle, the cut jumps to any other finger on the stem
+
+**Input**, on no. 70 at the standard prices, by emulated touch on a screen of 1180 by 820
+
+1. Tap the stem at 1.9, 6.2, 10.5 and 14.8 m. "Your value" is €38.28.
+2. Hold the handle at 6.2 m, and keep that finger still.
+3. Rest another finger on the wood at 9.0 m, let it slip 2 pixels, and lift both.
+
+**Right answer:** the cut stays at 6.2 m, since its handle wasn't dragged.
+
+**What it did:** the cut jumped to 9.0 m and was saved there, and "Your value" fell to €2.92. It shows on the screen, and "Undo" takes it back.
+
+It's the same on a phone's screen, and if the resting finger comes down first. With fingers on the first two handles, nudging the first left that cut where it was, and sent the second from 6.2 to 2.0 m.
+
+### For the owner to decide
+
+- **Should a cut's ✕ be further from its handle on a phone?** At 390 pixels wide they overlap, and a tap on the handle's lowest 2 pixels removes the cut. A tap just beside the handle makes a new cut. "Undo" takes back either.
+- **Should a price be saved as it's typed?** Type 100 over 84, and reload without pressing Enter or leaving the field. It's 84 again, with no notice.
+
+### What else was tried, and held
+
+- Each habit's traps, falls and loss, as recorded and as shown, against a separate model. That took 240 divisions that leaned toward the habits, half of them on random price lists, and all agreed.
+- In that model, trainees who always cut 5.5 m, always cut 3.1 m, take the top price, or plan as if there were no bends or no rot. Each was found to have the matching habit in at least 34 of 40 runs of 8 stems, on both lists. A picked stem cost about 15 to 97 marks at the standard prices, where README.md says about 20 to 75.
+- Dragging by the mouse or one finger, letting go off the stem, a second mouse button in mid-drag, and swiping or pinching on the wood.
+- Double clicks and taps on "Start over", "Drill" and a length's ✕, and Enter held down on "Open", "Check my cuts" and "Start over". None answered a question or removed a second length.
+- Prices and lengths with commas and points, in English, German, Finnish and Swedish browsers. A price that's half typed when she checks, or when another tab removes a length.
+- Storage that's blocked altogether, the pages of a table of 150 pieces, and the length keys on screens down to 320 by 480 and 667 by 280.
+
+Not tried: other browsers, a real touch screen, a pen and a screen reader.
