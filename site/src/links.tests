@@ -151,17 +151,22 @@ test "a reload doesn't go back to the stem of a tab that's behind" {
   expect tab.stored(:local, "drill") == newer and not tab.is_visible("Leave this stem?")
 }
 
-// A browser may load the earlier page afresh, or bring it back just as it was left.
-test "Back and Forward between two links open their stems, and ask first about cuts" {
+test "Back and Forward show the stem that she's on, and only a fresh visit opens the earlier one" {
   tab = open_tab("/?stem=12")
   tab.visit("/?stem=345")
-  tab.back()
-  expect_uncut(tab, 12, "18.70 m")
   cut(tab, ["4.3"])
-  tab.forward()
-  expect heading(tab) == "Spruce no. 12" and tab.address() == "/?stem=12"
-  tab.click("Leave it")
-  expect_uncut(tab, 345, "18.91 m")
+  is_checked = each(true, false)
+  if is_checked { tab.click("Check my cuts") }
+  for is_back in [true, false, true] {
+    if is_back { tab.back() } else { tab.forward() }
+    expect heading(tab) == "Spruce no. 345" and tab.address() == "/?stem=345"
+    expect tally(tab)[3] == "€12.37" and not tab.is_visible("Leave this stem?")
+    if is_checked { expect verdict(tab)[0] == "13/100" }
+  }
+
+  tab.visit("/?stem=12")
+  if not is_checked { tab.click("Leave it") }
+  expect_uncut(tab, 12, "18.70 m")
 }
 
 test "a link doesn't hide that her saved drill couldn't be read" {
