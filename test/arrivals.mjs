@@ -1,7 +1,7 @@
 #!/usr/bin/env node
 // Which ways of arriving at an address open its stem, in a real browser.
 import assert from "node:assert/strict";
-import { test } from "node:test";
+import { describe, test } from "node:test";
 import { setTimeout as sleep } from "node:timers/promises";
 import { isDeepStrictEqual } from "node:util";
 import { Browser, until } from "./support/chromium.mjs";
@@ -45,15 +45,119 @@ async function workOn345(browser, left) {
   return tab;
 }
 
-for (const left of [checked345, cut345]) {
-  for (const isRestored of [false, true]) {
-    test(`a sleeping tab that's ${isRestored ? "restored" : "woken"} keeps her ${left.marks ? "review" : "cut"}`, () =>
-      Browser.run(async browser => {
-        await comesToShow(await browser.open("/?stem=12"), uncut12);
-        await browser.putToSleep("/?stem=12");
+async function openOn12(browser) {
+  const tab = await browser.open("/?stem=12");
+  await comesToShow(tab, uncut12);
+  return tab;
+}
+
+async function failToLoad(browser, load) {
+  browser.isOffline = true;
+  const tab = await load();
+  await until("an error page", () => tab.run(`location.protocol == "chrome-error:"`));
+  browser.isOffline = false;
+  return tab;
+}
+
+async function leaveFor(tab, address) {
+  await tab.type(address);
+  return tab;
+}
+
+// These leave a tab behind at no. 12, and return the step that brings it back.
+const comebacks = {
+  async "a tab that wakes"(browser) {
+    await openOn12(browser);
+    await browser.putToSleep("/?stem=12");
+    return () => {};
+  },
+  async "a sleeping tab that's restored"(browser) {
+    await openOn12(browser);
+    await browser.putToSleep("/?stem=12");
+    return () => browser.quitAndRestore();
+  },
+  async "a failed link's tab that wakes"(browser) {
+    await failToLoad(browser, () => browser.open("/?stem=12"));
+    await browser.putToSleep("/?stem=12");
+    return () => {};
+  },
+  async "Back"(browser) {
+    const tab = await leaveFor(await openOn12(browser), "/links");
+    return () => tab.go(-1);
+  },
+  async "Back without the browser's cache"(browser) {
+    await leaveFor(await openOn12(browser), "/links");
+    await browser.putToSleep("/links");
+    return async () => {
+      for (const tab of await browser.showAll(2)) {
+        if (await until("its page", () => tab.run("location.pathname")) == "/links") await tab.go(-1);
+      }
+    };
+  },
+  async "Forward"(browser) {
+    const tab = await browser.open("/links");
+    await tab.press("No. 12");
+    await comesToShow(tab, uncut12);
+    await tab.go(-1);
+    return () => tab.go(1);
+  },
+  async "Back to a link that failed"(browser) {
+    const tab = await leaveFor(await failToLoad(browser, () => browser.open("/?stem=12")), "/links");
+    return () => tab.go(-1);
+  },
+};
+
+// These do what comes before she works on no. 345, and return the step that takes her to no. 12.
+const freshVisits = {
+  async "a link"(browser) {
+    const tab = await browser.open("/links");
+    return () => tab.press("No. 12").then(() => tab);
+  },
+  async "a link in a background tab"(browser) {
+    return () => browser.open("/?stem=12", { background: true });
+  },
+  async "typing an address that the tab was at before"(browser) {
+    const tab = await leaveFor(await openOn12(browser), "/links");
+    return () => leaveFor(tab, "/?stem=12");
+  },
+  async "reloading a link that failed"(browser) {
+    const tab = await failToLoad(browser, () => browser.open("/?stem=12"));
+    return () => tab.reload().then(() => tab);
+  },
+};
+
+describe("arrivals", { concurrency: 2 }, () => {
+  for (const [work, left] of [["review", checked345], ["cut", cut345]]) {
+    for (const [way, leaveBehind] of Object.entries(comebacks)) {
+      test(`${way} shows her stem and her ${work}`, () => Browser.run(async browser => {
+        const comeBack = await leaveBehind(browser);
         await workOn345(browser, left);
-        if (isRestored) await browser.quitAndRestore();
+        await comeBack();
         await settlesOn(await browser.showAll(2), left);
       }));
+    }
+
+    for (const [way, prepare] of Object.entries(freshVisits)) {
+      test(`${way} opens its stem, after her ${work}`, () => Browser.run(async browser => {
+        const visit = await prepare(browser);
+        const first = await workOn345(browser, left);
+        await settlesOn([first], left);
+        const second = await visit();
+        if (left == cut345) {
+          await settlesOn([second], { ...left, asks: true });
+          await second.press("Leave it");
+        }
+
+        await settlesOn([first, second], uncut12);
+      }));
+    }
   }
-}
+
+  test("Back doesn't bring up a link's question that she left unanswered", () => Browser.run(async browser => {
+    const tab = await leaveFor(await workOn345(browser, cut345), "/?stem=12");
+    await comesToShow(tab, { ...cut345, asks: true });
+    await tab.type("/links");
+    await tab.go(-1);
+    await settlesOn([tab], cut345);
+  }));
+});

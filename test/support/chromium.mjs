@@ -10,10 +10,13 @@ import { setTimeout as sleep } from "node:timers/promises";
 
 const types = { ".html": "text/html", ".js": "text/javascript", ".svg": "image/svg+xml" };
 
+// Another page of the site, with a link to no. 12.
+const otherPages = { "/links": `<!doctype html><title>Links</title><a href="/?stem=12">No. 12</a>` };
+
 // Returns the first answer that's true, and takes an error to mean that the page is still loading.
 export async function until(what, ask) {
   let last;
-  for (const end = Date.now() + 15_000; Date.now() < end; await sleep(50)) {
+  for (const end = Date.now() + 30_000; Date.now() < end; await sleep(50)) {
     try {
       if ((last = await ask())) return last;
     } catch (error) {
@@ -25,6 +28,7 @@ export async function until(what, ask) {
 }
 
 export class Browser {
+  isOffline = false;
   #replies = new Map();
   #lastId = 0;
 
@@ -52,10 +56,11 @@ export class Browser {
   }
 
   async #serve(request, response) {
+    if (this.isOffline) return request.socket.destroy();
     const { pathname } = new URL(request.url, this.origin);
     const file = pathname == "/" ? "index.html" : pathname;
-    const body = await readFile(join(process.env.SITE, file)).catch(() => {});
-    const type = types[extname(file)] ?? "text/plain";
+    const body = otherPages[pathname] ?? await readFile(join(process.env.SITE, file)).catch(() => {});
+    const type = types[extname(file)] ?? "text/html";
     response.writeHead(body ? 200 : 404, { "content-type": type, "cache-control": "no-cache" });
     response.end(body);
   }
@@ -67,6 +72,7 @@ export class Browser {
       "--no-sandbox",
       "--no-first-run",
       "--disable-background-networking",
+      "--disable-auto-reload",
       "--remote-debugging-pipe",
       `--user-data-dir=${this.profile}`,
       opening,
@@ -100,9 +106,9 @@ export class Browser {
     return targetInfos.filter(it => it.url.startsWith(this.origin));
   }
 
-  async open(address) {
+  async open(address, { background = false } = {}) {
     const url = new URL(address, this.origin).href;
-    return new Tab(this, (await this.send("Target.createTarget", { url })).targetId);
+    return new Tab(this, (await this.send("Target.createTarget", { url, background })).targetId);
   }
 
   // Switches to each of the site's tabs in turn, which wakes it, and returns them.
@@ -158,6 +164,22 @@ class Tab {
     const { result, exceptionDetails } = await this.send("Runtime.evaluate", { expression, ...options });
     if (exceptionDetails) throw new Error(result.description);
     return result.value;
+  }
+
+  async type(address) {
+    await this.send("Page.navigate", { url: this.browser.origin + address, transitionType: "typed" });
+    await until(address, () => this.run(`document.readyState == "complete"`));
+  }
+
+  reload() {
+    return this.send("Page.reload");
+  }
+
+  // Goes Back for -1, and Forward for 1.
+  async go(steps) {
+    await this.browser.send("Target.activateTarget", { targetId: this.targetId });
+    const { currentIndex, entries } = await until("its history", () => this.send("Page.getNavigationHistory"));
+    await this.send("Page.navigateToHistoryEntry", { entryId: entries[currentIndex + steps].id });
   }
 
   // Presses a button or a link, once it's there.
