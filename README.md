@@ -6,6 +6,7 @@ It's written in Stet, and has no server. Stet's pages are experimental, and this
 
     stet run --watch    # serves it on port 8080, and needs Node 22.15 or later
     stet test           # runs the tests, some of which need Chromium
+    stet test --scripts # also runs test/arrivals.mjs, which drives Chromium from Node
     stet prove          # proves the claims
     stet release        # writes the site to site/dist
 
@@ -27,9 +28,11 @@ Type a number beside the stem's heading and press "Open", or press a stem's numb
 
 - A stem that's opened comes up uncut, and isn't picked for a habit. If it's in your record already, it's for practice.
 - If you have cuts that haven't been checked, you're asked first, by a link too. If you keep them, the stem and its address stay.
-- Asking for the stem that's on the screen changes nothing. Nor does a reload, even in a tab whose address is behind another tab's, unless it's of a link that failed to load. An address without a number shows the stem that you were on.
+- An address opens its stem only when you go to it afresh, by a link, a bookmark or typing it. That includes a link that you open in a background tab, and one that failed to load and is reloaded.
+- A reload, a tab that wakes or is restored, and Back and Forward all show the stem that you're on, with no question. The address then has that stem's number. So does an address without a number.
+- Asking for the stem that's on the screen changes nothing.
 - A number is written in digits alone, from 1 to 999999, with any spaces around it. Anything else gets a message, and the stem stays.
-- Changing stems adds no steps to Back. But if you've gone from one link to another, Back goes to the earlier address, and opens its stem.
+- Changing stems adds no steps to Back.
 - A browser has one drill, so a link that's opened in a new tab changes the stem in your other tabs too.
 
 ## How it reckons
@@ -90,7 +93,7 @@ These hold for every stem, price list and set of cuts. Dividing a stem, finding 
 | Checking again leaves the record as it was, however you've tried again and moved your cuts in between. No stem is in the record twice, but one that has dropped out of your last 100 counts as new. | drill.stet |
 | Nothing else changes the record, apart from "Start over", which happens only after a yes. | drill.stet, app.stet |
 | A new stem replaces cuts that haven't been checked only after a yes, whether it's served or opened by its number. The yes also covers any cuts that another tab has made since you were asked. | app.stet |
-| A stem that's opened by its number begins uncut, and isn't picked for a habit. Asking for the one that you're on never begins it again. It isn't proved that a stem opens only when you ask: a tab that the browser has put to sleep can reopen its old one (REVIEWS.md, bug 1). | drill.stet, app.stet |
+| A stem that's opened by its number begins uncut, and isn't picked for a habit. Asking for the one that you're on never begins it again. Telling a fresh visit from a tab that comes back is only tested. | drill.stet, app.stet |
 | Text is read as a stem's number just when, without the spaces around it, it's the digits of a number from 1 to 999999, and it's read as that number. | forest.stet |
 | Any cuts count as unchecked once you change them or try again, on a practice go too, and none do after a check. So a new stem can replace checked cuts without asking. | drill.stet |
 
@@ -107,7 +110,7 @@ These hold for every stem, price list and set of cuts. Dividing a stem, finding 
 ## What's only tested
 
 - The growing of stems. All 999,999 are grown, and a checksum shows that none has changed, since a saved drill or a link holds only its stem's number. Growing one takes nothing but that number, and a few are compared across browser profiles and ways of opening them, though only in Chromium.
-- That the address follows the stem, adds no steps to Back, and is ignored when you reload.
+- That the address follows the stem, adds no steps to Back, and opens a stem only on a fresh visit. test/arrivals.mjs has Chromium itself put tabs to sleep, restore them and go Back, each with a review on the screen and with an unchecked cut.
 - Which cuts count as following a habit. They're compared with a plain description of each habit, on generated stems and prices, and so is all that's found in a generated division. A simulated operator with each of the seven habits is found to have that one, on one run of 8 stems, with the sawmill list for the seventh. A trainee who never sells rot is found out on at least three runs in four, whether she takes it off whole or in half-meter slices. None of this has been tried on real trainees.
 - That a tab which has missed another's saves spoils none of them, that taking back a reset or the sawmill list asks before it replaces newer prices, that putting a length or a class back replaces only its own prices, and that a picked stem says when it no longer punishes.
 - Which of two grades that pay the same a log gets, which length is the nearest for a new one to copy, and the record's totals. Runs of changes to the list are compared with a plain sheet of figures.

@@ -10,14 +10,19 @@ pub fn go_to_stem(number: StemNumber) -> Bool {
   is_open
 }
 
-fn was_reloaded() -> Bool {
-  window.performance.get_entries_by_type("navigation")
-    .any(entry => { entry.as<PerformanceNavigationTiming>()?.type == :reload })
+// A tab that wakes or is restored is reported as Back is. A link that failed to load has yet to be
+// followed, so a reload is a fresh visit until the page has made the address its own.
+fn came_afresh(is_own_address: Bool) -> Bool {
+  not window.performance.get_entries_by_type("navigation").any(entry => {
+    type = entry.as<PerformanceNavigationTiming>()?.type
+    type == :back_forward or (type == :reload and is_own_address)
+  })
 }
 
 pub view Opener() {
   var typed = ""
   var is_refused = false
+  var has_left = false
 
   // These are read before `show_address` writes over them.
   var linked = URLSearchParams(window.location.search).get("stem")
@@ -36,6 +41,8 @@ pub view Opener() {
   }
 
   task follow_link {
+    run while not @has_left
+
     number = read_number(@linked else return) else {
       @is_refused = true
 
@@ -45,20 +52,15 @@ pub view Opener() {
       return
     }
 
-    // A tab that was frozen may have an old address, and a reload mustn't take the drill back
-    // there. But a link that failed to load the first time has yet to be followed.
-    if number == session.drill.number or (@is_own_address and was_reloaded()) { return }
-    _ = await session.open_stem(number)
+    if number != session.drill.number and came_afresh(@is_own_address) {
+      _ = await session.open_stem(number)
+    }
   }
 
-  // Back and Forward may bring the page out of the browser's cache, with no new load.
-  task follow_history {
-    loop {
-      await Window.wait_for(["pagehide"])
-      left_on = session.drill.number
-      await Window.wait_for(["pageshow"])
-      _ = await session.open_stem(left_on)
-    }
+  // Back may bring the page out of the browser's cache, and a link's question mustn't still be up.
+  task notice_leaving {
+    await Window.wait_for(["pagehide"])
+    @has_left = true
   }
 
   // The `true` marks the address as the page's own. The router would write over such a mark.
