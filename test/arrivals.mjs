@@ -64,6 +64,12 @@ async function leaveFor(tab, address) {
   return tab;
 }
 
+async function followPrerendered(tab) {
+  await tab.press("No. 12");
+  await until("the prerendered page", () => tab.run(`performance.getEntriesByType("navigation")[0].activationStart`));
+  return tab;
+}
+
 // These leave a tab behind at no. 12, and return the step that brings it back.
 const comebacks = {
   async "a tab that wakes"(browser) {
@@ -159,5 +165,17 @@ describe("arrivals", { concurrency: 2 }, () => {
     await tab.type("/links");
     await tab.go(-1);
     await settlesOn([tab], cut345);
+  }));
+
+  test("a link that's loaded ahead of time waits until she follows it", () => Browser.run(async browser => {
+    const first = await browser.open("/?stem=345");
+    await comesToShow(first, uncut345);
+    const second = await browser.prerender();
+    await settlesOn([first], uncut345);
+    await first.press("Cut 4.3 m");
+    await followPrerendered(second);
+    await settlesOn([second], { ...cut345, asks: true });
+    await second.press("Leave it");
+    await settlesOn([first, second], uncut12);
   }));
 });

@@ -2,7 +2,7 @@
 // sleep or restoring a session.
 import { spawn } from "node:child_process";
 import { once } from "node:events";
-import { mkdtemp, readFile, rm, writeFile } from "node:fs/promises";
+import { mkdir, mkdtemp, readFile, rm, writeFile } from "node:fs/promises";
 import { createServer } from "node:http";
 import { tmpdir } from "node:os";
 import { extname, join } from "node:path";
@@ -10,8 +10,10 @@ import { setTimeout as sleep } from "node:timers/promises";
 
 const types = { ".html": "text/html", ".js": "text/javascript", ".svg": "image/svg+xml" };
 
-// Another page of the site, with a link to no. 12.
-const otherPages = { "/links": `<!doctype html><title>Links</title><a href="/?stem=12">No. 12</a>` };
+// Other pages of the site. Each has a link to no. 12, and the second has it loaded ahead of time.
+const links = `<!doctype html><title>Links</title><a href="/?stem=12">No. 12</a>`;
+const rules = `<script type="speculationrules">{"prerender":[{"urls":["/?stem=12"]}]}</script>`;
+const otherPages = { "/links": links, "/prerenders": links + rules };
 
 // Returns the first answer that's true, and takes an error to mean that the page is still loading.
 export async function until(what, ask) {
@@ -29,6 +31,7 @@ export async function until(what, ask) {
 
 export class Browser {
   isOffline = false;
+  #isPrerendering = false;
   #replies = new Map();
   #lastId = 0;
 
@@ -50,14 +53,20 @@ export class Browser {
     }
   }
 
-  // This allows chrome://discards.
+  // These allow chrome://discards, and loading pages ahead of time.
   async #prepareProfile() {
+    await mkdir(join(this.profile, "Default"));
+    await writeFile(join(this.profile, "Default/Preferences"), `{"net":{"network_prediction_options":0}}`);
     await writeFile(join(this.profile, "Local State"), `{"internal_only_uis_enabled":true}`);
   }
 
   async #serve(request, response) {
     if (this.isOffline) return request.socket.destroy();
     const { pathname } = new URL(request.url, this.origin);
+    if (pathname.endsWith(".js") && request.headers["sec-purpose"]?.includes("prerender")) {
+      this.#isPrerendering = true;
+    }
+
     const file = pathname == "/" ? "index.html" : pathname;
     const body = otherPages[pathname] ?? await readFile(join(process.env.SITE, file)).catch(() => {});
     const type = types[extname(file)] ?? "text/html";
@@ -109,6 +118,14 @@ export class Browser {
   async open(address, { background = false } = {}) {
     const url = new URL(address, this.origin).href;
     return new Tab(this, (await this.send("Target.createTarget", { url, background })).targetId);
+  }
+
+  // Returns a tab whose link to no. 12 has been loaded out of sight, and has had time to run.
+  async prerender() {
+    const tab = await this.open("/prerenders");
+    await until("the link to be prerendered", () => this.#isPrerendering);
+    await sleep(1000);
+    return tab;
   }
 
   // Switches to each of the site's tabs in turn, which wakes it, and returns them.
