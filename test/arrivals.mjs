@@ -65,6 +65,8 @@ async function leaveFor(tab, address) {
 }
 
 async function followPrerendered(tab) {
+  await tab.show();
+  await until("the tab to show", () => tab.run("!document.hidden"));
   await tab.press("No. 12");
   await until("the prerendered page", () => tab.run(`performance.getEntriesByType("navigation")[0].activationStart`));
   return tab;
@@ -113,22 +115,32 @@ const comebacks = {
   },
 };
 
-// These do what comes before she works on no. 345, and return the step that takes her to no. 12.
+// These do what comes before she works on no. 345. Nothing may change until `visit`, which takes her
+// to no. 12 and returns that tab.
 const freshVisits = {
   async "a link"(browser) {
     const tab = await browser.open("/links");
-    return () => tab.press("No. 12").then(() => tab);
+    return { visit: () => tab.press("No. 12").then(() => tab) };
   },
   async "a link in a background tab"(browser) {
-    return () => browser.open("/?stem=12", { background: true });
+    return { visit: () => browser.open("/?stem=12", { background: true }) };
   },
   async "typing an address that the tab was at before"(browser) {
     const tab = await leaveFor(await openOn12(browser), "/links");
-    return () => leaveFor(tab, "/?stem=12");
+    return { visit: () => leaveFor(tab, "/?stem=12") };
   },
   async "reloading a link that failed"(browser) {
     const tab = await failToLoad(browser, () => browser.open("/?stem=12"));
-    return () => tab.reload().then(() => tab);
+    return { visit: () => tab.reload().then(() => tab) };
+  },
+  async "a link that's prerendered while she works"(browser) {
+    let tab;
+    return { meanwhile: async () => tab = await browser.prerender(), visit: () => followPrerendered(tab) };
+  },
+  async "a link that was prerendered while she was on its stem"(browser) {
+    await openOn12(browser);
+    const tab = await browser.prerender();
+    return { visit: () => followPrerendered(tab) };
   },
 };
 
@@ -145,8 +157,9 @@ describe("arrivals", { concurrency: 2 }, () => {
 
     for (const [way, prepare] of Object.entries(freshVisits)) {
       test(`${way} opens its stem, after her ${work}`, () => Browser.run(async browser => {
-        const visit = await prepare(browser);
+        const { meanwhile, visit } = await prepare(browser);
         const first = await workOn345(browser, left);
+        await meanwhile?.();
         await settlesOn([first], left);
         const second = await visit();
         if (left == cut345) {

@@ -188,13 +188,17 @@ class Tab {
     await until(address, () => this.run(`document.readyState == "complete"`));
   }
 
+  show() {
+    return this.browser.send("Target.activateTarget", { targetId: this.targetId });
+  }
+
   reload() {
     return this.send("Page.reload");
   }
 
   // Goes Back for -1, and Forward for 1.
   async go(steps) {
-    await this.browser.send("Target.activateTarget", { targetId: this.targetId });
+    await this.show();
     const { currentIndex, entries } = await until("its history", () => this.send("Page.getNavigationHistory"));
     await this.send("Page.navigateToHistoryEntry", { entryId: entries[currentIndex + steps].id });
   }
