@@ -28,7 +28,7 @@ Type a number beside the stem's heading and press "Open", or press a stem's numb
 
 - A stem that's opened comes up uncut, and isn't picked for a habit. If it's in your record already, it's for practice.
 - If you have cuts that haven't been checked, you're asked first, by a link too. If you keep them, the stem and its address stay.
-- An address opens its stem only when you go to it afresh, by a link, a bookmark or typing it. That includes a link that you open in a background tab, and one that failed to load and is reloaded.
+- An address opens its stem only when you go to it afresh, by a link, a bookmark or typing it. That includes a link that you open in a background tab, and one that failed to load and is reloaded. If the browser loaded it ahead of time, it opens when you really go there, and asks then about any unchecked cuts.
 - A reload, a tab that wakes or is restored, and Back and Forward all show the stem that you're on, with no question. The address then has that stem's number. So does an address without a number.
 - Asking for the stem that's on the screen changes nothing.
 - A number is written in digits alone, from 1 to 999999, with any spaces around it. Anything else gets a message, and the stem stays.
@@ -101,7 +101,7 @@ These hold for every stem, price list and set of cuts. Dividing a stem, finding 
 
 - **What the page draws** is only tested. The record and the review get their marks from the same proved calculation, but nothing proves that the review gives it the right stem, cuts and prices.
 - **That each control does the right thing** is only tested. This covers the price list's fields and buttons, which number a link or a press opens, and that "Next stem" asks for the right habit and serves the stem that was found among 40 random ones.
-- **Saving.** It's proved that the page saves in only three ways: a step in the drill, a change of prices and "Start over". Opening a stem can't reach the change of prices. That a step changes only the drill on the screen, and only by the rules above, is only tested. Nothing is proved about what the browser then does with its storage.
+- **Saving.** It's proved that the page saves in only three ways: a step in the drill, a change of prices and "Start over". That takes on trust one line that asks the browser whether it's loading the page ahead of time. Opening a stem can't reach the change of prices. That a step changes only the drill on the screen, and only by the rules above, is only tested. Nothing is proved about what the browser then does with its storage.
 - **Which cuts count as following a habit** is only tested, apart from the rules above on offcuts and on dropping a class. The other coaching rules take it as given.
 - **A joined offcut's loss** is proved only as part of the stem's total. That each one loses just the sum of its own pieces' losses is only tested.
 - **Adding a class** leaves the picking of stems as it was, but that's only tested.
@@ -110,7 +110,7 @@ These hold for every stem, price list and set of cuts. Dividing a stem, finding 
 ## What's only tested
 
 - The growing of stems. All 999,999 are grown, and a checksum shows that none has changed, since a saved drill or a link holds only its stem's number. Growing one takes nothing but that number, and a few are compared across browser profiles and ways of opening them, though only in Chromium.
-- That the address follows the stem, adds no steps to Back, and opens a stem only on a fresh visit. test/arrivals.mjs has Chromium itself put tabs to sleep, restore them and go Back, each with a review on the screen and with an unchecked cut.
+- That the address follows the stem, adds no steps to Back, and opens a stem only on a fresh visit. test/arrivals.mjs has Chromium itself put tabs to sleep, restore them, go Back and prerender links, each with a review on the screen and with an unchecked cut.
 - Which cuts count as following a habit. They're compared with a plain description of each habit, on generated stems and prices, and so is all that's found in a generated division. A simulated operator with each of the seven habits is found to have that one, on one run of 8 stems, with the sawmill list for the seventh. A trainee who never sells rot is found out on at least three runs in four, whether she takes it off whole or in half-meter slices. None of this has been tried on real trainees.
 - That a tab which has missed another's saves spoils none of them, that taking back a reset or the sawmill list asks before it replaces newer prices, that putting a length or a class back replaces only its own prices, and that a picked stem says when it no longer punishes.
 - Which of two grades that pay the same a log gets, which length is the nearest for a new one to copy, and the record's totals. Runs of changes to the list are compared with a plain sheet of figures.

@@ -6,6 +6,7 @@ import ./session
 import ./views/commands
 import ./views/habit_list { HabitList, Lessons }
 import ./views/log_list { LogList }
+import ./views/opener
 import ./views/price_editor { PriceEditor }
 import ./views/record { Record }
 import ./views/scene { Scene }
@@ -41,7 +42,13 @@ claim before session.start_over() { dialog.confirm(title: "Start over?") returne
 claim never uses Drill.new except [session.start_over, session.saved_drill]
 
 // Nothing else writes to the browser's storage, so no handler can go around the drill's methods.
-claim never uses Storage.set except [session.take_step, session.change_prices, session.start_over]
+// `is_loaded_ahead` only reads a property, but does so by name, which the compiler can't see into.
+claim never uses Storage.set except [
+  session.take_step,
+  session.change_prices,
+  session.start_over,
+  opener.is_loaded_ahead,
+]
 
 view Page() {
   <main on.keydown={commands.hear(event)}>

@@ -19,6 +19,14 @@ fn came_afresh(is_own_address: Bool) -> Bool {
   })
 }
 
+// Only this property tells a page that's loaded ahead of time from one in a background tab, and
+// Stet's browser library has no name for it.
+fn is_loaded_ahead() -> Bool {
+  not Window.is_visible()
+    and document.supports("prerendering")
+    and document.any_property("prerendering")?.as_bool() == true
+}
+
 pub view Opener() {
   var typed = ""
   var is_refused = false
@@ -43,6 +51,7 @@ pub view Opener() {
   task follow_link {
     run while not @has_left
 
+    while is_loaded_ahead() { await Window.wait_for(["visibilitychange"]) }
     number = read_number(@linked else return) else {
       @is_refused = true
 
