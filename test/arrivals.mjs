@@ -89,6 +89,11 @@ const comebacks = {
     await browser.putToSleep("/?stem=12");
     return () => {};
   },
+  async "a reload that failed the first time"(browser) {
+    const tab = await openOn12(browser);
+    await failToLoad(browser, () => tab.reload().then(() => tab));
+    return () => tab.reload();
+  },
   async "Back"(browser) {
     const tab = await leaveFor(await openOn12(browser), "/links");
     return () => tab.go(-1);
