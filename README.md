@@ -35,6 +35,12 @@ Type a number beside the stem's heading and press "Open", or press a stem's numb
 - Changing stems adds no steps to Back.
 - A browser has one drill, so a link that's opened in a new tab changes the stem in your other tabs too.
 
+The rule on addresses has these limits, since the page knows only what the browser tells it:
+
+- It has been tried only in Chromium. A browser that loads a link ahead of time without saying so is taken to have opened it in a background tab.
+- When you reload the browser's error page, the page isn't told what failed, so each tab keeps a note of the stem that it last showed. An address with that number is taken for a reload, and any other for a link. So a failed link to that very stem has to be followed again, and a step Back that failed can open an earlier stem when it's reloaded.
+- A link is forgotten if its tab is put to sleep or restored before it has loaded, or before you've answered its question.
+
 ## How it reckons
 
 The stems, the standard prices and the sawmill list are made up for the drill, and aren't any mill's.
@@ -101,7 +107,7 @@ These hold for every stem, price list and set of cuts. Dividing a stem, finding 
 
 - **What the page draws** is only tested. The record and the review get their marks from the same proved calculation, but nothing proves that the review gives it the right stem, cuts and prices.
 - **That each control does the right thing** is only tested. This covers the price list's fields and buttons, which number a link or a press opens, and that "Next stem" asks for the right habit and serves the stem that was found among 40 random ones.
-- **Saving.** It's proved that the page saves in only three ways: a step in the drill, a change of prices and "Start over". That takes on trust one line that asks the browser whether it's loading the page ahead of time. Opening a stem can't reach the change of prices. That a step changes only the drill on the screen, and only by the rules above, is only tested. Nothing is proved about what the browser then does with its storage.
+- **Saving.** It's proved that the page saves your drill and prices in only three ways: a step in the drill, a change of prices and "Start over". That takes on trust one line that asks the browser whether it's loading the page ahead of time. Opening a stem can't reach the change of prices. That a step changes only the drill on the screen, and only by the rules above, is only tested. Nothing is proved about what the browser then does with its storage.
 - **Which cuts count as following a habit** is only tested, apart from the rules above on offcuts and on dropping a class. The other coaching rules take it as given.
 - **A joined offcut's loss** is proved only as part of the stem's total. That each one loses just the sum of its own pieces' losses is only tested.
 - **Adding a class** leaves the picking of stems as it was, but that's only tested.

@@ -42,11 +42,13 @@ claim before session.start_over() { dialog.confirm(title: "Start over?") returne
 claim never uses Drill.new except [session.start_over, session.saved_drill]
 
 // Nothing else writes to the browser's storage, so no handler can go around the drill's methods.
+// `write_address` claims to keep to this tab's own area.
 // `is_loaded_ahead` only reads a property, but does so by name, which the compiler can't see into.
 claim never uses Storage.set except [
   session.take_step,
   session.change_prices,
   session.start_over,
+  opener.write_address,
   opener.is_loaded_ahead,
 ]
 

@@ -10,13 +10,29 @@ pub fn go_to_stem(number: StemNumber) -> Bool {
   is_open
 }
 
-// A tab that wakes or is restored is reported as Back is. A link that failed to load has yet to be
-// followed, so a reload is a fresh visit until the page has made the address its own.
-fn came_afresh(is_own_address: Bool) -> Bool {
-  not window.performance.get_entries_by_type("navigation").any(entry => {
-    type = entry.as<PerformanceNavigationTiming>()?.type
-    type == :back_forward or (type == :reload and is_own_address)
-  })
+// Whether she went to this address by a link, a bookmark or typing it. A tab that wakes or is
+// restored is reported as Back is.
+fn came_afresh(is_marked: Bool, was_last_shown: Bool) -> Bool {
+  entries = window.performance.get_entries_by_type("navigation")
+  load = entries.first()?.as<PerformanceNavigationTiming>() else return true
+  if load.type == :back_forward { return false }
+  if is_marked { return load.type != :reload }
+
+  // The browser's error page drops the mark, and reloading that page may be reported as a visit
+  // from the same address. What failed was a link, unless it's to the stem that this tab last
+  // showed.
+  is_retry = load.type == :reload
+    or (window.supports("navigation") and window.navigation.activation?.from?.url == load.name)
+  not (is_retry and was_last_shown)
+}
+
+// The `true` marks the address as the page's own. The router would write over such a mark.
+fn write_address(number: StemNumber) {
+  // Her drill and her prices are in another area.
+  claim before Storage.set(area, _, _) { area == :session }
+
+  window.history.replace_state(true, "", "?stem={number}")
+  _ = Storage.set(:session, "last_shown", "{number}")
 }
 
 // Only this property tells a page that's loaded ahead of time from one in a background tab, and
@@ -34,7 +50,8 @@ pub view Opener() {
 
   // These are read before `show_address` writes over them.
   var linked = URLSearchParams(window.location.search).get("stem")
-  var is_own_address = window.history.state?.as_json() == "true"
+  var is_marked = window.history.state?.as_json() == "true"
+  var last_shown = Storage.get(:session, "last_shown")
 
   fn open_typed() {
     number = read_number(@typed)
@@ -61,7 +78,7 @@ pub view Opener() {
       return
     }
 
-    if number != session.drill.number and came_afresh(@is_own_address) {
+    if number != session.drill.number and came_afresh(@is_marked, @last_shown == "{number}") {
       _ = await session.open_stem(number)
     }
   }
@@ -72,12 +89,11 @@ pub view Opener() {
     @has_left = true
   }
 
-  // The `true` marks the address as the page's own. The router would write over such a mark.
   task show_address {
     restart on session.drill.number
 
     loop {
-      window.history.replace_state(true, "", "?stem={session.drill.number}")
+      write_address(session.drill.number)
       await Window.wait_for(["popstate"])
     }
   }
