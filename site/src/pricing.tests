@@ -1,6 +1,6 @@
 import json
 import test_tabs { BrowserTab, css, open_tab }
-import ./rules/prices { Offer, PriceList, standard }
+import ./rules/prices { Offer, PriceList, sawmill, standard }
 import ./steps { enter, tally }
 
 with test_tabs
@@ -190,4 +190,35 @@ test "taking back a reset replaces a newer list only after a yes" (meanwhile: Pr
   }
 
   expect saved_list(tab) == standard.without_length(55)
+}
+
+test "a list that she has typed in is replaced only after a yes, and can still be put back" {
+  tab = open_tab("/")
+  enter(tab, "Sawlog: 4.3 m", "120")
+  tab.click("Reset prices")
+  expect tab.is_visible("Replace your price list?")
+  tab.click("Keep mine")
+  expect tab.value("Sawlog: 4.3 m") == "120" and not tab.is_visible("Put mine back")
+  tab.reload()
+  expect tab.value("Sawlog: 4.3 m") == "120"
+
+  for control in ["Sawmill list", "Replace it"] { tab.click(control) }
+  expect saved_list(tab) == sawmill
+  tab.click("Put mine back")
+  expect saved_list(tab) == standard.with_price(:sawlog, 43, 120)
+}
+
+test "going between the built-in lists asks nothing, until she adds a class" {
+  tab = open_tab("/")
+  for control in ["Sawmill list", "Reset prices", "Sawmill list"] {
+    tab.click(control)
+    expect tab.is_disabled(control) and not tab.is_visible("Replace your price list?")
+  }
+
+  enter(tab, "New sawlog class, from millimeters", "280")
+  tab.click("Reset prices")
+  expect tab.is_visible("Replace your price list?")
+  tab.press("escape")
+  expect not tab.is_visible("Replace your price list?")
+  expect saved_list(tab).classes(:sawlog) == [0, 200, 240, 280, 320]
 }
