@@ -37,6 +37,12 @@ claim before Drill.begin(_, number, target) {
     or (target is none and session.is_on_screen(number) returned false)
 }
 
+// Her price list is overwritten only when she has agreed to that.
+claim before session.overwrite_prices(_) {
+  dialog.confirm(title: "Replace your price list?") returned true
+    or dialog.confirm(title: "Put your earlier prices back?") returned true
+}
+
 // Her record is erased only when she has agreed to that.
 claim before session.start_over() { dialog.confirm(title: "Start over?") returned true }
 claim never uses Drill.new except [session.start_over, session.saved_drill]

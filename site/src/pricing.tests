@@ -1,6 +1,6 @@
 import json
 import test_tabs { BrowserTab, css, open_tab }
-import ./rules/prices { Offer, PriceList, sawmill, standard }
+import ./rules/prices { Limits, Offer, PriceList, sawmill, standard }
 import ./steps { enter, tally }
 
 with test_tabs
@@ -221,4 +221,40 @@ test "going between the built-in lists asks nothing, until she adds a class" {
   tab.press("escape")
   expect not tab.is_visible("Replace your price list?")
   expect saved_list(tab).classes(:sawlog) == [0, 200, 240, 280, 320]
+}
+
+// Each differs from a built-in list by one edit, and there's one of every kind.
+fn edited_lists() -> List<PriceList> {
+  [standard, sawmill].flat_map(list => {
+    var split = copy list
+    _ = split.add_class(:pulp, 100)
+    [
+      list.with_price(:pulp, 55, 35),
+      list.with_limits(:pulp, Limits { ..list.limits_of(:pulp), max_rot: 51 }),
+      list.with_length(44),
+      list.without_length(31),
+      split,
+    ]
+  }) + [sawmill.with_price(:sawlog, 55, 1, class: 320), sawmill.without_class(:sawlog, 320)]
+}
+
+// The tab may have missed the edit, and still be showing the other built-in list.
+test "any edit is kept until she says yes, and is what she gets back" {
+  set_time_limit(120s)
+  (control, loaded, other) =
+    each(("Sawmill list", sawmill, standard), ("Reset prices", standard, sawmill))
+  is_heard = each(true, false)
+  tab = open_tab("/")
+  for mine in edited_lists() {
+    tab.store(:local, "prices", json.encode(other))
+    tab.store(:local, "prices", json.encode(mine), is_heard: is_heard)
+    tab.click(control)
+    expect saved_list(tab) == mine
+    tab.click("Keep mine")
+    expect saved_list(tab) == mine
+    for pressed in [control, "Replace it"] { tab.click(pressed) }
+    expect saved_list(tab) == loaded
+    tab.click("Put mine back")
+    expect saved_list(tab) == mine
+  }
 }

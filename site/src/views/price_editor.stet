@@ -88,7 +88,7 @@ pub view PriceEditor() {
 action reset(loaded: PriceList, message: Text) {
   overlap if running
 
-  before = session.change_prices(it => replace(edit it, loaded))
+  before = session.overwrite_prices(loaded)
   if not await toasts.show_with_button(message, "Put mine back") { return }
   is_restored = session.change_prices(it => {
     if it != loaded { return false }
@@ -96,7 +96,7 @@ action reset(loaded: PriceList, message: Text) {
     true
   })
 
-  if not is_restored and await may_lose_new_prices() { session.change_prices(it => it = before) }
+  if not is_restored and await may_lose_new_prices() { _ = session.overwrite_prices(before) }
 }
 
 fn may_lose_new_prices() -> Bool {
