@@ -16,7 +16,7 @@ It's written in Stet, and has no server. Stet's pages are experimental, and this
 2. **Check.** Your division is shown above the best one, with the money that was lost at each cut.
 3. **Go on.** Once a habit shows, two stems in three are picked to punish it. "Drill" gives you such a stem for any habit, and asks first if you have cuts that haven't been checked.
 
-You can change the price list's limits, prices, lengths and diameter classes at any time. Each grade has a table of its classes and lengths, under "Diameter classes", where Tab and the up and down arrows move between prices. If a grade has several classes, the main table shows the range of its prices, which leads there. "Sawmill list" loads a list with four classes of sawlog. The list, your cuts and your last 100 stems are kept in the browser. If another tab has changed the drill without this one hearing of it, your next step is dropped, and you're shown the newer drill.
+You can change the price list's limits, prices, lengths and diameter classes at any time. Each grade has a table of its classes and lengths, under "Diameter classes", where Tab and the up and down arrows move between prices. If a grade has several classes, the main table shows the range of its prices, which leads there. "Sawmill list" loads a list with four classes of sawlog, and "Reset prices" the standard one. Both ask first, unless the list in force is one of those two. The list, your cuts and your last 100 stems are kept in the browser. If another tab has changed the drill without this one hearing of it, your next step is dropped, and you're shown the newer drill.
 
 The browser's storage is the only copy. It can be cleared, a browser that's killed can lose a minute of saves, and of two saves within a few milliseconds in two tabs, one may be lost. A length, a class or a whole list that's been removed or replaced can be put back for only ten seconds.
 
@@ -78,6 +78,7 @@ These hold for every stem, price list and set of cuts. Dividing a stem, finding 
 | Changing a price or a grade's limits, or adding or removing a length, changes nothing else on the list. A length is always added if there's room. | prices.stet |
 | A class is refused just when it's already there, isn't above the minimum or would be the thirteenth, and the list then stays as it was. Removing one sends its logs to the class below, and changes no other price. | prices.stet |
 | A length or a class is always put back if there's room, and gets the prices that were set aside when it was removed. It isn't proved that all of its prices are set aside, and some can be missed (REVIEWS.md, bug 2). | removals.stet |
+| The price list is overwritten whatever it holds only after a yes. The yes also covers any edits that another tab has made since you were asked. It's only tested that nothing else replaces a list that you've edited. | app.stet |
 | Adding a class changes no piece's grade or value, nor the best value or your marks, nor any habit's traps or loss. | splitting.stet |
 
 | Coaching | File |

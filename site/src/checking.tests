@@ -1,5 +1,5 @@
 import test_tabs { BrowserTab, css, open_tab }
-import ./steps { cut, enter, tally, verdict }
+import ./steps { cut, enter, replace_list, tally, verdict }
 import ./views/words { euros }
 
 with test_tabs
@@ -101,7 +101,7 @@ test "the record and the habits are reckoned at the prices of the check, and sta
     == ["40/100", "You lost €32.57", "Your logs earn €22.42 of a possible €54.99."]
   expect_record_at_her_prices(tab)
 
-  tab.click("Reset prices")
+  replace_list(tab, "Reset prices")
   expect verdict(tab)[..2] == ["42/100", "You lost €30.26"]
   expect_record_at_her_prices(tab)
 
@@ -133,7 +133,7 @@ test "a check uses prices that were set in another tab, and is recorded once bet
   enter(second, "Sawlog: 4.3 m", "100")
   first.click("Check my cuts")
   second.click("Try this stem again")
-  second.click("Reset prices")
+  replace_list(second, "Reset prices")
   second.click("Check my cuts")
   expect_record_at_her_prices(first)
   expect_record_at_her_prices(second)

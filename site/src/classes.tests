@@ -2,7 +2,7 @@
 import json
 import test_tabs { BrowserTab, css, open_tab, role }
 import ./rules/prices { Grade, PriceList, sawmill, standard }
-import ./steps { cut, enter, open_at_sawmill, tally, verdict }
+import ./steps { cut, enter, open_at_sawmill, replace_list, tally, verdict }
 
 with test_tabs
 
@@ -74,7 +74,7 @@ test "the sawmill list is the standard one, with four classes of sawlog" {
 
 test "the sawmill list can be taken back as a reset can" {
   tab = open_with_old_saves()
-  tab.click("Sawmill list")
+  replace_list(tab, "Sawmill list")
   if each(false, true) {
     enter(tab, "Sawlog, from 240 mm: 4.3 m", "107")
     tab.click("Put mine back")
@@ -339,7 +339,7 @@ test "a new class changes nothing that she's told about her habits" {
     said = tab.texts(css(".habits li, .lessons div"))
 
     // The next tab shares this one's storage.
-    tab.click("Reset prices")
+    if is_added { replace_list(tab, "Reset prices") } else { tab.click("Reset prices") }
     tab.close()
     said
   })

@@ -6,7 +6,7 @@ import ./rules/habits { Habit }
 import ./rules/marking { Score }
 import ./rules/prices { Limits, PriceList, standard }
 import ./rules/samples { list_to_try }
-import ./steps { cut, enter, verdict }
+import ./steps { cut, enter, replace_list, verdict }
 
 with test_tabs
 
@@ -155,7 +155,7 @@ test "a picked stem says so when her new prices have made its habit harmless" {
   }
 
   expect brief(tab) == "At your new prices, this stem doesn't punish Cutting past bends"
-  tab.click("Reset prices")
+  replace_list(tab, "Reset prices")
   expect brief(tab) == "Picked to punish Cutting past bends"
 }
 

@@ -69,7 +69,9 @@ fn prices_after(edit_made: PriceEdit, is_heard: Bool) -> Text {
     :add => enter(tab, "New length in meters", "2.5")
     :remove => for control in ["Remove 3.1 m", "Put back 3.1 m"] { tab.click(control) }
     :put_back => tab.click("Put back 5.5 m")
-    :reset_and_put_back => for control in ["Reset prices", "Put mine back"] { tab.click(control) }
+    :reset_and_put_back => for control in ["Reset prices", "Replace it", "Put mine back"] {
+      tab.click(control)
+    }
   }
 
   saved(tab, "prices")
@@ -102,7 +104,9 @@ fn classes_after(edit_made: ClassEdit, is_heard: Bool) -> Text {
     :add_again => enter(tab, "New sawlog class, from millimeters", "185")
     :remove => tab.click("Remove the 200 mm sawlog class")
     :put_back => tab.click("Put back the 320 mm sawlog class")
-    :sawmill_and_put_back => for control in ["Sawmill list", "Put mine back"] { tab.click(control) }
+    :sawmill_and_put_back => for control in ["Sawmill list", "Replace it", "Put mine back"] {
+      tab.click(control)
+    }
   }
 
   saved(tab, "prices")

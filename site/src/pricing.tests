@@ -1,7 +1,7 @@
 import json
 import test_tabs { BrowserTab, css, open_tab }
 import ./rules/prices { Limits, Offer, PriceList, sawmill, standard }
-import ./steps { enter, tally }
+import ./steps { enter, replace_list, tally }
 
 with test_tabs
 
@@ -63,7 +63,7 @@ test "removing a length makes its logs waste, until it's put back" {
   tab = open_with_a_log()
   tab.click("Remove 4.3 m")
   expect tally(tab) == ["19.26 m", "0.00 m", "19.26 m", "€0.00"]
-  tab.click(each("Put back 4.3 m", "Reset prices"))
+  if each(true, false) { tab.click("Put back 4.3 m") } else { replace_list(tab, "Reset prices") }
   expect tally(tab)[3] == "€19.23"
 }
 
@@ -73,7 +73,7 @@ test "putting a length back keeps what was changed meanwhile, and a reset can be
   enter(tab, "Sawlog: 4.3 m", "100")
   tab.click("Put back 5.5 m")
   expect tab.value("Sawlog: 5.5 m") == "92" and tally(tab)[3] == "€22.90"
-  tab.click("Reset prices")
+  replace_list(tab, "Reset prices")
   expect tab.value("Sawlog: 4.3 m") == "84"
   tab.click("Put mine back")
   expect tally(tab)[3] == "€22.90"
@@ -123,7 +123,7 @@ test "the best division is shown at her prices" {
 test "putting her prices back asks first, if she has made others since the reset" {
   tab = open_tab("/")
   enter(tab, "Sawlog: 4.3 m", "100")
-  tab.click("Reset prices")
+  replace_list(tab, "Reset prices")
   enter(tab, "Pulp: 3.1 m", "40")
   tab.click("Put mine back")
   expect tab.value("Pulp: 3.1 m") == "40"
@@ -175,7 +175,7 @@ test "taking back a reset replaces a newer list only after a yes" (meanwhile: Pr
   set_time_limit(120s)
   tab = open_tab("/")
   tab.click("Remove 5.5 m")
-  tab.click("Reset prices")
+  replace_list(tab, "Reset prices")
   tab.store(:local, "prices", json.encode(meanwhile))
   tab.click("Put mine back")
   if meanwhile != standard {
@@ -202,7 +202,7 @@ test "a list that she has typed in is replaced only after a yes, and can still b
   tab.reload()
   expect tab.value("Sawlog: 4.3 m") == "120"
 
-  for control in ["Sawmill list", "Replace it"] { tab.click(control) }
+  replace_list(tab, "Sawmill list")
   expect saved_list(tab) == sawmill
   tab.click("Put mine back")
   expect saved_list(tab) == standard.with_price(:sawlog, 43, 120)
@@ -252,9 +252,17 @@ test "any edit is kept until she says yes, and is what she gets back" {
     expect saved_list(tab) == mine
     tab.click("Keep mine")
     expect saved_list(tab) == mine
-    for pressed in [control, "Replace it"] { tab.click(pressed) }
+    replace_list(tab, control)
     expect saved_list(tab) == loaded
     tab.click("Put mine back")
     expect saved_list(tab) == mine
   }
+}
+
+test "she's asked about an edit that couldn't be saved" {
+  tab = open_tab("/")
+  tab.set_storage_full(true)
+  enter(tab, "Sawlog: 4.3 m", "120")
+  for control in ["Sawmill list", "Keep mine"] { tab.click(control) }
+  expect tab.value("Sawlog: 4.3 m") == "120"
 }

@@ -179,7 +179,9 @@ pub fn change_prices<R: Owned>(change: pure fn(edit PriceList) -> R) -> R {
 }
 
 // Returns the list that was there, whatever work had gone into it.
-pub fn overwrite_prices(list: PriceList) -> PriceList { change_prices(it => replace(edit it, list)) }
+pub fn overwrite_prices(list: PriceList) -> PriceList {
+  change_prices(it => replace(edit it, list))
+}
 
 // The claims in app.stet can name a call of this, though they can't read the price list itself.
 fn prices_in_force() -> PriceList {

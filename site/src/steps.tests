@@ -28,6 +28,12 @@ pub fn open_at_sawmill(number: Int, marks: List<Int>) -> BrowserTab {
   tab
 }
 
+// Loads a built-in list over one that she has edited.
+pub fn replace_list(tab: BrowserTab, control: Str) {
+  tab.click(control)
+  tab.click("Replace it")
+}
+
 pub fn heading(tab: BrowserTab) -> Text { tab.texts(css(".scene h2"))[0] }
 
 pub fn open_number(tab: BrowserTab, text: Str) {

@@ -88,7 +88,14 @@ pub view PriceEditor() {
 action reset(loaded: PriceList, message: Text) {
   overlap if running
 
-  before = session.overwrite_prices(loaded)
+  // It's the saved list that's judged, since this tab may be showing an older one.
+  built_in = session.change_prices(it => {
+    if it != standard and it != sawmill { return none }
+    replace(edit it, loaded)
+  })
+
+  if built_in is none and not await may_lose_her_list() { return }
+  before = built_in else session.overwrite_prices(loaded)
   if not await toasts.show_with_button(message, "Put mine back") { return }
   is_restored = session.change_prices(it => {
     if it != loaded { return false }
@@ -97,6 +104,16 @@ action reset(loaded: PriceList, message: Text) {
   })
 
   if not is_restored and await may_lose_new_prices() { _ = session.overwrite_prices(before) }
+}
+
+fn may_lose_her_list() -> Bool {
+  await dialog.confirm(
+    "Replace your price list?",
+    detail: "The changes that you've made to it will be lost.",
+    accept: "Replace it",
+    decline: "Keep mine",
+    is_destructive: true,
+  )
 }
 
 fn may_lose_new_prices() -> Bool {
