@@ -269,6 +269,22 @@ test "a class and a length can be removed and put back in any order, with the pr
   expect tally(tab)[3] == "€31.51" and tab.is_disabled("Sawmill list")
 }
 
+test "a class that's removed while the list is full regains its price for a length that was off it" {
+  tab = open_at_sawmill(70, [])
+  for length in ["2.5", "6.1", "6.7", "7.3"] { enter(tab, "New length in meters", length) }
+  before = tab.stored(:local, "prices")
+  tab.click("Remove 4.3 m")
+  enter(tab, "New length in meters", "4.0")
+  for control in ["Remove the 240 mm sawlog class", "Put back 4.3 m"] { tab.click(control) }
+  expect tab.is_visible("The list is full. Remove another length first.")
+  for control in ["Remove 4.0 m", "Put back 4.3 m", "Put back the 240 mm sawlog class"] {
+    tab.click(control)
+  }
+
+  expect sawlog_row(tab, "from 240 mm")[2..6] == ["98", "106", "104", "102"]
+  expect tab.stored(:local, "prices") == before
+}
+
 fn notes(tab: BrowserTab) -> List<Text> { tab.texts(css(".logs .class-note")) }
 
 test "the gauge and the table give a log's class and price, and the class that it fell short of" {
