@@ -24,6 +24,15 @@ pub fn Part.taken_off(self, list: PriceList) -> PriceList {
 // A length and a class share a price, which goes with whichever is removed first. The later removal
 // remembers it too, so that the two can be put back in either order.
 pub fn Removal.new(part: Part, take before: PriceList, pending: [Removal]) -> Removal {
+  // However full the list is, no price that it shares with an earlier removal is left out.
+  claim every earlier in pending {
+    match (part, earlier.part) {
+      (:length(length), :class(grade, from)) | (:class(grade, from), :length(length)) =>
+        not part.is_on(old before) or has_cell(result.source, grade, from, length)
+      else => true
+    }
+  }
+
   for earlier in reverse pending { before = earlier.added_to(before) }
   Removal { part, source: before }
 }
