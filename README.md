@@ -50,7 +50,7 @@ The stems, the standard prices and the sawmill list are made up for the drill, a
 - A grade has 1 to 12 *classes*, each with its own price for every length. The first begins at the grade's minimum thin end, and a log is in the last one that begins at or below its own. A blank price there means that the grade doesn't buy the log, whatever other classes pay. A class is *unused* while the next one begins at or below the minimum.
 - Where a log's grade has several classes, the gauge and the tables give its class and price, and how far it fell short of the nearest thicker class that pays more for its length.
 - A new class has to begin above the minimum, and starts with the prices of the class that it splits. A new length copies the nearest one in every class.
-- A class or a length that's put back regains all of its prices, in whichever order several are put back, and a class comes back even if the minimum has passed it. For a length that was added meanwhile, a class gets its own price for the nearest length. For a class that was added meanwhile, a length gets its price for the class below.
+- A class or a length that's put back regains all of its prices, in whichever order several are put back, and a class comes back even if the minimum has passed it. For a length that was added meanwhile, a class gets its own price for the nearest length. For a class that was added meanwhile, a length gets its price for the class below. A tab knows only of its own removals, so one that another tab has put back counts as added meanwhile. If you add one again by hand, a class and a length can be removed with different figures for the price that they share, and the one that's put back last decides.
 - Volume comes from the length and the thin end, with 10 mm of taper a meter, to the nearest liter. Value is rounded down to a cent, and marks to a whole percent.
 - A *trap* is the start of one of your logs or offcuts, if following a habit from there was sure to lose at least 20 cents. That limit is the same at any prices, so at €1 a cubic meter there may be no traps. A habit shows when, over your last 8 stems, you fell for at least two of its traps, and for more than half of them.
 - An *offcut* is a piece whose length isn't on the price list. For habits, offcuts that lie end to end count as one. Its traps are counted once, where it begins, and its loss is the sum of its pieces' losses. The picture and the table show each piece with its own loss. The top is no offcut, and isn't judged.
@@ -77,7 +77,7 @@ These hold for every stem, price list and set of cuts. Dividing a stem, finding 
 | The losses at each cut and in the top are never negative, and add up to the money lost. | best.stet |
 | Changing a price or a grade's limits, or adding or removing a length, changes nothing else on the list. A length is always added if there's room. | prices.stet |
 | A class is refused just when it's already there, isn't above the minimum or would be the thirteenth, and the list then stays as it was. Removing one sends its logs to the class below, and changes no other price. | prices.stet |
-| A length or a class is always put back if there's room, and gets the prices that were set aside when it was removed. It isn't proved that all of its prices are set aside, and some can be missed (REVIEWS.md, bug 2). | removals.stet |
+| Removing a length or a class sets aside all of its prices, and those that it shares with one that's waiting to be put back, however full the list is. It's always put back if there's room, gets those prices, and changes no other. It's only tested that the page keeps track of which are waiting. | removals.stet |
 | The price list is overwritten whatever it holds only after a yes. The yes also covers any edits that another tab has made since you were asked. It's only tested that nothing else replaces a list that you've edited. | app.stet |
 | Adding a class changes no piece's grade or value, nor the best value or your marks, nor any habit's traps or loss. | splitting.stet |
 

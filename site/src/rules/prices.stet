@@ -248,44 +248,9 @@ pub fn PriceList.with_price(
   self
 }
 
-// The last class that both lists have, at or below a thin end. A class that the other list lacks
-// was split from that one.
-fn PriceList.shared_class(
-  self,
-  other: PriceList,
-  grade: Grade,
-  thin_end: Millimeters,
-) -> Millimeters {
-  claim if other.has_class(grade, @class_of(grade, thin_end)) {
-    result == @class_of(grade, thin_end)
-  }
-
-  claim @has_class(grade, result) and other.has_class(grade, result) and result <= thin_end
-  claim every class in @upper_classes[Int(grade)] {
-    not (result < class.from <= thin_end and other.has_class(grade, class.from))
-  }
-
-  for class in reverse @upper_classes[Int(grade)] {
-    if class.from <= thin_end and other.has_class(grade, class.from) { return class.from }
-  }
-
-  first_class
-}
-
-// A new length starts with the prices of the nearest one.
+// A new length starts with the prices of the nearest one. Nothing changes if the length is already
+// listed, or the list is full.
 pub fn PriceList.with_length(self, length: LogLength) -> PriceList {
-  claim result.limits == @limits and result.has_classes_of(self)
-  claim every offer in @offers { result.offers.has(offer) }
-  claim every offer in result.offers { @offers.has(offer) or offer.length == length }
-  claim every size: LogLength { size == length or result.pays_like(self, size) }
-  claim @offers.size == 9 or result.has_length(length)
-
-  @with_length_from(self, length)
-}
-
-// Adds a length, at what `source` pays for the nearest that it has. Nothing changes if the length
-// is already listed, or the list is full.
-pub fn PriceList.with_length_from(self, source: PriceList, length: LogLength) -> PriceList {
   spec is_refused = @has_length(length) or @offers.size == 9
   claim if is_refused { result == self }
   claim result.limits == @limits and result.has_classes_of(self)
@@ -298,9 +263,7 @@ pub fn PriceList.with_length_from(self, source: PriceList, length: LogLength) ->
   claim every size: LogLength { size == length or result.pays_like(self, size) }
   claim every grade: Grade {
     every thin_end: Millimeters {
-      is_refused
-        or result.price(grade, length, thin_end)
-          == source.nearest_price(grade, length, @shared_class(source, grade, thin_end))
+      is_refused or result.price(grade, length, thin_end) == @nearest_price(grade, length, thin_end)
     }
   }
 
@@ -310,26 +273,25 @@ pub fn PriceList.with_length_from(self, source: PriceList, length: LogLength) ->
   for index, grade in Grade.all {
     // The grades so far have their new prices.
     invariant every done in Grade.all[..index] {
-      added.prices[Int(done)] == source.nearest_price(done, length, first_class)
-        and upper_classes[Int(done)] == @lengthened_classes(source, done, length, at)
+      added.prices[Int(done)] == @nearest_price(done, length, first_class)
+        and upper_classes[Int(done)] == @lengthened_classes(done, length, at)
     }
 
-    added.prices[Int(grade)] = source.nearest_price(grade, length, first_class)
-    upper_classes[Int(grade)] = @lengthened_classes(source, grade, length, at)
+    added.prices[Int(grade)] = @nearest_price(grade, length, first_class)
+    upper_classes[Int(grade)] = @lengthened_classes(grade, length, at)
   }
 
   list = PriceList { ..self, offers: @offers[..at] + [added] + @offers[at..], upper_classes }
   prove every grade: Grade {
-    list.upper_classes[Int(grade)] == @lengthened_classes(source, grade, length, at)
+    list.upper_classes[Int(grade)] == @lengthened_classes(grade, length, at)
   }
 
   prove every grade: Grade {
     every thin_end: Millimeters {
-      list.price(grade, length, thin_end)
-        == source.nearest_price(grade, length, @shared_class(source, grade, thin_end))
+      list.price(grade, length, thin_end) == @nearest_price(grade, length, thin_end)
     }
   } by {
-    new_length_is_priced(self, list, source, grade, length, at, thin_end)
+    new_length_is_priced(self, list, grade, length, at, thin_end)
   }
 
   prove every size: LogLength {
@@ -339,7 +301,7 @@ pub fn PriceList.with_length_from(self, source: PriceList, length: LogLength) ->
       }
     }
   } by {
-    other_lengths_stay(self, list, source, grade, length, at, size, thin_end)
+    other_lengths_stay(self, list, grade, length, at, size, thin_end)
   }
 
   list
@@ -348,7 +310,6 @@ pub fn PriceList.with_length_from(self, source: PriceList, length: LogLength) ->
 proof fn new_length_is_priced(
   before: PriceList,
   after: PriceList,
-  source: PriceList,
   grade: Grade,
   length: LogLength,
   at: Int,
@@ -357,20 +318,16 @@ proof fn new_length_is_priced(
   require 0 <= at <= before.offers.size
     and at < after.offers.size
     and after.offers[at].length == length
-  require after.offers[at].prices[Int(grade)] == source.nearest_price(grade, length, first_class)
-  require after.upper_classes[Int(grade)] == before.lengthened_classes(source, grade, length, at)
-  claim after.price(grade, length, thin_end)
-    == source.nearest_price(grade, length, before.shared_class(source, grade, thin_end))
+  require after.offers[at].prices[Int(grade)] == before.nearest_price(grade, length, first_class)
+  require after.upper_classes[Int(grade)] == before.lengthened_classes(grade, length, at)
+  claim after.price(grade, length, thin_end) == before.nearest_price(grade, length, thin_end)
 
   prove after.class_of(grade, thin_end) == before.class_of(grade, thin_end)
-  prove before.shared_class(source, grade, thin_end)
-    == before.shared_class(source, grade, before.class_of(grade, thin_end))
 }
 
 proof fn other_lengths_stay(
   before: PriceList,
   after: PriceList,
-  source: PriceList,
   grade: Grade,
   length: LogLength,
   at: Int,
@@ -381,7 +338,7 @@ proof fn other_lengths_stay(
     and at < after.offers.size
     and after.offers[at].length == length
   require after.offers == before.offers[..at] + [after.offers[at]] + before.offers[at..]
-  require after.upper_classes[Int(grade)] == before.lengthened_classes(source, grade, length, at)
+  require after.upper_classes[Int(grade)] == before.lengthened_classes(grade, length, at)
   claim size == length or after.price(grade, size, thin_end) == before.price(grade, size, thin_end)
 
   prove after.class_of(grade, thin_end) == before.class_of(grade, thin_end)
@@ -393,7 +350,6 @@ proof fn other_lengths_stay(
 
 fn PriceList.lengthened_classes(
   self,
-  source: PriceList,
   grade: Grade,
   length: LogLength,
   at: Int,
@@ -401,7 +357,7 @@ fn PriceList.lengthened_classes(
   require 0 <= at <= @offers.size
 
   @upper_classes[Int(grade)].map(class => {
-    price = source.nearest_price(grade, length, @shared_class(source, grade, class.from))
+    price = @nearest_price(grade, length, class.from)
     UpperClass { ..class, prices: class.prices[..at] + [price] + class.prices[at..] }
   })
 }
@@ -444,18 +400,13 @@ pub fn PriceList.add_class(edit self, grade: Grade, from: ClassStart) -> ClassRe
   if @has_class(grade, from) { return ClassRefusal.already_there }
   if from <= @limits_of(grade).min_thin_end { return ClassRefusal.not_above_minimum }
   if @classes(grade).size == max_classes { return ClassRefusal.full }
-  self = @with_class_from(self, grade, from)
+  self = @with_class(grade, from)
   none
 }
 
-// Adds a class, at what `source` pays for a log that's just so thick. Nothing changes if the class
-// is already there, or the grade is full.
-pub fn PriceList.with_class_from(
-  self,
-  source: PriceList,
-  grade: Grade,
-  from: ClassStart,
-) -> PriceList {
+// Adds a class even if the minimum has passed it. Nothing changes if it's already there, or the
+// grade is full.
+pub fn PriceList.with_class(self, grade: Grade, from: ClassStart) -> PriceList {
   spec is_refused = @has_class(grade, from) or @classes(grade).size == 12
   claim if is_refused { result == self }
   claim result.limits == @limits and result.offers == @offers
@@ -472,7 +423,7 @@ pub fn PriceList.with_class_from(
         is_in_it = other == grade and result.class_of(grade, thin_end) == from and not is_refused
         result.price(other, length, thin_end)
           == if is_in_it and @has_length(length) {
-            source.nearest_price(grade, length, from)
+            @price(grade, length, from)
           } else {
             @price(other, length, thin_end)
           }
@@ -481,7 +432,7 @@ pub fn PriceList.with_class_from(
   }
 
   if @has_class(grade, from) or @classes(grade).size == max_classes { return self }
-  prices = @offers.map(offer => source.nearest_price(grade, offer.length, from))
+  prices = @offers.map(offer => @price(grade, offer.length, from))
   var list = copy self
   edit classes = list.upper_classes[Int(grade)]
   classes.insert(classes.find_where(it => it.from > from) else classes.size, UpperClass {

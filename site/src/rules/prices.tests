@@ -25,10 +25,8 @@ test "a log is in the last class that begins at or below its thin end" {
     == [64, 64, 84, 84, 106, 106, 74, 74]
 }
 
-test "a new length copies the nearest one in every class, and one that's put back is as it was" {
+test "a new length copies the nearest one in every class" {
   expect sawlog_prices(sawmill.with_length(44), 44) == [64, 84, 106, 74]
-  length = each(sawmill.offers).length
-  expect sawmill.without_length(length).with_length_from(sawmill, length) == sawmill
 }
 
 test "a class is unused once the minimum has reached the next" {

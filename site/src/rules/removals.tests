@@ -8,6 +8,12 @@ fn sawlog_prices(list: PriceList, length: Int) -> List<Int> {
   list.classes(:sawlog).map(class => list.price(:sawlog, length, class))
 }
 
+test "a length that's put back is as it was" {
+  var list = copy sawmill
+  removal = remove(edit list, :length(each(sawmill.offers).length))
+  expect removal.put_back(edit list) and list == sawmill
+}
+
 const parts: List<Part> = [
   :length(43), :length(55), :length(31), :class(:sawlog, 200), :class(:sawlog, 240),
   :class(:sawlog, 320),

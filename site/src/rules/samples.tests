@@ -20,7 +20,15 @@ pub fn with_rot(take stem: Stem, from: Mark, to: Mark, rot: Percent) -> Stem {
 }
 
 pub fn with_offer(list: PriceList, added: Offer) -> PriceList {
-  list.with_length_from(PriceList { ..standard, offers: [added] }, added.length)
+  var longer = list.with_length(added.length)
+  if longer == list { return longer }
+  for grade in Grade.all {
+    for class in list.classes(grade) {
+      longer = longer.with_price(grade, added.length, added.prices[Int(grade)], class: class)
+    }
+  }
+
+  longer
 }
 
 // The standard list has no class to drop.
