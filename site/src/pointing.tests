@@ -1,4 +1,4 @@
-import test_tabs { BrowserTab, css, open_tab, role }
+import test_tabs { BrowserTab, css, open_blank_tab, open_tab, role }
 import ./steps { tally, verdict, x_of }
 
 with test_tabs
@@ -207,4 +207,42 @@ test "any key in the middle of a drag does what it would have done without the d
   pressed = each("1", "t", "left", "shift+right", "delete", "ctrl+z", "c")
   expected = saved_after(pressed, none)
   for mark in [90, 68] { expect saved_after(pressed, mark) == expected }
+}
+
+const wood = role(:img, "Your division")
+
+fn open_with_four_cuts() -> BrowserTab {
+  tab = open_blank_tab()
+  tab.add_touch_screen()
+  tab.store(:local, "drill", `{"number":70,"cuts":{"marks":[19,62,105,148]}}`)
+  tab.visit("/")
+  tab
+}
+
+fn positions(tab: BrowserTab) -> List<Text> {
+  List.filled_by(tab.count(css(".handle")), index => position(tab, "Cut {index + 1}") else "")
+}
+
+test "a held cut doesn't jump to a finger that rests on the wood and slips" {
+  tab = open_with_four_cuts()
+  for finger in each([1, 2], [2, 1]) {
+    if finger == 1 {
+      tab.finger_down("Cut 2", 12.0, 12.0)
+    } else {
+      tab.finger_down(wood, x_of(90), 100.0, finger: 2)
+    }
+  }
+
+  tab.finger_move(wood, x_of(90) + 2.0, 100.0, finger: 2)
+  for finger in each([1, 2], [2, 1]) { tab.finger_up(finger: finger) }
+  expect positions(tab) == ["19", "62", "105", "148"] and tally(tab)[3] == "€38.28"
+}
+
+test "a finger on a second handle doesn't take over the first one's drag" {
+  tab = open_with_four_cuts()
+  tab.finger_down("Cut 1", 12.0, 12.0)
+  tab.finger_down("Cut 2", 12.0, 12.0, finger: 2)
+  tab.finger_move(wood, x_of(25), 100.0)
+  for finger in each([1, 2], [2, 1]) { tab.finger_up(finger: finger) }
+  expect positions(tab) == ["25", "62", "105", "148"]
 }
