@@ -246,3 +246,62 @@ test "a finger on a second handle doesn't take over the first one's drag" {
   for finger in each([1, 2], [2, 1]) { tab.finger_up(finger: finger) }
   expect positions(tab) == ["25", "62", "105", "148"]
 }
+
+type Pointer = mouse | finger(Int)
+
+fn Pointer.press(self, tab: BrowserTab, target: Str, x: F64, y: F64) {
+  match self {
+    :mouse => {
+      tab.point_at(target, x, y)
+      tab.pointer_down()
+    }
+    :finger(number) => tab.finger_down(target, x, y, finger: number)
+  }
+}
+
+fn Pointer.slide_to(self, tab: BrowserTab, mark: Int) {
+  match self {
+    :mouse => point_at(tab, mark)
+    :finger(number) => tab.finger_move(wood, x_of(mark), 100.0, finger: number)
+  }
+}
+
+fn Pointer.lift(self, tab: BrowserTab) {
+  match self {
+    :mouse => tab.pointer_up()
+    :finger(number) => tab.finger_up(finger: number)
+  }
+}
+
+test "wherever another pointer taps or slides, only the one that took hold changes the cuts" {
+  set_time_limit(120s)
+  (holder, other) = each(
+    (Pointer.finger(1), Pointer.finger(2)),
+    (Pointer.finger(1), Pointer.mouse),
+    (Pointer.mouse, Pointer.finger(1)),
+  )
+  (target, x, y) = each(
+    (wood, x_of(90), 100.0),
+    ("Cut 2", 3.0, 12.0),
+    ("Cut 3", 3.0, 12.0),
+    ("Remove cut 2", 12.0, 16.0),
+    ("Remove cut 3", 12.0, 16.0),
+  )
+  tab = open_with_four_cuts()
+  holder.press(tab, "Cut 2", 12.0, 12.0)
+  for slides in [false, true] {
+    other.press(tab, target, x, y)
+    if slides { other.slide_to(tab, 80) }
+    other.lift(tab)
+    expect positions(tab) == ["19", "62", "105", "148"]
+  }
+
+  // The other pointer outlasts the drag, and doesn't inherit it.
+  other.press(tab, target, x, y)
+  holder.slide_to(tab, 70)
+  expect positions(tab) == ["19", "70", "105", "148"]
+  holder.lift(tab)
+  other.slide_to(tab, 80)
+  tab.reload()
+  expect positions(tab) == ["19", "70", "105", "148"]
+}
