@@ -12,7 +12,7 @@ It's written in Stet, and has no server. Stet's pages are experimental, and this
 
 ## Using it
 
-1. **Cut.** Click the stem, or press a length to cut the next log. Drag a handle to move a cut. Pointing at the stem measures a log before you cut it.
+1. **Cut.** Click the stem, or press a length to cut the next log. Drag a handle to move a cut. While you hold it, other fingers on the stem move, make and remove no cut. Pointing at the stem measures a log before you cut it.
 2. **Check.** Your division is shown above the best one, with the money that was lost at each cut.
 3. **Go on.** Once a habit shows, two stems in three are picked to punish it. "Drill" gives you such a stem for any habit, and asks first if you have cuts that haven't been checked.
 
@@ -122,7 +122,7 @@ These hold for every stem, price list and set of cuts. Dividing a stem, finding 
 - That a tab which has missed another's saves spoils none of them, that taking back a reset or the sawmill list asks before it replaces newer prices, that putting a length or a class back replaces only its own prices, and that a picked stem says when it no longer punishes.
 - Which of two grades that pay the same a log gets, which length is the nearest for a new one to copy, and the record's totals. Runs of changes to the list are compared with a plain sheet of figures.
 - That a record, cuts and prices from before there were classes load as they were. The test's files were saved by that version of the page.
-- All that the page draws, and how it answers the pointer, touch and the keyboard. The tests read its figures back, at the standard prices and at edited ones, and compare them with ones that were worked out separately.
+- All that the page draws, and how it answers the pointer, touch and the keyboard, including a second finger during a drag. Touch is only emulated. The tests read its figures back, at the standard prices and at edited ones, and compare them with ones that were worked out separately.
 
 ## What's checked as it runs
 

@@ -305,3 +305,13 @@ test "wherever another pointer taps or slides, only the one that took hold chang
   tab.reload()
   expect positions(tab) == ["19", "70", "105", "148"]
 }
+
+test "a cut can be dragged while another finger was already resting on the stem" {
+  tab = open_with_four_cuts()
+  (target, x, y) = each((wood, x_of(90), 100.0), ("Remove cut 3", 12.0, 16.0))
+  tab.finger_down(target, x, y, finger: 2)
+  tab.finger_down("Cut 2", 12.0, 12.0)
+  tab.finger_move(wood, x_of(70), 100.0)
+  for finger in each([1, 2], [2, 1]) { tab.finger_up(finger: finger) }
+  expect positions(tab) == ["19", "70", "105", "148"]
+}

@@ -15,8 +15,8 @@ import ./rules/prices { PriceList, standard }
 // This many stems are grown and solved to find one that punishes a habit.
 const candidate_count = 40
 
-// A cut that's being dragged. Nothing is saved until it's let go.
-data Drag { index: Int, cuts: Cuts }
+// A cut that's being dragged, and the finger or mouse that holds it. It's saved when it's let go.
+data Drag { pointer: Int, index: Int, cuts: Cuts }
 
 type Step = place(Cuts) | check(PriceList) | try_again | begin(StemNumber, Habit?)
 
@@ -74,7 +74,10 @@ pub fn nudge_cut(index: Int, marks: Int) {
 
 pub fn remove_cut(index: Int) { change_cuts(it => it.remove(index)) }
 
-pub fn begin_drag(index: Int) { @drag = Drag { index, cuts: @drill.cuts } }
+// While one pointer holds a cut, the others move, make and remove none.
+pub fn is_shut_out(pointer: Int) -> Bool { @drag is some(held) and held.pointer != pointer }
+
+pub fn begin_drag(pointer: Int, index: Int) { @drag = Drag { pointer, index, cuts: @drill.cuts } }
 
 pub fn drag_to(mark: Int) {
   var held = @drag else return
