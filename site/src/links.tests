@@ -151,6 +151,13 @@ test "a reload doesn't go back to the stem of a tab that's behind" {
   expect tab.stored(:local, "drill") == newer and not tab.is_visible("Leave this stem?")
 }
 
+test "going afresh to the address of a tab that's behind opens its stem" {
+  tab = open_tab("/?stem=12")
+  tab.store(:local, "drill", `{"number":5,"cuts":{"marks":[]}}`, is_heard: false)
+  tab.visit("/?stem=12")
+  expect_uncut(tab, 12, "18.70 m")
+}
+
 test "Back and Forward show the stem that she's on, and only a fresh visit opens the earlier one" {
   tab = open_tab("/?stem=12")
   tab.visit("/?stem=345")
