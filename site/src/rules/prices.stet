@@ -342,10 +342,6 @@ proof fn other_lengths_stay(
   claim size == length or after.price(grade, size, thin_end) == before.price(grade, size, thin_end)
 
   prove after.class_of(grade, thin_end) == before.class_of(grade, thin_end)
-
-  if before.offers.find_where(offer => offer.length == size) is some(was) {
-    prove after.offers[if was < at { was } else { was + 1 }] == before.offers[was]
-  }
 }
 
 fn PriceList.lengthened_classes(

@@ -200,7 +200,6 @@ fn Removal.priced(self, list: PriceList) -> PriceList {
   cells = @part.cells_on(list)
   var priced = copy list
   for at, cell in cells {
-    invariant priced.limits == list.limits
     invariant every other: Cell {
       other.is_on(priced) == other.is_on(list)
         and (not other.is_on(list)
