@@ -5,8 +5,7 @@ A drill for forest harvester trainees. You divide a felled spruce into logs, and
 It's written in Stet, and has no server. Stet's pages are experimental, and this one has been tried only in Chromium.
 
     stet run --watch    # serves it on port 8080, and needs Node 22.15 or later
-    stet test           # runs the tests, some of which need Chromium
-    stet test --scripts # also runs test/arrivals.mjs, which drives Chromium from Node
+    stet test           # runs the tests, some of which need Chromium; --scripts adds those in test/
     stet prove          # proves the claims
     stet release        # writes the site to site/dist
 
@@ -29,7 +28,7 @@ Type a number beside the stem's heading and press "Open", or press a stem's numb
 - A stem that's opened comes up uncut, and isn't picked for a habit. If it's in your record already, it's for practice.
 - If you have cuts that haven't been checked, you're asked first, by a link too. If you keep them, the stem and its address stay.
 - An address opens its stem only when you go to it afresh, by a link, a bookmark or typing it. That includes a link that you open in a background tab, and one that failed to load and is reloaded. If the browser loaded it ahead of time, it opens when you really go there, and asks then about any unchecked cuts.
-- A reload, a tab that wakes or is restored, and Back and Forward all show the stem that you're on, with no question. The address then has that stem's number. So does an address without a number.
+- A reload, a tab that wakes or is restored, and Back and Forward all show the stem that you're on, with no question. The address then has that stem's number. An address without a number shows that stem too.
 - Asking for the stem that's on the screen changes nothing.
 - A number is written in digits alone, from 1 to 999999, with any spaces around it. Anything else gets a message, and the stem stays.
 - Changing stems adds no steps to Back.
@@ -77,8 +76,8 @@ These hold for every stem, price list and set of cuts. Dividing a stem, finding 
 | The losses at each cut and in the top are never negative, and add up to the money lost. | best.stet |
 | Changing a price or a grade's limits, or adding or removing a length, changes nothing else on the list. A length is always added if there's room. | prices.stet |
 | A class is refused just when it's already there, isn't above the minimum or would be the thirteenth, and the list then stays as it was. Removing one sends its logs to the class below, and changes no other price. | prices.stet |
-| Removing a length or a class sets aside all of its prices, and those that it shares with one that's waiting to be put back, however full the list is. It's always put back if there's room, gets those prices, and changes no other. It's only tested that the page keeps track of which are waiting. | removals.stet |
-| The price list is overwritten whatever it holds only after a yes. The yes also covers any edits that another tab has made since you were asked. It's only tested that nothing else replaces a list that you've edited. | app.stet |
+| Removing a length or a class sets aside all of its prices, and those that it shares with one that's waiting to be put back, however full the list is. It's always put back if there's room, gets those prices, and changes no other. Keeping track of which are waiting, and pricing what was added meanwhile, are only tested. | removals.stet |
+| Once you've been asked about replacing your price list, only a yes replaces it. The yes also covers any edits that another tab has made since you were asked. That it asks whenever you've edited the list is only tested. | app.stet |
 | Adding a class changes no piece's grade or value, nor the best value or your marks, nor any habit's traps or loss. | splitting.stet |
 
 | Coaching | File |

@@ -202,6 +202,24 @@ test "a full table fits a phone, and scrolls beside its classes on a narrower on
   }
 }
 
+test "a length and a class come back whole on the largest list" {
+  set_time_limit(120s)
+  tab = open_tab("/")
+  tab.store(:local, "prices", json.encode(full_list()))
+  tab.click("Remove the 335 mm sawlog class")
+  enter(tab, new_class, "400")
+  for control in [
+    "Remove 8.0 m",
+    "Remove the 400 mm sawlog class",
+    "Put back the 335 mm sawlog class",
+    "Put back 8.0 m",
+  ] {
+    tab.click(control)
+  }
+
+  expect tab.stored(:local, "prices") == json.encode(full_list())
+}
+
 const new_class = "New sawlog class, from millimeters"
 
 test "a new class starts with the prices of the one that it splits, and then has its own" {
