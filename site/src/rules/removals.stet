@@ -89,7 +89,9 @@ fn Part.cells_on(self, list: PriceList) -> List<Cell> {
 }
 
 fn Part.cell_shared_with(self, other: Part) -> Cell? {
-  claim every cell: Cell { (result == cell) == (self != other and @owns(cell) and other.owns(cell)) }
+  claim every cell: Cell {
+    (result == cell) == (self != other and @owns(cell) and other.owns(cell))
+  }
 
   match (self, other) {
     (:length(length), :class(grade, from)) | (:class(grade, from), :length(length)) => Cell {
