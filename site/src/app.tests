@@ -1,5 +1,6 @@
 import test_tabs { css, open_tab }
-import ./steps { tally }
+import ./screen { cut_count, her_value, tally }
+import ./steps { cut, open_with_two_cuts }
 
 with test_tabs
 
@@ -24,27 +25,25 @@ test "the keys trim off the rot, say what each next log would earn, and cut it" 
 
 test "a log that's longer than what's left can't be cut" {
   tab = open_tab("/")
-  for length in ["5.5", "5.5", "3.7"] { tab.click("Cut {length} m") }
+  cut(tab, ["5.5", "5.5", "3.7"])
   expect tab.is_disabled("Cut 4.9 m") and not tab.is_disabled("Cut 4.3 m")
 }
 
 test "Undo takes back a cut or a Clear, and the cuts outlast a reload" {
   tab = open_tab("/")
   expect tab.is_disabled("Undo") and tab.is_disabled("Clear")
-  for length in ["3.1", "4.3", "3.7"] { tab.click("Cut {length} m") }
+  cut(tab, ["3.1", "4.3", "3.7"])
   tab.click("Clear")
-  expect tally(tab)[3] == "€0.00"
+  expect her_value(tab) == "€0.00"
   tab.click("Undo")
-  expect tally(tab)[3] == "€29.52"
+  expect her_value(tab) == "€29.52"
   tab.click("Undo")
   tab.reload()
-  expect tally(tab)[3] == "€19.23"
+  expect her_value(tab) == "€19.23"
 }
 
 test "saved cuts that are out of order or off the stem are set aside" {
-  tab = open_tab("/")
-  tab.click("Cut 3.1 m")
-  tab.click("Cut 4.3 m")
+  tab = open_with_two_cuts()
   saved = tab.stored(:local, "drill") else panic("nothing was saved")
   tab.store(:local, "drill", saved.replace("[31,74]", each("[74,31]", "[31,74,300]")))
   tab.reload()
@@ -76,18 +75,18 @@ test "two tabs work on the same stem, and neither can undo the other's cuts" {
   (first, second) = (open_tab("/"), open_tab("/"))
   first.click("Cut 3.1 m")
   second.click("Cut 4.3 m")
-  expect tally(first)[3] == "€19.23" and first.is_disabled("Undo")
+  expect her_value(first) == "€19.23" and first.is_disabled("Undo")
 }
 
 test "a whole stem can be done from the keyboard, but typing a price cuts nothing" {
   tab = open_tab("/")
   for pressed in ["c", "n", "1", "3", "2", "t", "ctrl+z", "9"] { tab.press(pressed) }
-  expect tally(tab)[3] == "€29.52" and tab.count(css(".handle")) == 3
+  expect her_value(tab) == "€29.52" and cut_count(tab) == 3
   for pressed in ["c", "1", "ctrl+z"] { tab.press(pressed) }
   expect tab.is_visible("You lost €23.16")
   tab.press("n")
   tab.press_in("Pulp: 3.1 m", "1")
-  expect not tab.is_visible("Spruce no. 70") and tab.count(css(".handle")) == 0
+  expect not tab.is_visible("Spruce no. 70") and cut_count(tab) == 0
   tab.click("Shortcuts")
   expect tab.has_text(css("dl.shortcuts"), "Cut 5.5 m")
 }

@@ -1,14 +1,11 @@
 import test_tabs { BrowserTab, css, open_tab }
-import ./steps { cut, enter, replace_list, tally, verdict }
+import ./screen { heading, her_value, log_column, summaries, tally, verdict }
+import ./steps { cut, enter, replace_list }
 import ./views/words { euros }
 
 with test_tabs
 
-fn log_column(tab: BrowserTab, number: Int) -> List<Text> {
-  tab.texts(css(".logs td:nth-child({number})"))
-}
-
-fn open_checked() -> BrowserTab {
+fn open_with_a_review() -> BrowserTab {
   tab = open_tab("/")
   cut(tab, ["3.1", "4.3", "3.7"])
   expect tab.count(css(".best, .loss")) == 0 and not tab.is_visible("Lost")
@@ -17,7 +14,7 @@ fn open_checked() -> BrowserTab {
 }
 
 test "a check shows the money lost, where it went, and the best division" {
-  tab = open_checked()
+  tab = open_with_a_review()
   expect verdict(tab)
     == ["56/100", "You lost €23.16", "Your logs earn €29.52 of a possible €52.68."]
   expect tab.texts(css(".loss")) == ["−€15.23", "−€1.17", "−€1.96", "−€4.80"]
@@ -25,19 +22,19 @@ test "a check shows the money lost, where it went, and the best division" {
 }
 
 test "the table has each of her pieces and each of the best ones" {
-  tab = open_checked()
+  tab = open_with_a_review()
   expect tab.texts(css(".logs .grade")) == ["Waste", "Sawlog", "Sawlog", "Top"]
   expect tab.texts(css(".logs .reason"))
     == ["Too much rot for pulp", "Too thin for veneer", "Too thin for veneer", "Left in the forest"]
-  expect log_column(tab, 2) == ["3.1 m", "4.3 m", "3.7 m", "8.16 m"]
-  expect log_column(tab, 3)[..3] == ["278 mm", "239 mm", "195 mm"]
-  expect log_column(tab, 5)[..3] == ["69%", "0%", "0%"]
-  expect log_column(tab, 6) == ["€0.00", "€19.23", "€10.29", "€0.00"]
-  expect tab.is_visible("Lost") and log_column(tab, 7) == ["€15.23", "€1.17", "€1.96", "€4.80"]
+  expect log_column(tab, :length) == ["3.1 m", "4.3 m", "3.7 m", "8.16 m"]
+  expect log_column(tab, :thin_end)[..3] == ["278 mm", "239 mm", "195 mm"]
+  expect log_column(tab, :rot)[..3] == ["69%", "0%", "0%"]
+  expect log_column(tab, :value) == ["€0.00", "€19.23", "€10.29", "€0.00"]
+  expect tab.is_visible("Lost") and log_column(tab, :lost) == ["€15.23", "€1.17", "€1.96", "€4.80"]
   tab.click("The best logs")
-  expect log_column(tab, 2) == ["1.7 m", "3.1 m", "5.5 m", "3.1 m", "3.7 m", "2.16 m"]
-  expect log_column(tab, 4)[..5] == ["1 mm", "1 mm", "1 mm", "40 mm", "1 mm"]
-  expect log_column(tab, 7).all(text => text == "–")
+  expect log_column(tab, :length) == ["1.7 m", "3.1 m", "5.5 m", "3.1 m", "3.7 m", "2.16 m"]
+  expect log_column(tab, :bend)[..5] == ["1 mm", "1 mm", "1 mm", "40 mm", "1 mm"]
+  expect log_column(tab, :lost).all(text => text == "–")
 }
 
 test "cuts that match the best value get full marks, even with one more in the waste" {
@@ -51,19 +48,19 @@ test "cuts that match the best value get full marks, even with one more in the w
 }
 
 test "trying again keeps the cuts, and the next stem starts with none" {
-  tab = open_checked()
+  tab = open_with_a_review()
   if each(true, false) { tab.click("Try this stem again") } else { tab.press("a") }
   tab.click("Undo")
-  expect tally(tab)[3] == "€19.23"
+  expect her_value(tab) == "€19.23"
   tab.click("Check my cuts")
   expect tab.is_visible("Spruce no. 70")
   tab.click("Next stem")
-  expect not tab.is_visible("Spruce no. 70") and tally(tab)[3] == "€0.00"
+  expect not tab.is_visible("Spruce no. 70") and her_value(tab) == "€0.00"
   expect tab.is_disabled("Undo") and tab.is_disabled("Check my cuts")
 }
 
 test "the record adds up first goes, and isn't changed by a reload or by new prices" {
-  tab = open_checked()
+  tab = open_with_a_review()
   tab.click("Next stem")
   tab.click("Trim 0.1 m")
   tab.click("Check my cuts")
@@ -78,14 +75,14 @@ test "the record adds up first goes, and isn't changed by a reload or by new pri
 }
 
 test "starting over asks first, and keeps the price list" {
-  tab = open_checked()
+  tab = open_with_a_review()
   tab.click("Remove 5.5 m")
   tab.click("Start over")
   tab.click("Cancel")
   expect tab.is_visible("Your record")
   tab.click("Start over")
   tab.click("Erase")
-  expect not tab.is_visible("Your record") and tally(tab)[3] == "€0.00"
+  expect not tab.is_visible("Your record") and her_value(tab) == "€0.00"
   expect not tab.is_disabled("Reset prices") and tab.is_disabled("Undo")
 }
 
@@ -115,7 +112,7 @@ test "the record and the habits are reckoned at the prices of the check, and sta
 
 fn expect_record_at_her_prices(tab: BrowserTab) {
   expect tab.texts(css(".record td")) == ["1", "No. 70", "–", "40", "€32.57"]
-  expect tab.texts(css(".habits li small")) == [
+  expect summaries(tab) == [
     "Fell for 2 of 2 traps, losing €4.43",
     "Avoided 2 traps",
     "Not tested yet",
@@ -143,7 +140,7 @@ test "each ordinary stem is a new one" {
   tab = open_tab("/")
   var headings = Set<Text>()
   for _ in 0..4 {
-    headings.add(tab.texts(css(".scene h2"))[0])
+    headings.add(heading(tab))
     for pressed in ["t", "c", "n"] { tab.press(pressed) }
   }
 
@@ -157,5 +154,5 @@ test "with a cut at every mark, the table's last page ends with the top" {
   tab.reload()
   expect tally(tab) == ["19.26 m", "0.00 m", "19.26 m", "€0.00"]
   while not tab.is_disabled("Next page") { tab.click("Next page") }
-  expect log_column(tab, 2).last() == "0.06 m"
+  expect log_column(tab, :length).last() == "0.06 m"
 }

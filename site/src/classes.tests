@@ -2,7 +2,8 @@
 import json
 import test_tabs { BrowserTab, css, open_tab, role }
 import ./rules/prices { Grade, PriceList, sawmill, standard }
-import ./steps { cut, enter, open_at_sawmill, replace_list, tally, verdict }
+import ./screen { brief, cut_count, her_value, log_column, summaries, summary, verdict }
+import ./steps { cut, enter, open_at_sawmill, replace_list }
 
 with test_tabs
 
@@ -22,9 +23,9 @@ test "a record, cuts and prices from before there were classes load as they were
   tab = open_with_old_saves()
   expect tab.count(css(".unreadable")) == 0 and tab.value("Sawlog: 4.3 m") == "100"
   expect tab.is_visible("Spruce no. 463936") and not tab.is_disabled("Check my cuts")
-  expect tab.texts(css(".logs td:nth-child(2)")) == ["3.1 m", "4.3 m", "10.81 m"]
+  expect log_column(tab, :length) == ["3.1 m", "4.3 m", "10.81 m"]
   expect tab.texts(css(".record td:nth-child(5)")) == ["€30.11", "€28.17", "€35.12"]
-  expect tab.texts(css(".habits li small")) == [
+  expect summaries(tab) == [
     "Fell for 1 of 1 trap, losing €21.66",
     "Avoided 2 traps",
     "Not tested yet",
@@ -46,8 +47,6 @@ const sawmill_rows = ["first class", "from 200 mm", "from 240 mm", "from 320 mm"
 fn sawlog_column(tab: BrowserTab, length: Str) -> List<Text> {
   sawmill_rows.map(class => tab.value("Sawlog, {class}: {length}"))
 }
-
-fn values(tab: BrowserTab) -> List<Text> { tab.texts(css(".logs td:nth-child(6)")) }
 
 test "the sawmill list is the standard one, with four classes of sawlog" {
   tab = open_at_sawmill(70, [])
@@ -104,7 +103,7 @@ test "a log earns the price of its class" {
     (10, [55], "€20.60"),
     (10, [43], "€36.18"),
   )
-  expect tally(open_at_sawmill(number, marks))[3] == value
+  expect her_value(open_at_sawmill(number, marks)) == value
 }
 
 test "the best value and the marks go by class prices" {
@@ -125,7 +124,7 @@ test "each field of a grade's table changes its own price, and no other" {
   enter(tab, "Sawlog, from 200 mm: 3.7 m", "1000")
   tab.click(role(:tab, "Pulp"))
   enter(tab, "Pulp, first class: 5.5 m", "100")
-  expect tally(tab)[3] == "€30.90" and tab.value("Pulp: 5.5 m") == "100"
+  expect her_value(tab) == "€30.90" and tab.value("Pulp: 5.5 m") == "100"
   expect json.try_decode<PriceList>(tab.stored(:local, "prices") else "")
     == sawmill
       .with_price(:sawlog, 55, 0, class: 240)
@@ -136,9 +135,9 @@ test "each field of a grade's table changes its own price, and no other" {
 test "a length that's put back regains its prices, and a new one copies them, in every class" {
   tab = open_at_sawmill(70, [18, 73])
   tab.click("Remove 5.5 m")
-  expect tally(tab)[3] == "€0.00"
+  expect her_value(tab) == "€0.00"
   tab.click("Put back 5.5 m")
-  expect tally(tab)[3] == "€31.51" and tab.is_disabled("Sawmill list")
+  expect her_value(tab) == "€31.51" and tab.is_disabled("Sawmill list")
   enter(tab, "New length in meters", "4.4")
   expect sawlog_column(tab, "4.4 m") == ["64", "84", "106", "74"]
 }
@@ -148,7 +147,7 @@ test "raising the minimum keeps the classes, and shows those that no log can rea
   tab = open_at_sawmill(70, marks)
   enter(tab, "Sawlog: Min. thin end, mm", "210")
   expect class_titles(tab) == ["210 mm Unused", "200 mm", "240 mm", "320 mm"]
-  expect values(tab)[1] == value and tab.texts(css(".range"))[4] == "88–102"
+  expect log_column(tab, :value)[1] == value and tab.texts(css(".range"))[4] == "88–102"
   enter(tab, "Sawlog: Min. thin end, mm", "170")
   expect tab.count(css(".unused")) == 0 and tab.is_disabled("Sawmill list")
 }
@@ -165,7 +164,7 @@ test "a range of prices leads to its grade's table, where the keys move from fie
 }
 
 // Every grade has 12 classes and 9 lengths, and every price has three digits.
-fn full_list() -> PriceList {
+fn largest_list() -> PriceList {
   var list = standard.with_length(20).with_length(25).with_length(61).with_length(80)
   for grade in Grade.all {
     for step in 1..12 {
@@ -186,7 +185,7 @@ fn full_list() -> PriceList {
 test "a full table fits a phone, and scrolls beside its classes on a narrower one" {
   set_time_limit(120s)
   tab = open_tab("/")
-  tab.store(:local, "prices", json.encode(full_list()))
+  tab.store(:local, "prices", json.encode(largest_list()))
   width = each(320, 375, 1280)
   tab.resize(width, 800)
   expect tab.count(css(".classes input")) == 108 and not tab.overflows_horizontally(css("html"))
@@ -205,7 +204,7 @@ test "a full table fits a phone, and scrolls beside its classes on a narrower on
 test "a length and a class come back whole on the largest list" {
   set_time_limit(120s)
   tab = open_tab("/")
-  tab.store(:local, "prices", json.encode(full_list()))
+  tab.store(:local, "prices", json.encode(largest_list()))
   tab.click("Remove the 335 mm sawlog class")
   enter(tab, new_class, "400")
   for control in [
@@ -217,7 +216,7 @@ test "a length and a class come back whole on the largest list" {
     tab.click(control)
   }
 
-  expect tab.stored(:local, "prices") == json.encode(full_list())
+  expect tab.stored(:local, "prices") == json.encode(largest_list())
 }
 
 const new_class = "New sawlog class, from millimeters"
@@ -228,9 +227,9 @@ test "a new class starts with the prices of the one that it splits, and then has
   expect class_titles(tab) == ["170 mm", "185 mm", "200 mm", "240 mm", "320 mm"]
   expect sawlog_row(tab, "from 185 mm") == ["", "60", "64", "66", "68"]
   tab.click("Check my cuts")
-  expect verdict(tab)[0] == "95/100" and tally(tab)[3] == "€33.18" and tab.value(new_class) == ""
+  expect verdict(tab)[0] == "95/100" and her_value(tab) == "€33.18" and tab.value(new_class) == ""
   enter(tab, "Sawlog, from 185 mm: 5.5 m", "90")
-  expect verdict(tab)[0] == "100/100" and tally(tab)[3] == "€37.63"
+  expect verdict(tab)[0] == "100/100" and her_value(tab) == "€37.63"
 }
 
 test "a class that's refused gets a reason, and leaves the list as it was" {
@@ -273,10 +272,10 @@ test "a class is added to the grade that's shown" {
 test "a removed class's logs fall to the class below, until it's put back" {
   tab = open_at_sawmill(70, [18, 73])
   tab.click("Remove the 240 mm sawlog class")
-  expect tally(tab)[3] == "€27.19"
+  expect her_value(tab) == "€27.19"
   if each(false, true) { enter(tab, new_class, "240") }
   tab.click("Put back the 240 mm sawlog class")
-  expect tally(tab)[3] == "€31.51" and tab.is_disabled("Sawmill list")
+  expect her_value(tab) == "€31.51" and tab.is_disabled("Sawmill list")
 }
 
 test "a class and a length can be removed and put back in any order, with the price that they share" {
@@ -284,7 +283,7 @@ test "a class and a length can be removed and put back in any order, with the pr
   tab = open_at_sawmill(70, [18, 73])
   for part in each(orders) { tab.click("Remove {part}") }
   for part in each(orders) { tab.click("Put back {part}") }
-  expect tally(tab)[3] == "€31.51" and tab.is_disabled("Sawmill list")
+  expect her_value(tab) == "€31.51" and tab.is_disabled("Sawmill list")
 }
 
 test "a class that's removed while the list is full regains its price for a length that was off it" {
@@ -326,7 +325,7 @@ test "a log that's too thick for sawlog goes as pulp, which has no classes to gi
 test "both tables give the classes after a check, and a new class isn't one to fall short of" {
   tab = open_at_sawmill(12, [43, 45, 100, 143, 174])
   tab.click("Check my cuts")
-  expect values(tab)[2] == "€13.73"
+  expect log_column(tab, :value)[2] == "€13.73"
   expect notes(tab) == ["170 mm class, €68/m³ · 11 mm short of the 200 mm class"]
   enter(tab, new_class, each("185", "195"))
   expect notes(tab)[0].ends_with(" class, €68/m³ · 11 mm short of the 200 mm class")
@@ -348,12 +347,10 @@ test "a log's class fits the gauge and the table, and doesn't move the keys" {
     and not tab.overflows_horizontally(css(".logs"))
 }
 
-fn summaries(tab: BrowserTab) -> List<Text> { tab.texts(css(".habits li small")) }
-
 test "a log that's too long for a better class drops it" {
   tab = open_at_sawmill(12, [43, 45, 100, 143, 174])
   tab.click("Check my cuts")
-  expect summaries(tab)[6] == "Fell for 1 of 1 trap, losing €1.55"
+  expect summary(tab, :drops_class) == "Fell for 1 of 1 trap, losing €1.55"
   expect tab.texts(css(".habits li b"))[6] == "Dropping a class"
   expect tab.texts(css(".lessons h2")).has("Dropping a class")
   expect tab.has_text(css(".lessons"), "See whether a shorter one stays in a better class.")
@@ -362,7 +359,7 @@ test "a log that's too long for a better class drops it" {
 test "a log that's shortened to keep its class avoids the trap" {
   tab = open_at_sawmill(12, [43, 45, 88, 119, 162])
   tab.click("Check my cuts")
-  expect summaries(tab)[6] == "Avoided 1 trap"
+  expect summary(tab, :drops_class) == "Avoided 1 trap"
 }
 
 test "a new class changes nothing that she's told about her habits" {
@@ -386,16 +383,16 @@ test "at the standard prices there's no class to drop, and no stem to punish it"
   tab = open_at_sawmill(12, [43, 45, 100, 143, 174])
   tab.click("Reset prices")
   tab.click("Check my cuts")
-  expect verdict(tab)[0] == "100/100" and tally(tab)[3] == "€38.03"
-  expect summaries(tab)[6] == "Not tested yet"
+  expect verdict(tab)[0] == "100/100" and her_value(tab) == "€38.03"
+  expect summary(tab, :drops_class) == "Not tested yet"
   tab.press_in("Drill: Dropping a class", "enter")
   expect tab.has_text(css("body"), "no stem was found to punish “Dropping a class”")
-  expect tab.texts(css(".brief")) == ["Divide it into the logs that earn the most."]
+  expect brief(tab) == "Divide it into the logs that earn the most."
 
   tab.click("Sawmill list")
   tab.press_in("Drill: Dropping a class", "enter")
   tab.reload()
-  expect tab.texts(css(".brief")) == ["Picked to punish Dropping a class"]
+  expect brief(tab) == "Picked to punish Dropping a class"
 }
 
 test "a saved list with a class twice, out of order or short of a price is set aside" {
@@ -412,7 +409,7 @@ test "a class can be added, priced, removed and put back with the keyboard alone
   tab = open_at_sawmill(70, [])
   enter(tab, new_class, "400")
   for pressed in ["shift+tab", "9", "enter"] { tab.press(pressed) }
-  expect tab.value("Sawlog, from 400 mm: 5.5 m") == "9" and tab.count(css(".handle")) == 0
+  expect tab.value("Sawlog, from 400 mm: 5.5 m") == "9" and cut_count(tab) == 0
   for _ in 0..5 { tab.press("shift+tab") }
   tab.press("enter")
   expect class_titles(tab).size == 4

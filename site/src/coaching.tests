@@ -6,11 +6,10 @@ import ./rules/habits { Habit }
 import ./rules/marking { Score }
 import ./rules/prices { Limits, PriceList, standard }
 import ./rules/samples { list_to_try }
-import ./steps { cut, enter, replace_list, verdict }
+import ./screen { brief, cut_count, log_column, stem_number, summary, verdict }
+import ./steps { cut, enter, open_with_two_cuts, replace_list }
 
 with test_tabs
-
-fn brief(tab: BrowserTab) -> Text { tab.texts(css(".brief"))[0] }
 
 // Presses the longest key that makes a log, for as long as there is one, and checks the cuts.
 fn cut_longest_first(tab: BrowserTab) {
@@ -84,9 +83,8 @@ test "a check names the habits that cost money, and a second go adds no evidence
   expect tab.count(css(".lessons")) == 0
   expect brief(tab) == "This go is for practice. Only your first is recorded."
   tab.click("Check my cuts")
-  summaries = tab.texts(css(".habits li small"))
-  expect summaries[0] == "Fell for 1 of 1 trap, losing €2.33"
-  expect summaries[4] == "Fell for 1 of 1 trap, losing €27.87"
+  expect summary(tab, :longest) == "Fell for 1 of 1 trap, losing €2.33"
+  expect summary(tab, :keeps_rot) == "Fell for 1 of 1 trap, losing €27.87"
   expect tab.count(css(".habits .badge")) == 0
 }
 
@@ -112,25 +110,22 @@ test "a picked stem is among the worst for its habit, at her own prices" {
   tab.click("Drill: {habit.label}")
   expect brief(tab) == "Picked to punish {habit.label}"
 
-  heading = tab.texts(css(".scene h2"))[0]
-  number = heading.replace("Spruce no. ", "").to_int() else panic("not a number")
-  picked = habit_score(habit, list, number)
+  picked = habit_score(habit, list, stem_number(tab))
   others = List.filled_by(30, index => habit_score(habit, list, index + 1))
   expect picked.lost() > 0 and others.count(other => other.marks() < picked.marks()) <= 3
 }
 
 test "a drill asks before it throws away cuts that haven't been checked" {
   set_time_limit(120s)
-  tab = open_tab("/")
-  cut(tab, ["3.1", "4.3"])
+  tab = open_with_two_cuts()
   tab.click("Drill: Top price first")
   expect tab.is_visible("Spruce no. 70")
   tab.click("Keep cutting")
-  expect tab.count(css(".handle")) == 2 and not tab.is_disabled("Undo")
+  expect cut_count(tab) == 2 and not tab.is_disabled("Undo")
 
   tab.click("Drill: Top price first")
   tab.click("Leave it")
-  expect brief(tab) == "Picked to punish Top price first" and tab.count(css(".handle")) == 0
+  expect brief(tab) == "Picked to punish Top price first" and cut_count(tab) == 0
 }
 
 test "a drill asks on a practice go too" {
@@ -142,8 +137,8 @@ test "a drill asks on a practice go too" {
   tab.click("Drill: Top price first")
   expect tab.is_visible("Leave this stem?")
   tab.click("Keep cutting")
-  expect tab.is_visible("Spruce no. 70") and tab.count(css(".handle")) == 2
-  expect tab.texts(css(".logs td:nth-child(2)")) == ["3.1 m", "4.3 m", "11.86 m"]
+  expect tab.is_visible("Spruce no. 70") and cut_count(tab) == 2
+  expect log_column(tab, :length) == ["3.1 m", "4.3 m", "11.86 m"]
 }
 
 test "a picked stem says so when her new prices have made its habit harmless" {

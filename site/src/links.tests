@@ -1,7 +1,8 @@
 // The stem's number in the page's address. The figures are the owner's, from the ticket.
 import test_tabs { BrowserTab, css, open_blank_tab, open_tab }
 import ./rules/forest { StemNumber, grow }
-import ./steps { cut, enter, expect_uncut, heading, open_number, refusal, tally, verdict }
+import ./screen { brief, cut_count, expect_uncut, heading, her_value, refusal, verdict }
+import ./steps { cut, enter, open_number, open_with_two_cuts }
 import ./views/words { exact_meters }
 
 with test_tabs
@@ -82,8 +83,8 @@ test "an address without a number, or with the same one, shows her stem as she l
   cut(tab, ["3.1"])
   address = tab.address()
   tab.visit(each("/", "/?other=12", address))
-  expect tab.address() == address and tab.count(css(".handle")) == 1 and refusal(tab) == ""
-  expect tab.texts(css(".brief")) == ["Picked to punish Longest log first"]
+  expect tab.address() == address and cut_count(tab) == 1 and refusal(tab) == ""
+  expect brief(tab) == "Picked to punish Longest log first"
   expect not tab.is_visible("Leave this stem?")
 }
 
@@ -106,17 +107,16 @@ test "a link with anything else is refused, and the address goes back to her ste
   expect refusal(tab) == ""
   tab.visit(link)
   expect refusal(tab) == "Enter a number from 1 to 999999." and tab.address() == "/?stem=345"
-  expect tally(tab)[3] == "€12.37"
+  expect her_value(tab) == "€12.37"
 }
 
 test "a link asks before unchecked cuts are given up, and the address is her stem's till then" {
-  tab = open_tab("/")
-  cut(tab, ["3.1", "4.3"])
+  tab = open_with_two_cuts()
   tab.visit("/?stem=12")
   expect tab.is_visible("Leave this stem?") and tab.address() == "/?stem=70"
   if each(true, false) { tab.click("Keep cutting") } else { tab.reload() }
   expect not tab.is_visible("Leave this stem?")
-  expect tab.address() == "/?stem=70" and tally(tab)[3] == "€19.23"
+  expect tab.address() == "/?stem=70" and her_value(tab) == "€19.23"
 
   tab.visit("/?stem=12")
   tab.click("Leave it")
@@ -167,7 +167,7 @@ test "Back and Forward show the stem that she's on, and only a fresh visit opens
   for is_back in [true, false, true] {
     if is_back { tab.back() } else { tab.forward() }
     expect heading(tab) == "Spruce no. 345" and tab.address() == "/?stem=345"
-    expect tally(tab)[3] == "€12.37" and not tab.is_visible("Leave this stem?")
+    expect her_value(tab) == "€12.37" and not tab.is_visible("Leave this stem?")
     if is_checked { expect verdict(tab)[0] == "13/100" }
   }
 

@@ -1,8 +1,7 @@
 // What a first go that has waste in it says about her habits, at the standard prices.
 import json
 import test_tabs { BrowserTab, css, open_tab }
-import ./rules/habits { Habit }
-import ./steps { verdict }
+import ./screen { log_column, summaries, summary, verdict }
 
 with test_tabs
 
@@ -13,10 +12,6 @@ fn open_checked(number: Int, marks: List<Int>) -> BrowserTab {
   tab.click("Check my cuts")
   tab
 }
-
-fn summaries(tab: BrowserTab) -> List<Text> { tab.texts(css(".habits li small")) }
-
-fn summary(tab: BrowserTab, habit: Habit) -> Text { summaries(tab)[Int(habit)] }
 
 test "a rotten butt that's taken off in slices is judged like one that's taken off whole" {
   tab = open_checked(12, if each(true, false) { [27, 82] } else { [5, 10, 15, 20, 27, 82] })
@@ -38,8 +33,7 @@ test "a rotten butt that's taken off in slices is judged like one that's taken o
 test "the picture and the table have each slice, with its own loss" {
   tab = open_checked(12, [5, 10, 15, 20, 27, 82])
   expect tab.texts(css(".loss"))[..5] == ["−€1.46", "−€2.11", "−€2.05", "−€2.24", "−€3.72"]
-  expect tab.texts(css(".logs td:nth-child(7)"))[..5]
-    == ["€1.46", "€2.11", "€2.05", "€2.24", "€3.72"]
+  expect log_column(tab, :lost)[..5] == ["€1.46", "€2.11", "€2.05", "€2.24", "€3.72"]
 }
 
 // The wood is sound from 2.7 m.

@@ -1,6 +1,9 @@
 // Opening a stem by its number. The figures are the owner's, from the ticket that asked for it.
 import test_tabs { css, open_blank_tab, open_tab }
-import ./steps { cut, enter, expect_uncut, heading, open_number, refusal, tally, verdict }
+import ./screen {
+  brief, cut_count, expect_uncut, heading, her_value, refusal, stem_number, verdict,
+}
+import ./steps { cut, enter, open_number, open_with_two_cuts }
 
 with test_tabs
 
@@ -31,7 +34,7 @@ test "anything else is refused, until she types again or goes on" {
   cut(tab, ["3.1"])
   open_number(tab, each("0", "1000000", "12.5", "abc", ""))
   expect refusal(tab) == "Enter a number from 1 to 999999."
-  expect heading(tab) == "Spruce no. 70" and tab.count(css(".handle")) == 1
+  expect heading(tab) == "Spruce no. 70" and cut_count(tab) == 1
   if each(true, false) {
     tab.type("Stem number", "5")
   } else {
@@ -50,15 +53,14 @@ test "keys that are pressed in the field cut nothing, and after Enter they cut t
   expect_uncut(tab, 345, "18.91 m")
   expect tab.value("Stem number") == ""
   tab.press("3")
-  expect tally(tab)[3] == "€12.37"
+  expect her_value(tab) == "€12.37"
 }
 
 test "she's asked before cuts that haven't been checked are given up" {
-  tab = open_tab("/")
-  cut(tab, ["3.1", "4.3"])
+  tab = open_with_two_cuts()
   open_number(tab, "12")
   tab.click("Keep cutting")
-  expect heading(tab) == "Spruce no. 70" and tally(tab)[3] == "€19.23"
+  expect heading(tab) == "Spruce no. 70" and her_value(tab) == "€19.23"
   expect not tab.is_disabled("Undo")
   tab.click("Open")
   tab.click("Leave it")
@@ -71,14 +73,14 @@ test "asking for the stem that's on the screen changes nothing" {
   tab.click("Drill: Longest log first")
   cut(tab, ["3.1"])
   tab.reload()
-  expect tab.count(css(".handle")) == 1
-  expect tab.texts(css(".brief")) == ["Picked to punish Longest log first"]
+  expect cut_count(tab) == 1
+  expect brief(tab) == "Picked to punish Longest log first"
 
   for control in ["Cut 4.3 m", "Check my cuts"] {
     tab.click(control)
     tab.hover("Open")  // The gauge follows the pointer.
     before = tab.screen()
-    open_number(tab, heading(tab).replace("Spruce no. ", ""))
+    open_number(tab, "{stem_number(tab)}")
     expect tab.screen() == before
   }
 }
@@ -89,7 +91,7 @@ test "a stem that's opened after a picked one isn't picked, and the next one goe
   tab.click("Drill: Leaving rot in")
   open_number(tab, "70")
   expect_uncut(tab, 70, "19.26 m")
-  expect tab.texts(css(".brief")) == ["Divide it into the logs that earn the most."]
+  expect brief(tab) == "Divide it into the logs that earn the most."
 
   // These cuts show a habit at once.
   tab.click("Remove 5.5 m")
@@ -97,7 +99,7 @@ test "a stem that's opened after a picked one isn't picked, and the next one goe
   cut(tab, ["4.9", "4.9", "4.9"])
   for control in ["Check my cuts", "Next stem"] { tab.click(control) }
   expect tab.texts(css(".record td"))[1..3] == ["No. 70", "–"]
-  expect tab.texts(css(".brief")) == ["Picked to punish Longest log first"]
+  expect brief(tab) == "Picked to punish Longest log first"
 }
 
 test "the field works by touch on a phone, and it and its message fit" {

@@ -2,7 +2,8 @@
 import json
 import test_tabs { BrowserTab, css, open_tab }
 import ./rules/prices { sawmill }
-import ./steps { cut, enter, heading, open_number, tally }
+import ./screen { cut_count, heading, her_value }
+import ./steps { cut, enter, open_number, open_with_two_cuts }
 
 with test_tabs
 
@@ -27,8 +28,7 @@ test "a price that's typed in a tab that's behind keeps the ones from another ta
 }
 
 test "no step in a tab that's behind changes the drill, and she's shown the newer one" {
-  tab = open_tab("/")
-  cut(tab, ["3.1", "4.3"])
+  tab = open_with_two_cuts()
   is_checked = each(false, true)
   if is_checked { tab.click("Check my cuts") }
   control = if is_checked {
@@ -121,7 +121,7 @@ test "a stem that's opened in a tab that's behind doesn't replace cuts that she 
   tab = open_tab("/")
   tab.store(:local, "drill", `{"number":5,"cuts":{"marks":[31]}}`, is_heard: false)
   open_number(tab, each("5", "12"))
-  expect heading(tab) == "Spruce no. 5" and tab.count(css(".handle")) == 1
+  expect heading(tab) == "Spruce no. 5" and cut_count(tab) == 1
   expect tab.has_text(css("body"), "Another tab has changed the drill")
 }
 
@@ -133,6 +133,6 @@ test "if two tabs ask about opening the same stem, the later yes keeps her cuts 
   cut(first, ["4.3"])
   second.click("Leave it")
   for tab in [first, second] {
-    expect heading(tab) == "Spruce no. 345" and tally(tab)[3] == "€12.37"
+    expect heading(tab) == "Spruce no. 345" and her_value(tab) == "€12.37"
   }
 }

@@ -1,5 +1,6 @@
 import test_tabs { BrowserTab, css, open_blank_tab, open_tab, role }
-import ./steps { tally, verdict, x_of }
+import ./screen { cut_count, her_value, log_column, verdict }
+import ./steps { open_with_two_cuts, x_of }
 
 with test_tabs
 
@@ -15,29 +16,22 @@ fn click_at(tab: BrowserTab, mark: Int) {
 
 fn position(tab: BrowserTab, handle: Str) -> Text? { tab.attribute(handle, "aria-valuenow") }
 
-fn open_with_two_cuts() -> BrowserTab {
-  tab = open_tab("/")
-  tab.click("Cut 3.1 m")
-  tab.click("Cut 4.3 m")
-  tab
-}
-
 test "pointing measures a log from the cut below, and a click cuts it once" {
   tab = open_with_two_cuts()
   click_at(tab, 111)
   point_at(tab, 148)
   expect tab.texts(css(".gauge dd")) == ["3.7 m", "138 mm", "44 mm", "0%"]
   expect tab.texts(css(".gauge p *")) == ["Pallet €3.97", "Too thin for sawlog"]
-  expect tally(tab)[3] == "€29.52"
+  expect her_value(tab) == "€29.52"
   tab.double_click(role(:img, "Your division"))
-  expect tally(tab)[3] == "€33.49" and tab.count(css(".handle")) == 4
+  expect her_value(tab) == "€33.49" and cut_count(tab) == 4
 }
 
 test "a click off either end of the stem cuts nothing" {
   tab = open_with_two_cuts()
   for mark in [-2, 0, 195] { click_at(tab, mark) }
 
-  expect tab.count(css(".handle")) == 2
+  expect cut_count(tab) == 2
 }
 
 test "a drag stops at the next cut, and is one step to undo" {
@@ -48,7 +42,7 @@ test "a drag stops at the next cut, and is one step to undo" {
   expect position(tab, "Cut 1") == "73"
   point_at(tab, 19)
   tab.pointer_up()
-  expect position(tab, "Cut 1") == "19" and tab.count(css(".handle")) == 2
+  expect position(tab, "Cut 1") == "19" and cut_count(tab) == 2
   tab.click("Undo")
   expect position(tab, "Cut 1") == "31" and position(tab, "Cut 2") == "74"
 }
@@ -59,7 +53,7 @@ test "taking hold of a handle by its edge doesn't move the cut" {
   tab.pointer_down()
   tab.point_at("Cut 2", 21.0, 13.0)
   tab.pointer_up()
-  expect position(tab, "Cut 2") == "74" and tally(tab)[3] == "€19.23"
+  expect position(tab, "Cut 2") == "74" and her_value(tab) == "€19.23"
 }
 
 test "a cut moves as far as the pointer does, wherever its handle is held" {
@@ -94,7 +88,7 @@ test "a click that slips cuts the log that the gauge shows" {
   point_at(tab, 34)
   measured = tab.texts(css(".gauge dd"))[0]
   tab.pointer_up()
-  expect tab.texts(css(".logs td:nth-child(2)"))[0] == measured
+  expect log_column(tab, :length)[0] == measured
 }
 
 test "from a press until its cut, the gauge measures the log that will be cut" {
@@ -119,7 +113,7 @@ test "Escape puts a dragged cut back" {
   point_at(tab, 50)
   tab.press("escape")
   tab.pointer_up()
-  expect position(tab, "Cut 1") == "31" and tab.count(css(".handle")) == 2
+  expect position(tab, "Cut 1") == "31" and cut_count(tab) == 2
 }
 
 test "a tap cuts the stem, and the gauge then measures that log" {
@@ -147,7 +141,7 @@ test "the arrow keys move a cut, and Delete or its button removes it" {
   expect position(tab, "Cut 1") == "80"
   tab.hover("Cut 1")
   tab.click("Remove cut 1")
-  expect tab.count(css(".handle")) == 0
+  expect cut_count(tab) == 0
 }
 
 test "the last mark can be cut" {
@@ -177,7 +171,7 @@ test "Undo in the middle of a drag drops it, and takes back the last cut" {
   tab = open_in_mid_drag()
   tab.press("ctrl+z")
   tab.pointer_up()
-  expect position(tab, "Cut 1") == "31" and tab.count(css(".handle")) == 1
+  expect position(tab, "Cut 1") == "31" and cut_count(tab) == 1
 }
 
 test "a length that's pressed in the middle of a drag cuts a log of that length" {
@@ -187,7 +181,7 @@ test "a length that's pressed in the middle of a drag cuts a log of that length"
   point_at(tab, 90)
   tab.press("1")
   tab.pointer_up()
-  expect tab.texts(css(".logs td:nth-child(2)"))[..3] == ["3.1 m", "4.3 m", "3.1 m"]
+  expect log_column(tab, :length)[..3] == ["3.1 m", "4.3 m", "3.1 m"]
 }
 
 fn saved_after(pressed: Str, dragged_to: Int?) -> Text? {
@@ -220,7 +214,7 @@ fn open_with_four_cuts() -> BrowserTab {
 }
 
 fn positions(tab: BrowserTab) -> List<Text> {
-  List.filled_by(tab.count(css(".handle")), index => position(tab, "Cut {index + 1}") else "")
+  List.filled_by(cut_count(tab), index => position(tab, "Cut {index + 1}") else "")
 }
 
 test "a held cut doesn't jump to a finger that rests on the wood and slips" {
@@ -235,7 +229,7 @@ test "a held cut doesn't jump to a finger that rests on the wood and slips" {
 
   tab.finger_move(wood, x_of(90) + 2.0, 100.0, finger: 2)
   for finger in each([1, 2], [2, 1]) { tab.finger_up(finger: finger) }
-  expect positions(tab) == ["19", "62", "105", "148"] and tally(tab)[3] == "€38.28"
+  expect positions(tab) == ["19", "62", "105", "148"] and her_value(tab) == "€38.28"
 }
 
 test "a finger on a second handle doesn't take over the first one's drag" {

@@ -1,17 +1,10 @@
 import json
 import test_tabs { BrowserTab, css, open_tab }
 import ./rules/prices { Limits, Offer, PriceList, sawmill, standard }
-import ./steps { enter, replace_list, tally }
+import ./screen { her_value, tally }
+import ./steps { enter, open_with_two_cuts, replace_list }
 
 with test_tabs
-
-// The one log is a sawlog of 4.3 m and 229 liters, with a thin end of 239 mm and a bend of 1 mm.
-fn open_with_a_log() -> BrowserTab {
-  tab = open_tab("/")
-  tab.click("Cut 3.1 m")
-  tab.click("Cut 4.3 m")
-  tab
-}
 
 test "the list shows each grade's limits and prices" {
   tab = open_tab("/")
@@ -21,29 +14,29 @@ test "the list shows each grade's limits and prices" {
 }
 
 test "a new price changes what a log earns, and outlasts a reload" {
-  tab = open_with_a_log()
+  tab = open_with_two_cuts()
   enter(tab, "Sawlog: 4.3 m", "100")
   tab.reload()
-  expect tally(tab)[3] == "€22.90"
+  expect her_value(tab) == "€22.90"
 }
 
 test "a blank price or a tighter limit drops the log to pallet wood" {
-  tab = open_with_a_log()
+  tab = open_with_two_cuts()
   (title, text) = each(("4.3 m", ""), ("Min. thin end, mm", "240"), ("Max. bend, mm", "0"))
   enter(tab, "Sawlog: {title}", text)
-  expect tally(tab)[3] == "€13.28"
+  expect her_value(tab) == "€13.28"
 }
 
 test "a looser limit lets the rotten butt sell" {
-  tab = open_with_a_log()
+  tab = open_with_two_cuts()
   enter(tab, "Pulp: Max. rot, %", "69")
-  expect tally(tab)[3] == "€26.37"
+  expect her_value(tab) == "€26.37"
 }
 
 test "an entry that makes no sense changes nothing" {
-  tab = open_with_a_log()
+  tab = open_with_two_cuts()
   enter(tab, each("Sawlog: 4.3 m", "Sawlog: Max. rot, %"), each("-5", "lots", "1000", "8.5"))
-  expect tally(tab)[3] == "€19.23" and tab.is_disabled("Reset prices")
+  expect her_value(tab) == "€19.23" and tab.is_disabled("Reset prices")
 }
 
 test "a length can be added once, and gets a key in its place" {
@@ -60,23 +53,23 @@ test "a length can be added once, and gets a key in its place" {
 }
 
 test "removing a length makes its logs waste, until it's put back" {
-  tab = open_with_a_log()
+  tab = open_with_two_cuts()
   tab.click("Remove 4.3 m")
   expect tally(tab) == ["19.26 m", "0.00 m", "19.26 m", "€0.00"]
   if each(true, false) { tab.click("Put back 4.3 m") } else { replace_list(tab, "Reset prices") }
-  expect tally(tab)[3] == "€19.23"
+  expect her_value(tab) == "€19.23"
 }
 
 test "putting a length back keeps what was changed meanwhile, and a reset can be taken back" {
-  tab = open_with_a_log()
+  tab = open_with_two_cuts()
   tab.click("Remove 5.5 m")
   enter(tab, "Sawlog: 4.3 m", "100")
   tab.click("Put back 5.5 m")
-  expect tab.value("Sawlog: 5.5 m") == "92" and tally(tab)[3] == "€22.90"
+  expect tab.value("Sawlog: 5.5 m") == "92" and her_value(tab) == "€22.90"
   replace_list(tab, "Reset prices")
   expect tab.value("Sawlog: 4.3 m") == "84"
   tab.click("Put mine back")
-  expect tally(tab)[3] == "€22.90"
+  expect her_value(tab) == "€22.90"
 }
 
 test "each limit goes to its own grade and row, and leaves the others" {
@@ -89,16 +82,16 @@ test "each limit goes to its own grade and row, and leaves the others" {
 }
 
 test "a saved list that has a length twice, or out of order, is set aside" {
-  tab = open_with_a_log()
+  tab = open_with_two_cuts()
   enter(tab, "Sawlog: 4.3 m", "100")
   saved = tab.stored(:local, "prices") else panic("nothing was saved")
   tab.store(:local, "prices", saved.replace(`"length":49`, each(`"length":43`, `"length":40`)))
   tab.reload()
-  expect tally(tab)[3] == "€19.23" and tab.is_disabled("Reset prices")
+  expect her_value(tab) == "€19.23" and tab.is_disabled("Reset prices")
 }
 
 test "the keys, the gauge and the reasons for a grade follow her prices" {
-  tab = open_with_a_log()
+  tab = open_with_two_cuts()
   expect tab.texts(css(".key small"))[2] == "Sawlog €12.34"
   enter(tab, "Sawlog: 4.3 m", "100")
   expect tab.texts(css(".key small"))[2] == "Sawlog €14.70"
@@ -112,7 +105,7 @@ test "the keys, the gauge and the reasons for a grade follow her prices" {
 }
 
 test "the best division is shown at her prices" {
-  tab = open_with_a_log()
+  tab = open_with_two_cuts()
   tab.click("Remove 5.5 m")
   enter(tab, "Sawlog: 4.3 m", "100")
   tab.click("Check my cuts")

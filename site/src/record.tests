@@ -1,6 +1,7 @@
 // These open the page on a full record, which is written out as the page saves it.
 import test_tabs { BrowserTab, css, open_tab }
-import ./steps { cut, expect_uncut, heading }
+import ./screen { brief, cut_count, expect_uncut, heading, summaries }
+import ./steps { cut }
 
 with test_tabs
 
@@ -46,8 +47,7 @@ test "one more check drops the oldest stem, and the ninth last no longer counts 
   expect tab.is_visible("Last 8 stems")
   expect tab.texts(css(".habits li:has(.badge) b")) == ["Longest log first", "Dumping all rot"]
   expect tab.texts(css(".habits .badge")) == ["Habit", "Costliest"]
-  expect tab.texts(css(".habits li small"))[..2]
-    == ["Fell for 2 of 3 traps, losing €5.00", "Not tested yet"]
+  expect summaries(tab)[..2] == ["Fell for 2 of 3 traps, losing €5.00", "Not tested yet"]
   expect tab.attribute(css(".habits li:first-child .bar div"), "style") == "width: 66%;"
 
   // She loses 30.20 euros here, and lost 9.90 on the stem that's dropped.
@@ -57,7 +57,7 @@ test "one more check drops the oldest stem, and the ninth last no longer counts 
   expect tab.texts(css(".habits li:has(.badge) b")) == ["Dumping all rot"]
 
   tab.click("Next stem")
-  expect tab.texts(css(".brief")) == ["Picked to punish Dumping all rot"]
+  expect brief(tab) == "Picked to punish Dumping all rot"
   cut(tab, ["3.1"])
   tab.click("Check my cuts")
   expect tab.texts(css(".record td"))[2] == "Dumping all rot"
@@ -77,9 +77,9 @@ test "a stem that's opened from the record is for practice, and isn't picked any
   record = tab.texts(css(".record :is(dd, td)"))
   tab.click("No. 199")
   cut(tab, ["3.1"])
-  expect tab.texts(css(".brief")) == ["This go is for practice. Only your first is recorded."]
+  expect brief(tab) == "This go is for practice. Only your first is recorded."
   tab.click("Check my cuts")
-  expect tab.texts(css(".brief")) == ["Divide it into the logs that earn the most."]
+  expect brief(tab) == "Divide it into the logs that earn the most."
   expect tab.texts(css(".record :is(dd, td)")) == record
 
   // It's on the screen now, so its review stays.
@@ -95,7 +95,7 @@ test "a number in the record asks before unchecked cuts are given up" {
     tab.click(control)
   }
 
-  expect heading(tab) != "Spruce no. 70" and tab.count(css(".handle")) == 1
+  expect heading(tab) != "Spruce no. 70" and cut_count(tab) == 1
   for control in ["No. 70", "Leave it"] { tab.click(control) }
   expect_uncut(tab, 70, "19.26 m")
 }

@@ -1,4 +1,4 @@
-import ./samples { with_offer }
+import ./samples { sawlog_prices, with_offer }
 
 fn lengths(list: PriceList) -> List<Int> { list.offers.map(offer => offer.length) }
 
@@ -14,10 +14,6 @@ test "a length that's listed already, or a tenth one, changes nothing" {
   full = standard.with_length(80).with_length(20).with_length(44).with_length(60)
   expect lengths(full) == [20, 31, 37, 43, 44, 49, 55, 60, 80]
   expect full.with_length(70) == full
-}
-
-fn sawlog_prices(list: PriceList, length: Int) -> List<Price> {
-  list.classes(:sawlog).map(class => list.price(:sawlog, length, class))
 }
 
 test "a log is in the last class that begins at or below its thin end" {

@@ -1,11 +1,8 @@
 import ./prices { Limits, sawmill }
+import ./samples { sawlog_prices }
 
 fn remove(edit list: PriceList, part: Part, pending: [Removal] = []) -> Removal {
   Removal(part, replace(edit list, part.taken_off(list)), pending)
-}
-
-fn sawlog_prices(list: PriceList, length: Int) -> List<Int> {
-  list.classes(:sawlog).map(class => list.price(:sawlog, length, class))
 }
 
 test "a length that's put back is as it was" {
@@ -36,7 +33,7 @@ test "whatever is removed and put back, in any order, no price is lost" (choices
 }
 
 // Nine lengths and twelve classes of sawlog, where no two neighbors pay the same.
-fn full_list() -> PriceList {
+fn crowded_list() -> PriceList {
   var list = sawmill.with_length(25).with_length(61).with_length(67).with_length(73)
   for from in 400..408 { _ = list.add_class(:sawlog, from) }
   for row, class in list.classes(:sawlog) {
@@ -48,7 +45,7 @@ fn full_list() -> PriceList {
   list
 }
 
-// The last two aren't on the full list, and fill it up again.
+// The last two aren't on the crowded list, and fill it up again.
 const crowded_parts: List<Part> = [
   :length(43), :length(49), :class(:sawlog, 200), :class(:sawlog, 240), :length(40),
   :class(:sawlog, 250),
@@ -57,7 +54,7 @@ const crowded_parts: List<Part> = [
 test "a price is the same each time that it's on the list, however full that has been" (
   choices: [Choice; 30],
 ) {
-  var list = full_list(), pending = List<Removal>(), seen = Map<(Int, Int), Int>()
+  var list = crowded_list(), pending = List<Removal>(), seen = Map<(Int, Int), Int>()
   for choice in choices {
     for class in list.classes(:sawlog) {
       for offer in list.offers {

@@ -51,3 +51,8 @@ pub fn with_classes(take list: PriceList, classes: [SampleClass]) -> PriceList {
 
   list
 }
+
+// What sawlog pays for a length, from its first class to its last.
+pub fn sawlog_prices(list: PriceList, length: Int) -> List<Price> {
+  list.classes(:sawlog).map(class => list.price(:sawlog, length, class))
+}
