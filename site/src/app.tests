@@ -1,5 +1,6 @@
 import test_tabs { css, open_tab }
-import ./screen { cut_count, her_value, tally }
+import ./saves { SavedDrill, SavedDrill, Slot, saved_text, set_aside_text, store_text }
+import ./screen { cut_count, her_value, tally, unreadable_notices }
 import ./steps { cut, open_with_two_cuts }
 
 with test_tabs
@@ -44,23 +45,29 @@ test "Undo takes back a cut or a Clear, and the cuts outlast a reload" {
 
 test "saved cuts that are out of order or off the stem are set aside" {
   tab = open_with_two_cuts()
-  saved = tab.stored(:local, "drill") else panic("nothing was saved")
-  tab.store(:local, "drill", saved.replace("[31,74]", each("[74,31]", "[31,74,300]")))
+  saved = saved_text(tab, :drill)
+  store_text(tab, :drill, saved.replace("[31,74]", each("[74,31]", "[31,74,300]")))
   tab.reload()
   expect tally(tab) == ["19.26 m", "0.00 m", "19.26 m", "€0.00"]
 }
 
 test "she's told when what she saved can't be read, and its text is kept" {
   tab = open_tab("/")
-  expect tab.count(css(".unreadable")) == 0
-  (key, name, control) =
-    each(("drill", "cuts and record", "Cut 3.1 m"), ("prices", "prices", "Remove 3.1 m"))
-  text = each("\{", "[]", `{"number":70,"cuts":{"marks":[300]}}`)
-  tab.store(:local, key, text)
+  expect unreadable_notices(tab).is_empty()
+  (slot, notice, control) = each(
+    (Slot.drill, "Your saved cuts and record couldn't be read. This is a new drill.", "Cut 3.1 m"),
+    (
+      Slot.prices,
+      "Your saved prices couldn't be read. These are the standard ones.",
+      "Remove 3.1 m",
+    ),
+  )
+  text = each("\{", "[]", SavedDrill { number: 70, marks: [300] }.text())
+  store_text(tab, slot, text)
   tab.reload()
-  expect tab.texts(css(".unreadable b")) == ["Your saved {name} couldn't be read."]
+  expect unreadable_notices(tab) == [notice]
   tab.click(control)
-  expect tab.count(css(".unreadable")) == 0 and tab.stored(:local, "{key}.unread") == text
+  expect unreadable_notices(tab).is_empty() and set_aside_text(tab, slot) == text
 }
 
 test "when nothing can be saved, she's told, and can still finish the stem" {

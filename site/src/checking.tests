@@ -1,6 +1,7 @@
 import test_tabs { BrowserTab, css, open_tab }
+import ./saves { SavedDrill, SavedDrill }
 import ./screen { heading, her_value, log_column, summaries, tally, verdict }
-import ./steps { cut, enter, replace_list }
+import ./steps { cut, enter, open_saved, replace_list }
 import ./views/words { euros }
 
 with test_tabs
@@ -148,10 +149,7 @@ test "each ordinary stem is a new one" {
 }
 
 test "with a cut at every mark, the table's last page ends with the top" {
-  tab = open_tab("/")
-  marks = List.filled_by(192, index => "{index + 1}").join(",")
-  tab.store(:local, "drill", `{"number":70,"cuts":{"marks":[` + marks + "]}}")
-  tab.reload()
+  tab = open_saved(SavedDrill { number: 70, marks: List.filled_by(192, index => index + 1) })
   expect tally(tab) == ["19.26 m", "0.00 m", "19.26 m", "€0.00"]
   while not tab.is_disabled("Next page") { tab.click("Next page") }
   expect log_column(tab, :length).last() == "0.06 m"

@@ -2,7 +2,10 @@
 import json
 import test_tabs { BrowserTab, css, open_tab, role }
 import ./rules/prices { Grade, PriceList, sawmill, standard }
-import ./screen { brief, cut_count, her_value, log_column, summaries, summary, verdict }
+import ./saves { saved_prices, saved_text, store_prices, store_text }
+import ./screen {
+  brief, cut_count, her_value, log_column, summaries, summary, unreadable_notices, verdict,
+}
 import ./steps { cut, enter, open_at_sawmill, replace_list }
 
 with test_tabs
@@ -13,15 +16,15 @@ const old_prices: [u8] = embed "before_classes/prices.json"
 
 fn open_with_old_saves() -> BrowserTab {
   tab = open_tab("/")
-  tab.store(:local, "drill", old_drill.utf8_lossy())
-  tab.store(:local, "prices", old_prices.utf8_lossy())
+  store_text(tab, :drill, old_drill.utf8_lossy())
+  store_text(tab, :prices, old_prices.utf8_lossy())
   tab.reload()
   tab
 }
 
 test "a record, cuts and prices from before there were classes load as they were" {
   tab = open_with_old_saves()
-  expect tab.count(css(".unreadable")) == 0 and tab.value("Sawlog: 4.3 m") == "100"
+  expect unreadable_notices(tab).is_empty() and tab.value("Sawlog: 4.3 m") == "100"
   expect tab.is_visible("Spruce no. 463936") and not tab.is_disabled("Check my cuts")
   expect log_column(tab, :length) == ["3.1 m", "4.3 m", "10.81 m"]
   expect tab.texts(css(".record td:nth-child(5)")) == ["€30.11", "€28.17", "€35.12"]
@@ -89,7 +92,7 @@ test "the sawmill list can be taken back as a reset can" {
 
 test "a reset drops the classes, until it's taken back" {
   tab = open_tab("/")
-  tab.store(:local, "prices", json.encode(sawmill))
+  store_prices(tab, sawmill)
   tab.click("Reset prices")
   expect class_titles(tab) == ["170 mm"]
   tab.click("Put mine back")
@@ -125,7 +128,7 @@ test "each field of a grade's table changes its own price, and no other" {
   tab.click(role(:tab, "Pulp"))
   enter(tab, "Pulp, first class: 5.5 m", "100")
   expect her_value(tab) == "€30.90" and tab.value("Pulp: 5.5 m") == "100"
-  expect json.try_decode<PriceList>(tab.stored(:local, "prices") else "")
+  expect saved_prices(tab)
     == sawmill
       .with_price(:sawlog, 55, 0, class: 240)
       .with_price(:sawlog, 31, 7)
@@ -185,7 +188,7 @@ fn largest_list() -> PriceList {
 test "a full table fits a phone, and scrolls beside its classes on a narrower one" {
   set_time_limit(120s)
   tab = open_tab("/")
-  tab.store(:local, "prices", json.encode(largest_list()))
+  store_prices(tab, largest_list())
   width = each(320, 375, 1280)
   tab.resize(width, 800)
   expect tab.count(css(".classes input")) == 108 and not tab.overflows_horizontally(css("html"))
@@ -204,7 +207,7 @@ test "a full table fits a phone, and scrolls beside its classes on a narrower on
 test "a length and a class come back whole on the largest list" {
   set_time_limit(120s)
   tab = open_tab("/")
-  tab.store(:local, "prices", json.encode(largest_list()))
+  store_prices(tab, largest_list())
   tab.click("Remove the 335 mm sawlog class")
   enter(tab, new_class, "400")
   for control in [
@@ -216,7 +219,7 @@ test "a length and a class come back whole on the largest list" {
     tab.click(control)
   }
 
-  expect tab.stored(:local, "prices") == json.encode(largest_list())
+  expect saved_text(tab, :prices) == json.encode(largest_list())
 }
 
 const new_class = "New sawlog class, from millimeters"
@@ -289,7 +292,7 @@ test "a class and a length can be removed and put back in any order, with the pr
 test "a class that's removed while the list is full regains its price for a length that was off it" {
   tab = open_at_sawmill(70, [])
   for length in ["2.5", "6.1", "6.7", "7.3"] { enter(tab, "New length in meters", length) }
-  before = tab.stored(:local, "prices")
+  before = saved_text(tab, :prices)
   tab.click("Remove 4.3 m")
   enter(tab, "New length in meters", "4.0")
   for control in ["Remove the 240 mm sawlog class", "Put back 4.3 m"] { tab.click(control) }
@@ -299,7 +302,7 @@ test "a class that's removed while the list is full regains its price for a leng
   }
 
   expect sawlog_row(tab, "from 240 mm")[2..6] == ["98", "106", "104", "102"]
-  expect tab.stored(:local, "prices") == before
+  expect saved_text(tab, :prices) == before
 }
 
 fn notes(tab: BrowserTab) -> List<Text> { tab.texts(css(".logs .class-note")) }
@@ -397,11 +400,12 @@ test "at the standard prices there's no class to drop, and no stem to punish it"
 
 test "a saved list with a class twice, out of order or short of a price is set aside" {
   tab = open_at_sawmill(70, [18, 73])
-  saved = tab.stored(:local, "prices") else panic("nothing was saved")
+  saved = saved_text(tab, :prices)
   (from, to) = each((`"from":240`, `"from":200`), (`"from":240`, `"from":330`), (",104,", ","))
-  tab.store(:local, "prices", saved.replace(from, to))
+  store_text(tab, :prices, saved.replace(from, to))
   tab.reload()
-  expect tab.texts(css(".unreadable b")) == ["Your saved prices couldn't be read."]
+  expect unreadable_notices(tab)
+    == ["Your saved prices couldn't be read. These are the standard ones."]
   expect tab.is_disabled("Reset prices")
 }
 

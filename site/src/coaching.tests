@@ -1,4 +1,3 @@
-import json
 import test_tabs { BrowserTab, css, open_tab }
 import ./rules/coach { Attempt, Finding, habit_score }
 import ./rules/evidence { Evidence }
@@ -6,8 +5,9 @@ import ./rules/habits { Habit }
 import ./rules/marking { Score }
 import ./rules/prices { Limits, PriceList, standard }
 import ./rules/samples { list_to_try }
+import ./saves { SavedDrill, SavedDrill, store_drill, store_prices }
 import ./screen { brief, cut_count, log_column, stem_number, summary, verdict }
-import ./steps { cut, enter, open_with_two_cuts, replace_list }
+import ./steps { cut, enter, open_saved, open_with_two_cuts, replace_list }
 
 with test_tabs
 
@@ -51,16 +51,14 @@ test "the next stem punishes a habit that showed on any of the last 8 stems, and
     findings: if at == shown_on { [fell] } else { [] },
   })
 
-  tab = open_tab("/")
-  tab.store(
-    :local,
-    "drill",
-    """
-      \{"number":{count},"cuts":\{"marks":[31]\},"is_checked":true,"has_seen_best":true,
-      "attempts":{json.encode(attempts)}\}
-      """,
-  )
-  tab.reload()
+  tab = open_saved(SavedDrill {
+    number: count,
+    marks: [31],
+    is_checked: true,
+    has_seen_best: true,
+    attempts,
+  })
+
   tab.click("Next stem")
   expect brief(tab)
     == if count == 8 {
@@ -169,13 +167,9 @@ test "a stem is said to punish a habit just when that habit loses money at her p
   tab = open_tab("/")
   var answers = Set<Bool>()
   for number in [9, 12, 70] {
-    tab.store(
-      :local,
-      "drill",
-      `{"cuts":{"marks":[]},` + "\"number\":{number},\"target\":\"{habit.name}\"\}",
-    )
+    store_drill(tab, SavedDrill { number, target: habit })
     for list in lists {
-      tab.store(:local, "prices", json.encode(list))
+      store_prices(tab, list)
       loses = habit_score(habit, list, number).lost() > 0
       expect (brief(tab) == "Picked to punish {habit.label}") == loses
       answers.add(loses)

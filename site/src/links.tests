@@ -1,7 +1,10 @@
 // The stem's number in the page's address. The figures are the owner's, from the ticket.
 import test_tabs { BrowserTab, css, open_blank_tab, open_tab }
 import ./rules/forest { StemNumber, grow }
-import ./screen { brief, cut_count, expect_uncut, heading, her_value, refusal, verdict }
+import ./saves { SavedDrill, SavedDrill, saved_text, set_aside_text, store_drill, store_text }
+import ./screen {
+  brief, cut_count, expect_uncut, heading, her_value, refusal, unreadable_notices, verdict,
+}
 import ./steps { cut, enter, open_number, open_with_two_cuts }
 import ./views/words { exact_meters }
 
@@ -65,14 +68,14 @@ test "a number gives the same stem and keeps her prices, however it's opened" {
   number = StemNumber(each(1, 345, 65_536, 999_999))
   tab = open_tab("/")
   enter(tab, "Sawlog: 4.3 m", "100")
-  prices = tab.stored(:local, "prices")
+  prices = saved_text(tab, :prices)
   open_number(tab, "{number}")
   expect_uncut(tab, number, exact_meters(grow(number).length_cm()))
   ruler = tab.texts(css(".ruler text"))
   for control in ["Cut 4.3 m", "Check my cuts"] { tab.click(control) }
   tab.visit("/?stem={number % 999_999 + 1}")
   tab.click("No. {number}")
-  expect tab.texts(css(".ruler text")) == ruler and tab.stored(:local, "prices") == prices
+  expect tab.texts(css(".ruler text")) == ruler and saved_text(tab, :prices) == prices
   expect open_tab("/?stem={number}", browser: "other").texts(css(".ruler text")) == ruler
 }
 
@@ -144,16 +147,16 @@ test "changing stems adds no steps to Back" {
 
 test "a reload doesn't go back to the stem of a tab that's behind" {
   tab = open_tab("/?stem=12")
-  newer = each(`{"number":5,"cuts":{"marks":[]}}`, `{"number":5,"cuts":{"marks":[31]}}`)
-  tab.store(:local, "drill", newer, is_heard: false)
+  newer = each(SavedDrill { number: 5 }, SavedDrill { number: 5, marks: [31] })
+  store_drill(tab, newer, is_heard: false)
   tab.reload()
   expect heading(tab) == "Spruce no. 5" and tab.address() == "/?stem=5"
-  expect tab.stored(:local, "drill") == newer and not tab.is_visible("Leave this stem?")
+  expect saved_text(tab, :drill) == newer.text() and not tab.is_visible("Leave this stem?")
 }
 
 test "going afresh to the address of a tab that's behind opens its stem" {
   tab = open_tab("/?stem=12")
-  tab.store(:local, "drill", `{"number":5,"cuts":{"marks":[]}}`, is_heard: false)
+  store_drill(tab, SavedDrill { number: 5 }, is_heard: false)
   tab.visit("/?stem=12")
   expect_uncut(tab, 12, "18.70 m")
 }
@@ -178,13 +181,14 @@ test "Back and Forward show the stem that she's on, and only a fresh visit opens
 
 test "a link doesn't hide that her saved drill couldn't be read" {
   tab = open_blank_tab()
-  tab.store(:local, "drill", "[]")
+  store_text(tab, :drill, "[]")
   tab.visit("/?stem=12")
   expect_uncut(tab, 12, "18.70 m")
-  expect tab.texts(css(".unreadable b")) == ["Your saved cuts and record couldn't be read."]
-  expect tab.stored(:local, "drill.unread") == "[]"
+  expect unreadable_notices(tab)
+    == ["Your saved cuts and record couldn't be read. This is a new drill."]
+  expect set_aside_text(tab, :drill) == "[]"
   cut(tab, ["3.1"])
-  expect tab.count(css(".unreadable")) == 0
+  expect unreadable_notices(tab).is_empty()
 }
 
 test "on a phone, a link's refusal is in sight, before a check and after one" {

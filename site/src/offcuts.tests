@@ -1,14 +1,16 @@
 // What a first go that has waste in it says about her habits, at the standard prices.
-import json
-import test_tabs { BrowserTab, css, open_tab }
+import test_tabs { BrowserTab, css }
+import ./rules/coach { Attempt, Finding }
+import ./rules/evidence { Evidence }
+import ./rules/marking { Score }
+import ./saves { SavedDrill, SavedDrill }
 import ./screen { log_column, summaries, summary, verdict }
+import ./steps { open_saved }
 
 with test_tabs
 
 fn open_checked(number: Int, marks: List<Int>) -> BrowserTab {
-  tab = open_tab("/")
-  tab.store(:local, "drill", "\{\"number\":{number},\"cuts\":\{\"marks\":{json.encode(marks)}\}\}")
-  tab.reload()
+  tab = open_saved(SavedDrill { number, marks })
   tab.click("Check my cuts")
   tab
 }
@@ -79,15 +81,17 @@ test "slices that cost nothing get full marks, and no credit for more traps" {
 }
 
 test "a finding that was recorded slice by slice stays as it is" {
-  tab = open_tab("/")
-  tab.store(
-    :local,
-    "drill",
-    `{"number":12,"cuts":{"marks":[5,10,15,20,27,82]},"has_seen_best":true,`
-      + `"attempts":[{"number":12,"score":{"earned":836,"best":3803},"findings":[`
-      + `{"habit":"dumps_rot","evidence":{"chances":5,"followed":1,"cents":372}}]}]}`,
-  )
-  tab.reload()
+  earlier = Attempt {
+    number: 12,
+    target: none,
+    score: Score { earned: 836, best: 3803 },
+    findings: [
+      Finding { habit: :dumps_rot, evidence: Evidence { chances: 5, followed: 1, cents: 372 } },
+    ],
+  }
+
+  marks: List<Int> = [5, 10, 15, 20, 27, 82]
+  tab = open_saved(SavedDrill { number: 12, marks, has_seen_best: true, attempts: [earlier] })
   tab.click("Check my cuts")
   expect summary(tab, :dumps_rot) == "Fell for 1 of 5 traps, losing €3.72"
   expect tab.texts(css(".lessons small"))[0] == "Fell for 1 of 1 trap, losing €11.58"

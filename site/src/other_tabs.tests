@@ -1,20 +1,16 @@
 // A tab that's frozen, or in the back/forward cache, doesn't hear what other tabs save.
-import json
-import test_tabs { BrowserTab, css, open_tab }
+import test_tabs { css, open_tab }
 import ./rules/prices { sawmill }
+import ./saves { SavedDrill, SavedDrill, saved_text, store_drill, store_prices, store_text }
 import ./screen { cut_count, heading, her_value }
 import ./steps { cut, enter, open_number, open_with_two_cuts }
 
 with test_tabs
 
-fn saved(tab: BrowserTab, key: Str) -> Text {
-  tab.stored(:local, key) else panic("nothing was saved")
-}
-
 test "a check in a tab that's behind doesn't record a stem that she hasn't seen" {
   tab = open_tab("/")
   cut(tab, ["3.1"])
-  tab.store(:local, "drill", `{"number":5,"cuts":{"marks":[]}}`, is_heard: false)
+  store_drill(tab, SavedDrill { number: 5 }, is_heard: false)
   tab.click("Check my cuts")
   expect tab.is_visible("Spruce no. 5") and not tab.is_visible("Your record")
 }
@@ -22,7 +18,7 @@ test "a check in a tab that's behind doesn't record a stem that she hasn't seen"
 test "a price that's typed in a tab that's behind keeps the ones from another tab" {
   tab = open_tab("/")
   enter(tab, "Sawlog: 4.3 m", "100")
-  tab.store(:local, "prices", saved(tab, "prices").replace("135", "150"), is_heard: false)
+  store_text(tab, :prices, saved_text(tab, :prices).replace("135", "150"), is_heard: false)
   enter(tab, "Sawlog: 3.7 m", "90")
   expect tab.value("Veneer: 3.1 m") == "150" and tab.value("Sawlog: 3.7 m") == "90"
 }
@@ -39,11 +35,11 @@ test "no step in a tab that's behind changes the drill, and she's shown the newe
 
   // The other tab may have gone on to a new stem, or moved a cut on this one.
   (from, to) = each((`"number":70,"cuts"`, `"number":5,"cuts"`), ("[31,74]", "[31,80]"))
-  newer = saved(tab, "drill").replace(from, to)
-  expect newer != saved(tab, "drill")
-  tab.store(:local, "drill", newer, is_heard: false)
+  newer = saved_text(tab, :drill).replace(from, to)
+  expect newer != saved_text(tab, :drill)
+  store_text(tab, :drill, newer, is_heard: false)
   tab.click(control)
-  expect saved(tab, "drill") == newer
+  expect saved_text(tab, :drill) == newer
   expect tab.has_text(css("body"), "Another tab has changed the drill")
   expect tab.is_visible("Spruce no. 5") or tab.is_visible(css(".logs td", text: "4.9 m"))
   expect is_checked or tab.is_disabled("Undo")
@@ -55,11 +51,11 @@ type PriceEdit = price | thin_end | bend | rot | add | remove | put_back | reset
 fn prices_after(edit_made: PriceEdit, is_heard: Bool) -> Text {
   tab = open_tab("/", browser: "{is_heard}")
   tab.click("Remove 5.5 m")
-  newer = saved(tab, "prices")
+  newer = saved_text(tab, :prices)
     .replace(`120,"max_bend":50,"max_rot":20`, `121,"max_bend":51,"max_rot":21`)
     .replace(",54,", ",55,")
   expect newer.contains("121") and newer.contains(",55,")
-  tab.store(:local, "prices", newer, is_heard: is_heard)
+  store_text(tab, :prices, newer, is_heard: is_heard)
 
   match edit_made {
     :price => enter(tab, "Sawlog: 3.1 m", "9")
@@ -74,7 +70,7 @@ fn prices_after(edit_made: PriceEdit, is_heard: Bool) -> Text {
     }
   }
 
-  saved(tab, "prices")
+  saved_text(tab, :prices)
 }
 
 test "each edit to the price list comes out the same in a tab that's behind" {
@@ -87,16 +83,11 @@ type ClassEdit = price | add | add_again | remove | put_back | sawmill_and_put_b
 // Another tab adds a class and a length just before the edit.
 fn classes_after(edit_made: ClassEdit, is_heard: Bool) -> Text {
   tab = open_tab("/", browser: "{is_heard}")
-  tab.store(:local, "prices", json.encode(sawmill))
+  store_prices(tab, sawmill)
   tab.click("Remove the 320 mm sawlog class")
   var newer = sawmill.without_class(:sawlog, 320).with_length(25)
   expect newer.add_class(:sawlog, 185) is none
-  tab.store(
-    :local,
-    "prices",
-    json.encode(newer.with_price(:sawlog, 55, 9, class: 185)),
-    is_heard: is_heard,
-  )
+  store_prices(tab, newer.with_price(:sawlog, 55, 9, class: 185), is_heard: is_heard)
 
   match edit_made {
     :price => enter(tab, "Sawlog, from 200 mm: 3.7 m", "9")
@@ -109,7 +100,7 @@ fn classes_after(edit_made: ClassEdit, is_heard: Bool) -> Text {
     }
   }
 
-  saved(tab, "prices")
+  saved_text(tab, :prices)
 }
 
 test "each edit to the classes comes out the same in a tab that's behind" {
@@ -119,7 +110,7 @@ test "each edit to the classes comes out the same in a tab that's behind" {
 
 test "a stem that's opened in a tab that's behind doesn't replace cuts that she hasn't seen" {
   tab = open_tab("/")
-  tab.store(:local, "drill", `{"number":5,"cuts":{"marks":[31]}}`, is_heard: false)
+  store_drill(tab, SavedDrill { number: 5, marks: [31] }, is_heard: false)
   open_number(tab, each("5", "12"))
   expect heading(tab) == "Spruce no. 5" and cut_count(tab) == 1
   expect tab.has_text(css("body"), "Another tab has changed the drill")

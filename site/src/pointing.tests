@@ -1,4 +1,5 @@
 import test_tabs { BrowserTab, css, open_blank_tab, open_tab, role }
+import ./saves { SavedDrill, SavedDrill, saved_text, store_drill }
 import ./screen { cut_count, her_value, log_column, verdict }
 import ./steps { open_with_two_cuts, x_of }
 
@@ -184,7 +185,7 @@ test "a length that's pressed in the middle of a drag cuts a log of that length"
   expect log_column(tab, :length)[..3] == ["3.1 m", "4.3 m", "3.1 m"]
 }
 
-fn saved_after(pressed: Str, dragged_to: Int?) -> Text? {
+fn saved_after(pressed: Str, dragged_to: Int?) -> Text {
   tab = open_tab("/", browser: "{dragged_to else 0}")
   for length in ["1", "3"] { tab.press(length) }
   tab.hover("Cut 2")
@@ -192,7 +193,7 @@ fn saved_after(pressed: Str, dragged_to: Int?) -> Text? {
   if dragged_to is some(mark) { point_at(tab, mark) } else { tab.pointer_up() }
   tab.press(pressed)
   if dragged_to is not none { tab.pointer_up() }
-  tab.stored(:local, "drill")
+  saved_text(tab, :drill)
 }
 
 // At 9.0 m the dragged piece is waste, and at 6.8 m it's a log.
@@ -208,7 +209,7 @@ const wood = role(:img, "Your division")
 fn open_with_four_cuts() -> BrowserTab {
   tab = open_blank_tab()
   tab.add_touch_screen()
-  tab.store(:local, "drill", `{"number":70,"cuts":{"marks":[19,62,105,148]}}`)
+  store_drill(tab, SavedDrill { number: 70, marks: [19, 62, 105, 148] })
   tab.visit("/")
   tab
 }

@@ -1,6 +1,6 @@
-import json
-import test_tabs { BrowserTab, css, open_tab }
+import test_tabs { css, open_tab }
 import ./rules/prices { Limits, Offer, PriceList, sawmill, standard }
+import ./saves { saved_prices, saved_text, store_prices, store_text }
 import ./screen { her_value, tally }
 import ./steps { enter, open_with_two_cuts, replace_list }
 
@@ -84,8 +84,8 @@ test "each limit goes to its own grade and row, and leaves the others" {
 test "a saved list that has a length twice, or out of order, is set aside" {
   tab = open_with_two_cuts()
   enter(tab, "Sawlog: 4.3 m", "100")
-  saved = tab.stored(:local, "prices") else panic("nothing was saved")
-  tab.store(:local, "prices", saved.replace(`"length":49`, each(`"length":43`, `"length":40`)))
+  saved = saved_text(tab, :prices)
+  store_text(tab, :prices, saved.replace(`"length":49`, each(`"length":43`, `"length":40`)))
   tab.reload()
   expect her_value(tab) == "€19.23" and tab.is_disabled("Reset prices")
 }
@@ -142,10 +142,6 @@ test "a length that there's no room to put back is offered again" {
   expect tab.value("Sawlog: 5.5 m") == "92"
 }
 
-fn saved_list(tab: BrowserTab) -> PriceList {
-  json.try_decode<PriceList>(tab.stored(:local, "prices") else "") else panic("nothing was saved")
-}
-
 // The list may become anything while a notice is up, here or in another tab.
 test "putting a length back restores it or says why not, and touches nothing else" (
   meanwhile: PriceList,
@@ -153,10 +149,10 @@ test "putting a length back restores it or says why not, and touches nothing els
   set_time_limit(120s)
   tab = open_tab("/")
   tab.click("Remove 5.5 m")
-  tab.store(:local, "prices", json.encode(meanwhile))
+  store_prices(tab, meanwhile)
   tab.click("Put back 5.5 m")
 
-  (now, others) = (saved_list(tab), meanwhile.offers.filter(offer => offer.length != 55))
+  (now, others) = (saved_prices(tab), meanwhile.offers.filter(offer => offer.length != 55))
   expect now.limits == meanwhile.limits
   expect now.offers.filter(offer => offer.length != 55) == others
   expect now.offers.has(Offer { length: 55, prices: [0, 92, 0, 34] }) == (others.size < 9)
@@ -169,20 +165,20 @@ test "taking back a reset replaces a newer list only after a yes" (meanwhile: Pr
   tab = open_tab("/")
   tab.click("Remove 5.5 m")
   replace_list(tab, "Reset prices")
-  tab.store(:local, "prices", json.encode(meanwhile))
+  store_prices(tab, meanwhile)
   tab.click("Put mine back")
   if meanwhile != standard {
-    expect saved_list(tab) == meanwhile
+    expect saved_prices(tab) == meanwhile
     if each(true, false) {
       tab.click("Keep the new ones")
-      expect saved_list(tab) == meanwhile
+      expect saved_prices(tab) == meanwhile
       return
     }
 
     tab.click("Put them back")
   }
 
-  expect saved_list(tab) == standard.without_length(55)
+  expect saved_prices(tab) == standard.without_length(55)
 }
 
 test "a list that she has typed in is replaced only after a yes, and can still be put back" {
@@ -196,9 +192,9 @@ test "a list that she has typed in is replaced only after a yes, and can still b
   expect tab.value("Sawlog: 4.3 m") == "120"
 
   replace_list(tab, "Sawmill list")
-  expect saved_list(tab) == sawmill
+  expect saved_prices(tab) == sawmill
   tab.click("Put mine back")
-  expect saved_list(tab) == standard.with_price(:sawlog, 43, 120)
+  expect saved_prices(tab) == standard.with_price(:sawlog, 43, 120)
 }
 
 test "going between the built-in lists asks nothing, until she adds a class" {
@@ -213,7 +209,7 @@ test "going between the built-in lists asks nothing, until she adds a class" {
   expect tab.is_visible("Replace your price list?")
   tab.press("escape")
   expect not tab.is_visible("Replace your price list?")
-  expect saved_list(tab).classes(:sawlog) == [0, 200, 240, 280, 320]
+  expect saved_prices(tab).classes(:sawlog) == [0, 200, 240, 280, 320]
 }
 
 // Each differs from a built-in list by one edit, and there's one of every kind.
@@ -239,16 +235,16 @@ test "any edit is kept until she says yes, and is what she gets back" {
   is_heard = each(true, false)
   tab = open_tab("/")
   for mine in edited_lists() {
-    tab.store(:local, "prices", json.encode(other))
-    tab.store(:local, "prices", json.encode(mine), is_heard: is_heard)
+    store_prices(tab, other)
+    store_prices(tab, mine, is_heard: is_heard)
     tab.click(control)
-    expect saved_list(tab) == mine
+    expect saved_prices(tab) == mine
     tab.click("Keep mine")
-    expect saved_list(tab) == mine
+    expect saved_prices(tab) == mine
     replace_list(tab, control)
-    expect saved_list(tab) == loaded
+    expect saved_prices(tab) == loaded
     tab.click("Put mine back")
-    expect saved_list(tab) == mine
+    expect saved_prices(tab) == mine
   }
 }
 

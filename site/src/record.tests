@@ -1,32 +1,41 @@
-// These open the page on a full record, which is written out as the page saves it.
+// Her record of first goes.
 import test_tabs { BrowserTab, css, open_tab }
+import ./rules/coach { Attempt, Finding }
+import ./rules/evidence { Evidence }
+import ./rules/habits { Habit }
+import ./rules/marking { Score }
+import ./saves { SavedDrill, SavedDrill }
 import ./screen { brief, cut_count, expect_uncut, heading, summaries }
-import ./steps { cut }
+import ./steps { cut, open_saved }
 
 with test_tabs
 
-table saved_findings(order: Int) -> Str {
-  92   => `{"habit":"shortest","evidence":{"chances":2,"followed":2,"cents":9000}}`
-  93   => `{"habit":"longest","evidence":{"chances":3,"followed":2,"cents":500}}`
-  100  => `{"habit":"dumps_rot","evidence":{"chances":2,"followed":2,"cents":700}}`
-  else => ""
+fn findings_of(order: Int) -> List<Finding> {
+  (habit, chances, cents) = match order {
+    92 => (Habit.shortest, 2, 9000)
+    93 => (Habit.longest, 3, 500)
+    100 => (Habit.dumps_rot, 2, 700)
+    else => return []
+  }
+
+  [Finding { habit, evidence: Evidence { chances, followed: 2, cents } }]
 }
 
 // Each stem was worth 10 euros, and she got one more mark each time. Every third was picked.
-fn saved_attempt(order: Int) -> Text {
-  target = if order % 3 == 0 { `"target":"keeps_rot",` } else { "" }
-  """
-    \{"number":{100 + order},{target}"score":\{"earned":{10 * order},"best":1000\},
-    "findings":[{saved_findings(order)}]\}
-    """
+fn attempt_of(order: Int) -> Attempt {
+  Attempt {
+    number: 100 + order,
+    target: if order % 3 == 0 { Habit.keeps_rot } else { none },
+    score: Score { earned: 10 * order, best: 1000 },
+    findings: findings_of(order),
+  }
 }
 
 fn open_with_a_full_record() -> BrowserTab {
-  tab = open_tab("/")
-  attempts = List.filled_by(100, index => saved_attempt(index + 1)).join(",")
-  tab.store(:local, "drill", `{"number":70,"cuts":{"marks":[]},"attempts":[` + attempts + "]}")
-  tab.reload()
-  tab
+  open_saved(SavedDrill {
+    number: 70,
+    attempts: List.filled_by(100, index => attempt_of(index + 1)),
+  })
 }
 
 test "a full record has its totals, its latest stems first, and a bar for each of the last 16" {

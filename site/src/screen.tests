@@ -45,3 +45,5 @@ pub fn log_column(tab: BrowserTab, column: LogColumn) -> List<Text> {
 pub fn summaries(tab: BrowserTab) -> List<Text> { tab.texts(css(".habits li small")) }
 
 pub fn summary(tab: BrowserTab, habit: Habit) -> Text { summaries(tab)[Int(habit)] }
+
+pub fn unreadable_notices(tab: BrowserTab) -> List<Text> { tab.texts(css(".unreadable")) }

@@ -1,7 +1,7 @@
 // Steps that the page tests share. Their figures for the first stem were worked out from its discs
 // by a separate calculation, and not by this code.
-import json
 import test_tabs { BrowserTab, open_tab }
+import ./saves { SavedDrill, SavedDrill, store_drill }
 
 // Where a mark of the first stem is in its picture. Its 19.26 m run from 26 to 926.
 pub fn x_of(mark: Int) -> F64 { 26.0 + F64(mark) * 900.0 / 192.6 }
@@ -23,10 +23,17 @@ pub fn open_with_two_cuts() -> BrowserTab {
   tab
 }
 
+pub fn open_saved(drill: SavedDrill) -> BrowserTab {
+  tab = open_tab("/")
+  store_drill(tab, drill)
+  tab.reload()
+  tab
+}
+
 // A first go at a stem, with cuts at these marks, on the sawmill list.
 pub fn open_at_sawmill(number: Int, marks: List<Int>) -> BrowserTab {
   tab = open_tab("/")
-  tab.store(:local, "drill", "\{\"number\":{number},\"cuts\":\{\"marks\":{json.encode(marks)}\}\}")
+  store_drill(tab, SavedDrill { number, marks })
   tab.click("Sawmill list")
   tab
 }
