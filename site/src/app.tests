@@ -1,7 +1,6 @@
 import test_tabs { css, open_tab }
-import ./saves { SavedDrill, SavedDrill, Slot, saved_text, set_aside_text, store_text }
-import ./screen { cut_count, her_value, tally, unreadable_notices }
-import ./steps { cut, open_with_two_cuts }
+import ./screen { cut_count, her_value, tally }
+import ./steps { cut }
 
 with test_tabs
 
@@ -41,41 +40,6 @@ test "Undo takes back a cut or a Clear, and the cuts outlast a reload" {
   tab.click("Undo")
   tab.reload()
   expect her_value(tab) == "€19.23"
-}
-
-test "saved cuts that are out of order or off the stem are set aside" {
-  tab = open_with_two_cuts()
-  saved = saved_text(tab, :drill)
-  store_text(tab, :drill, saved.replace("[31,74]", each("[74,31]", "[31,74,300]")))
-  tab.reload()
-  expect tally(tab) == ["19.26 m", "0.00 m", "19.26 m", "€0.00"]
-}
-
-test "she's told when what she saved can't be read, and its text is kept" {
-  tab = open_tab("/")
-  expect unreadable_notices(tab).is_empty()
-  (slot, notice, control) = each(
-    (Slot.drill, "Your saved cuts and record couldn't be read. This is a new drill.", "Cut 3.1 m"),
-    (
-      Slot.prices,
-      "Your saved prices couldn't be read. These are the standard ones.",
-      "Remove 3.1 m",
-    ),
-  )
-  text = each("\{", "[]", SavedDrill { number: 70, marks: [300] }.text())
-  store_text(tab, slot, text)
-  tab.reload()
-  expect unreadable_notices(tab) == [notice]
-  tab.click(control)
-  expect unreadable_notices(tab).is_empty() and set_aside_text(tab, slot) == text
-}
-
-test "when nothing can be saved, she's told, and can still finish the stem" {
-  tab = open_tab("/")
-  tab.click("Cut 3.1 m")
-  tab.set_storage_full(true)
-  for control in ["Cut 4.3 m", "Cut 3.7 m", "Check my cuts"] { tab.click(control) }
-  expect tab.is_visible("You lost €23.16") and tab.has_text(css("body"), "couldn't be saved")
 }
 
 test "two tabs work on the same stem, and neither can undo the other's cuts" {

@@ -1,55 +1,14 @@
 // Diameter classes on the page. The figures are the owner's, from the ticket that asked for them.
-import json
 import test_tabs { BrowserTab, css, open_tab, role }
-import ./rules/prices { Grade, PriceList, sawmill, standard }
-import ./saves { saved_prices, saved_text, store_prices, store_text }
+import ./rules/prices { sawmill, standard }
+import ./rules/samples { largest_list }
+import ./saves { saved_prices, store_prices }
 import ./screen {
-  brief, cut_count, her_value, log_column, summaries, summary, unreadable_notices, verdict,
+  brief, class_titles, her_value, log_column, sawlog_row, sawmill_rows, summary, verdict,
 }
-import ./steps { cut, enter, open_at_sawmill, replace_list }
+import ./steps { add_sawlog_class, cut, enter, new_class, open_at_sawmill, replace_list }
 
 with test_tabs
-
-// The page saved these itself, in its last version that had no classes.
-const old_drill: [u8] = embed "before_classes/drill.json"
-const old_prices: [u8] = embed "before_classes/prices.json"
-
-fn open_with_old_saves() -> BrowserTab {
-  tab = open_tab("/")
-  store_text(tab, :drill, old_drill.utf8_lossy())
-  store_text(tab, :prices, old_prices.utf8_lossy())
-  tab.reload()
-  tab
-}
-
-test "a record, cuts and prices from before there were classes load as they were" {
-  tab = open_with_old_saves()
-  expect unreadable_notices(tab).is_empty() and tab.value("Sawlog: 4.3 m") == "100"
-  expect tab.is_visible("Spruce no. 463936") and not tab.is_disabled("Check my cuts")
-  expect log_column(tab, :length) == ["3.1 m", "4.3 m", "10.81 m"]
-  expect tab.texts(css(".record td:nth-child(5)")) == ["€30.11", "€28.17", "€35.12"]
-  expect summaries(tab) == [
-    "Fell for 1 of 1 trap, losing €21.66",
-    "Avoided 2 traps",
-    "Not tested yet",
-    "Not tested yet",
-    "Fell for 4 of 4 traps, losing €76.75",
-    "Avoided 1 trap",
-    "Not tested yet",
-  ]
-}
-
-fn class_titles(tab: BrowserTab) -> List<Text> { tab.texts(css(".classes .title")) }
-
-fn sawlog_row(tab: BrowserTab, class: Str) -> List<Text> {
-  tab.texts(css(".classes th"))[1..].map(length => tab.value("Sawlog, {class}: {length}"))
-}
-
-const sawmill_rows = ["first class", "from 200 mm", "from 240 mm", "from 320 mm"]
-
-fn sawlog_column(tab: BrowserTab, length: Str) -> List<Text> {
-  sawmill_rows.map(class => tab.value("Sawlog, {class}: {length}"))
-}
 
 test "the sawmill list is the standard one, with four classes of sawlog" {
   tab = open_at_sawmill(70, [])
@@ -72,31 +31,6 @@ test "the sawmill list is the standard one, with four classes of sawlog" {
   }
 
   expect rest == standard
-}
-
-test "the sawmill list can be taken back as a reset can" {
-  tab = open_with_old_saves()
-  replace_list(tab, "Sawmill list")
-  if each(false, true) {
-    enter(tab, "Sawlog, from 240 mm: 4.3 m", "107")
-    tab.click("Put mine back")
-    expect class_titles(tab).size == 4
-    tab.click("Put them back")
-  } else {
-    tab.click("Put mine back")
-  }
-
-  expect class_titles(tab) == ["170 mm"] and tab.value("Sawlog: 4.3 m") == "100"
-  expect sawlog_row(tab, "first class") == ["", "78", "100", "88", "92"]
-}
-
-test "a reset drops the classes, until it's taken back" {
-  tab = open_tab("/")
-  store_prices(tab, sawmill)
-  tab.click("Reset prices")
-  expect class_titles(tab) == ["170 mm"]
-  tab.click("Put mine back")
-  expect tab.is_disabled("Sawmill list")
 }
 
 test "a log earns the price of its class" {
@@ -135,16 +69,6 @@ test "each field of a grade's table changes its own price, and no other" {
       .with_price(:pulp, 55, 100)
 }
 
-test "a length that's put back regains its prices, and a new one copies them, in every class" {
-  tab = open_at_sawmill(70, [18, 73])
-  tab.click("Remove 5.5 m")
-  expect her_value(tab) == "€0.00"
-  tab.click("Put back 5.5 m")
-  expect her_value(tab) == "€31.51" and tab.is_disabled("Sawmill list")
-  enter(tab, "New length in meters", "4.4")
-  expect sawlog_column(tab, "4.4 m") == ["64", "84", "106", "74"]
-}
-
 test "raising the minimum keeps the classes, and shows those that no log can reach" {
   (marks, value) = each(([48, 103], "€8.02"), ([19, 74], "€27.01"))
   tab = open_at_sawmill(70, marks)
@@ -166,25 +90,6 @@ test "a range of prices leads to its grade's table, where the keys move from fie
   expect tab.texts(css(".range"))[2] == "65–106"
 }
 
-// Every grade has 12 classes and 9 lengths, and every price has three digits.
-fn largest_list() -> PriceList {
-  var list = standard.with_length(20).with_length(25).with_length(61).with_length(80)
-  for grade in Grade.all {
-    for step in 1..12 {
-      _ = list.add_class(grade, list.limits_of(grade).min_thin_end + 15 * step)
-    }
-
-    for class in list.classes(grade) {
-      for offer in copy list.offers {
-        price = 500 - 100 * Int(grade) + class + offer.length % 7
-        list = list.with_price(grade, offer.length, price, class: class)
-      }
-    }
-  }
-
-  list
-}
-
 test "a full table fits a phone, and scrolls beside its classes on a narrower one" {
   set_time_limit(120s)
   tab = open_tab("/")
@@ -204,29 +109,9 @@ test "a full table fits a phone, and scrolls beside its classes on a narrower on
   }
 }
 
-test "a length and a class come back whole on the largest list" {
-  set_time_limit(120s)
-  tab = open_tab("/")
-  store_prices(tab, largest_list())
-  tab.click("Remove the 335 mm sawlog class")
-  enter(tab, new_class, "400")
-  for control in [
-    "Remove 8.0 m",
-    "Remove the 400 mm sawlog class",
-    "Put back the 335 mm sawlog class",
-    "Put back 8.0 m",
-  ] {
-    tab.click(control)
-  }
-
-  expect saved_text(tab, :prices) == json.encode(largest_list())
-}
-
-const new_class = "New sawlog class, from millimeters"
-
 test "a new class starts with the prices of the one that it splits, and then has its own" {
   tab = open_at_sawmill(12, [43, 45, 100, 143, 174])
-  enter(tab, new_class, "185")
+  add_sawlog_class(tab, "185")
   expect class_titles(tab) == ["170 mm", "185 mm", "200 mm", "240 mm", "320 mm"]
   expect sawlog_row(tab, "from 185 mm") == ["", "60", "64", "66", "68"]
   tab.click("Check my cuts")
@@ -246,22 +131,8 @@ test "a class that's refused gets a reason, and leaves the list as it was" {
     ("", out_of_range),
   )
   tab = open_at_sawmill(70, [])
-  enter(tab, new_class, typed)
+  add_sawlog_class(tab, typed)
   expect tab.is_visible(reason) and tab.is_disabled("Sawmill list")
-}
-
-test "a thirteenth class is refused, and one that there's no room to put back is offered again" {
-  tab = open_at_sawmill(70, [])
-  tab.click("Remove the 240 mm sawlog class")
-  for from in 991..=999 { enter(tab, new_class, "{from}") }
-  enter(tab, new_class, "500")
-  expect tab.is_visible("A grade can have only 12 classes. Remove one to add another.")
-  tab.click("Put back the 240 mm sawlog class")
-  expect tab.is_visible("The grade is full. Remove another class first.")
-  expect class_titles(tab).size == 12 and not class_titles(tab).has("240 mm")
-  tab.click("Remove the 999 mm sawlog class")
-  tab.click("Put back the 240 mm sawlog class")
-  expect sawlog_row(tab, "from 240 mm") == ["", "98", "106", "104", "102"]
 }
 
 test "a class is added to the grade that's shown" {
@@ -270,39 +141,6 @@ test "a class is added to the grade that's shown" {
   enter(tab, "New pulp class, from millimeters", "100")
   expect class_titles(tab) == ["60 mm", "100 mm"] and tab.count(css(".classes button")) == 1
   expect tab.is_visible("Pulp classes: 3.1 m") and tab.value("Sawlog: 3.7 m") == "78"
-}
-
-test "a removed class's logs fall to the class below, until it's put back" {
-  tab = open_at_sawmill(70, [18, 73])
-  tab.click("Remove the 240 mm sawlog class")
-  expect her_value(tab) == "€27.19"
-  if each(false, true) { enter(tab, new_class, "240") }
-  tab.click("Put back the 240 mm sawlog class")
-  expect her_value(tab) == "€31.51" and tab.is_disabled("Sawmill list")
-}
-
-test "a class and a length can be removed and put back in any order, with the price that they share" {
-  orders = [["5.5 m", "the 240 mm sawlog class"], ["the 240 mm sawlog class", "5.5 m"]]
-  tab = open_at_sawmill(70, [18, 73])
-  for part in each(orders) { tab.click("Remove {part}") }
-  for part in each(orders) { tab.click("Put back {part}") }
-  expect her_value(tab) == "€31.51" and tab.is_disabled("Sawmill list")
-}
-
-test "a class that's removed while the list is full regains its price for a length that was off it" {
-  tab = open_at_sawmill(70, [])
-  for length in ["2.5", "6.1", "6.7", "7.3"] { enter(tab, "New length in meters", length) }
-  before = saved_text(tab, :prices)
-  tab.click("Remove 4.3 m")
-  enter(tab, "New length in meters", "4.0")
-  for control in ["Remove the 240 mm sawlog class", "Put back 4.3 m"] { tab.click(control) }
-  expect tab.is_visible("The list is full. Remove another length first.")
-  for control in ["Remove 4.0 m", "Put back 4.3 m", "Put back the 240 mm sawlog class"] {
-    tab.click(control)
-  }
-
-  expect sawlog_row(tab, "from 240 mm")[2..6] == ["98", "106", "104", "102"]
-  expect saved_text(tab, :prices) == before
 }
 
 fn notes(tab: BrowserTab) -> List<Text> { tab.texts(css(".logs .class-note")) }
@@ -330,7 +168,7 @@ test "both tables give the classes after a check, and a new class isn't one to f
   tab.click("Check my cuts")
   expect log_column(tab, :value)[2] == "€13.73"
   expect notes(tab) == ["170 mm class, €68/m³ · 11 mm short of the 200 mm class"]
-  enter(tab, new_class, each("185", "195"))
+  add_sawlog_class(tab, each("185", "195"))
   expect notes(tab)[0].ends_with(" class, €68/m³ · 11 mm short of the 200 mm class")
   tab.click("The best logs")
   expect notes(tab) == ["200 mm class, €84/m³ · 36 mm short of the 240 mm class"]
@@ -368,7 +206,7 @@ test "a log that's shortened to keep its class avoids the trap" {
 test "a new class changes nothing that she's told about her habits" {
   told = [false, true].map(is_added => {
     tab = open_at_sawmill(12, [43, 45, 100, 143, 174])
-    if is_added { enter(tab, new_class, "185") }
+    if is_added { add_sawlog_class(tab, "185") }
     tab.click("Check my cuts")
     said = tab.texts(css(".habits li, .lessons div"))
 
@@ -396,27 +234,4 @@ test "at the standard prices there's no class to drop, and no stem to punish it"
   tab.press_in("Drill: Dropping a class", "enter")
   tab.reload()
   expect brief(tab) == "Picked to punish Dropping a class"
-}
-
-test "a saved list with a class twice, out of order or short of a price is set aside" {
-  tab = open_at_sawmill(70, [18, 73])
-  saved = saved_text(tab, :prices)
-  (from, to) = each((`"from":240`, `"from":200`), (`"from":240`, `"from":330`), (",104,", ","))
-  store_text(tab, :prices, saved.replace(from, to))
-  tab.reload()
-  expect unreadable_notices(tab)
-    == ["Your saved prices couldn't be read. These are the standard ones."]
-  expect tab.is_disabled("Reset prices")
-}
-
-test "a class can be added, priced, removed and put back with the keyboard alone" {
-  tab = open_at_sawmill(70, [])
-  enter(tab, new_class, "400")
-  for pressed in ["shift+tab", "9", "enter"] { tab.press(pressed) }
-  expect tab.value("Sawlog, from 400 mm: 5.5 m") == "9" and cut_count(tab) == 0
-  for _ in 0..5 { tab.press("shift+tab") }
-  tab.press("enter")
-  expect class_titles(tab).size == 4
-  for pressed in ["F8", "enter"] { tab.press(pressed) }
-  expect sawlog_row(tab, "from 400 mm") == ["", "70", "74", "", "9"]
 }

@@ -3,7 +3,7 @@ import test_tabs { css, open_tab }
 import ./rules/prices { sawmill }
 import ./saves { SavedDrill, SavedDrill, saved_text, store_drill, store_prices, store_text }
 import ./screen { cut_count, heading, her_value }
-import ./steps { cut, enter, open_number, open_with_two_cuts }
+import ./steps { add_length, add_sawlog_class, cut, enter, open_number, open_with_two_cuts }
 
 with test_tabs
 
@@ -62,7 +62,7 @@ fn prices_after(edit_made: PriceEdit, is_heard: Bool) -> Text {
     :thin_end => enter(tab, "Pallet: Min. thin end, mm", "9")
     :bend => enter(tab, "Pallet: Max. bend, mm", "9")
     :rot => enter(tab, "Pallet: Max. rot, %", "9")
-    :add => enter(tab, "New length in meters", "2.5")
+    :add => add_length(tab, "2.5")
     :remove => for control in ["Remove 3.1 m", "Put back 3.1 m"] { tab.click(control) }
     :put_back => tab.click("Put back 5.5 m")
     :reset_and_put_back => for control in ["Reset prices", "Replace it", "Put mine back"] {
@@ -91,8 +91,8 @@ fn classes_after(edit_made: ClassEdit, is_heard: Bool) -> Text {
 
   match edit_made {
     :price => enter(tab, "Sawlog, from 200 mm: 3.7 m", "9")
-    :add => enter(tab, "New sawlog class, from millimeters", "190")
-    :add_again => enter(tab, "New sawlog class, from millimeters", "185")
+    :add => add_sawlog_class(tab, "190")
+    :add_again => add_sawlog_class(tab, "185")
     :remove => tab.click("Remove the 200 mm sawlog class")
     :put_back => tab.click("Put back the 320 mm sawlog class")
     :sawmill_and_put_back => for control in ["Sawmill list", "Replace it", "Put mine back"] {

@@ -47,3 +47,16 @@ pub fn summaries(tab: BrowserTab) -> List<Text> { tab.texts(css(".habits li smal
 pub fn summary(tab: BrowserTab, habit: Habit) -> Text { summaries(tab)[Int(habit)] }
 
 pub fn unreadable_notices(tab: BrowserTab) -> List<Text> { tab.texts(css(".unreadable")) }
+
+pub fn class_titles(tab: BrowserTab) -> List<Text> { tab.texts(css(".classes .title")) }
+
+pub fn sawlog_row(tab: BrowserTab, class: Str) -> List<Text> {
+  tab.texts(css(".classes th"))[1..].map(length => tab.value("Sawlog, {class}: {length}"))
+}
+
+pub const sawmill_rows = ["first class", "from 200 mm", "from 240 mm", "from 320 mm"]
+
+// The sawlog table's prices for one length, in the classes of the sawmill list.
+pub fn sawlog_column(tab: BrowserTab, length: Str) -> List<Text> {
+  sawmill_rows.map(class => tab.value("Sawlog, {class}: {length}"))
+}

@@ -1,7 +1,7 @@
 // Steps that the page tests share. Their figures for the first stem were worked out from its discs
 // by a separate calculation, and not by this code.
 import test_tabs { BrowserTab, open_tab }
-import ./saves { SavedDrill, SavedDrill, store_drill }
+import ./saves { SavedDrill, SavedDrill, store_drill, store_text }
 
 // Where a mark of the first stem is in its picture. Its 19.26 m run from 26 to 926.
 pub fn x_of(mark: Int) -> F64 { 26.0 + F64(mark) * 900.0 / 192.6 }
@@ -47,4 +47,22 @@ pub fn replace_list(tab: BrowserTab, control: Str) {
 pub fn open_number(tab: BrowserTab, text: Str) {
   tab.type("Stem number", text)
   tab.click("Open")
+}
+
+pub const new_class = "New sawlog class, from millimeters"
+
+pub fn add_sawlog_class(tab: BrowserTab, from: Str) { enter(tab, new_class, from) }
+
+pub fn add_length(tab: BrowserTab, meters: Str) { enter(tab, "New length in meters", meters) }
+
+// The page saved these itself, in its last version that had no classes.
+const old_drill: [u8] = embed "before_classes/drill.json"
+const old_prices: [u8] = embed "before_classes/prices.json"
+
+pub fn open_with_old_saves() -> BrowserTab {
+  tab = open_tab("/")
+  store_text(tab, :drill, old_drill.utf8_lossy())
+  store_text(tab, :prices, old_prices.utf8_lossy())
+  tab.reload()
+  tab
 }

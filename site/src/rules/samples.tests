@@ -56,3 +56,22 @@ pub fn with_classes(take list: PriceList, classes: [SampleClass]) -> PriceList {
 pub fn sawlog_prices(list: PriceList, length: Int) -> List<Price> {
   list.classes(:sawlog).map(class => list.price(:sawlog, length, class))
 }
+
+// Every grade has 12 classes and 9 lengths, and every price has three digits.
+pub fn largest_list() -> PriceList {
+  var list = standard.with_length(20).with_length(25).with_length(61).with_length(80)
+  for grade in Grade.all {
+    for step in 1..12 {
+      _ = list.add_class(grade, list.limits_of(grade).min_thin_end + 15 * step)
+    }
+
+    for class in list.classes(grade) {
+      for offer in copy list.offers {
+        price = 500 - 100 * Int(grade) + class + offer.length % 7
+        list = list.with_price(grade, offer.length, price, class: class)
+      }
+    }
+  }
+
+  list
+}
