@@ -1,3 +1,4 @@
+// Cutting a stem with the length buttons and the keyboard.
 import test_tabs { css, open_tab }
 import ./screen { cut_count, her_value, tally }
 import ./steps { cut }
@@ -40,13 +41,6 @@ test "Undo takes back a cut or a Clear, and the cuts outlast a reload" {
   tab.click("Undo")
   tab.reload()
   expect her_value(tab) == "€19.23"
-}
-
-test "two tabs work on the same stem, and neither can undo the other's cuts" {
-  (first, second) = (open_tab("/"), open_tab("/"))
-  first.click("Cut 3.1 m")
-  second.click("Cut 4.3 m")
-  expect her_value(first) == "€19.23" and first.is_disabled("Undo")
 }
 
 test "a whole stem can be done from the keyboard, but typing a price cuts nothing" {

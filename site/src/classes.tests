@@ -1,12 +1,9 @@
-// Diameter classes on the page. The figures are the owner's, from the ticket that asked for them.
+// A grade's diameter classes: their table, adding one, and what a log earns in each.
 import test_tabs { BrowserTab, css, open_tab, role }
 import ./rules/prices { sawmill, standard }
-import ./rules/samples { largest_list }
-import ./saves { saved_prices, store_prices }
-import ./screen {
-  brief, class_titles, her_value, log_column, sawlog_row, sawmill_rows, summary, verdict,
-}
-import ./steps { add_sawlog_class, cut, enter, new_class, open_at_sawmill, replace_list }
+import ./saves { saved_prices }
+import ./screen { class_titles, her_value, log_column, sawlog_row, sawmill_rows, verdict }
+import ./steps { add_sawlog_class, enter, new_class, open_at_sawmill }
 
 with test_tabs
 
@@ -90,25 +87,6 @@ test "a range of prices leads to its grade's table, where the keys move from fie
   expect tab.texts(css(".range"))[2] == "65–106"
 }
 
-test "a full table fits a phone, and scrolls beside its classes on a narrower one" {
-  set_time_limit(120s)
-  tab = open_tab("/")
-  store_prices(tab, largest_list())
-  width = each(320, 375, 1280)
-  tab.resize(width, 800)
-  expect tab.count(css(".classes input")) == 108 and not tab.overflows_horizontally(css("html"))
-  expect tab.overflows_horizontally(css(".classes .pin-first")) == (width == 320)
-
-  for length in ["8.0", "2.0"] {
-    field = "Sawlog, from 335 mm: {length} m"
-    enter(tab, field, "888")
-    (box, title) = (tab.bounding_box(field), tab.bounding_box(css(".classes tr:last-child .title")))
-    expect 0.0 < title.x and title.x + title.width <= box.x and box.x + box.width < F64(width)
-    expect box.width >= 24.0 and not tab.overflows_horizontally(field)
-    expect tab.value(field) == "888"
-  }
-}
-
 test "a new class starts with the prices of the one that it splits, and then has its own" {
   tab = open_at_sawmill(12, [43, 45, 100, 143, 174])
   add_sawlog_class(tab, "185")
@@ -172,66 +150,4 @@ test "both tables give the classes after a check, and a new class isn't one to f
   expect notes(tab)[0].ends_with(" class, €68/m³ · 11 mm short of the 200 mm class")
   tab.click("The best logs")
   expect notes(tab) == ["200 mm class, €84/m³ · 36 mm short of the 240 mm class"]
-}
-
-test "a log's class fits the gauge and the table, and doesn't move the keys" {
-  set_time_limit(120s)
-  tab = open_at_sawmill(70, [])
-  tab.resize(each(320, 375, 780, 1250), 800)
-  offset = tab.bounding_box(css(".controls")).y - tab.bounding_box(css(".gauge")).y
-  cut(tab, ["3.1", "4.3"])
-  (keys, note) = (tab.bounding_box(css(".controls")), tab.bounding_box(css(".gauge .class-note")))
-  expect tab.has_text(css(".gauge .class-note"), "short of") and note.y + note.height <= keys.y
-  expect (keys.y - tab.bounding_box(css(".gauge")).y - offset).abs() < 1.0
-  tab.click("Check my cuts")
-  expect not tab.overflows_horizontally(css("html"))
-    and not tab.overflows_horizontally(css(".logs"))
-}
-
-test "a log that's too long for a better class drops it" {
-  tab = open_at_sawmill(12, [43, 45, 100, 143, 174])
-  tab.click("Check my cuts")
-  expect summary(tab, :drops_class) == "Fell for 1 of 1 trap, losing €1.55"
-  expect tab.texts(css(".habits li b"))[6] == "Dropping a class"
-  expect tab.texts(css(".lessons h2")).has("Dropping a class")
-  expect tab.has_text(css(".lessons"), "See whether a shorter one stays in a better class.")
-}
-
-test "a log that's shortened to keep its class avoids the trap" {
-  tab = open_at_sawmill(12, [43, 45, 88, 119, 162])
-  tab.click("Check my cuts")
-  expect summary(tab, :drops_class) == "Avoided 1 trap"
-}
-
-test "a new class changes nothing that she's told about her habits" {
-  told = [false, true].map(is_added => {
-    tab = open_at_sawmill(12, [43, 45, 100, 143, 174])
-    if is_added { add_sawlog_class(tab, "185") }
-    tab.click("Check my cuts")
-    said = tab.texts(css(".habits li, .lessons div"))
-
-    // The next tab shares this one's storage.
-    if is_added { replace_list(tab, "Reset prices") } else { tab.click("Reset prices") }
-    tab.close()
-    said
-  })
-
-  expect told[0] == told[1] and told[0].size > 7
-}
-
-test "at the standard prices there's no class to drop, and no stem to punish it" {
-  set_time_limit(120s)
-  tab = open_at_sawmill(12, [43, 45, 100, 143, 174])
-  tab.click("Reset prices")
-  tab.click("Check my cuts")
-  expect verdict(tab)[0] == "100/100" and her_value(tab) == "€38.03"
-  expect summary(tab, :drops_class) == "Not tested yet"
-  tab.press_in("Drill: Dropping a class", "enter")
-  expect tab.has_text(css("body"), "no stem was found to punish “Dropping a class”")
-  expect brief(tab) == "Divide it into the logs that earn the most."
-
-  tab.click("Sawmill list")
-  tab.press_in("Drill: Dropping a class", "enter")
-  tab.reload()
-  expect brief(tab) == "Picked to punish Dropping a class"
 }

@@ -1,3 +1,4 @@
+// Which habits she is told of, and which stem she is served next.
 import test_tabs { BrowserTab, css, open_tab }
 import ./rules/coach { Attempt, Finding, habit_score }
 import ./rules/evidence { Evidence }
@@ -5,8 +6,8 @@ import ./rules/habits { Habit }
 import ./rules/marking { Score }
 import ./rules/prices { Limits, PriceList, standard }
 import ./rules/samples { list_to_try }
-import ./saves { SavedDrill, SavedDrill, store_drill, store_prices }
-import ./screen { brief, cut_count, log_column, stem_number, summary, verdict }
+import ./saves { SavedDrill, store_drill, store_prices }
+import ./screen { brief, cut_count, heading, log_column, stem_number, summary, verdict }
 import ./steps { cut, enter, open_saved, open_with_two_cuts, replace_list }
 
 with test_tabs
@@ -177,4 +178,15 @@ test "a stem is said to punish a habit just when that habit loses money at her p
   }
 
   expect answers.size == 2
+}
+
+test "each ordinary stem is a new one" {
+  tab = open_tab("/")
+  var headings = Set<Text>()
+  for _ in 0..4 {
+    headings.add(heading(tab))
+    for pressed in ["t", "c", "n"] { tab.press(pressed) }
+  }
+
+  expect headings.size == 4 and tab.texts(css(".record dd"))[0] == "4"
 }

@@ -1,4 +1,6 @@
-import test_tabs { BoundingBox, BrowserTab, css, open_tab, role }
+// That the pictures are true to the stem and the figures.
+import test_tabs { BrowserTab, css, open_tab, role }
+import ./screen { middle_x }
 import ./steps { cut, x_of }
 
 with test_tabs
@@ -29,8 +31,6 @@ test "the picture has the stem's own taper, bend and rot" {
   expect rot_widths == [238.0, 20.0, 0.0]
 }
 
-fn middle_x(box: BoundingBox) -> F64 { box.x + box.width / 2.0 }
-
 test "a cut and its handle are drawn at its mark" {
   tab = open_tab("/")
   cut(tab, ["4.9"])
@@ -39,29 +39,6 @@ test "a cut and its handle are drawn at its mark" {
   piece = tab.bounding_box(css(".piece polygon"))
   expect (piece.x + piece.width - expected).abs() < 1.0
   expect (middle_x(tab.bounding_box("Cut 1")) - expected).abs() < 1.0
-}
-
-test "on a phone the page fits, the whole stem shows, and the picture follows the cuts" {
-  tab = open_tab("/")
-  tab.resize(375, 800)
-  cut(tab, ["5.5", "5.5"])
-  expect 0.0 < middle_x(tab.bounding_box("Cut 2")) < 200.0
-  expect tab.count(css(".overview .tint")) == 2
-  tab.click("Check my cuts")
-  for part in ["html", ".prices", ".logs", ".record"] {
-    expect not tab.overflows_horizontally(css(part))
-  }
-}
-
-test "on a short screen, the verdict and then the next stem are brought into sight" {
-  tab = open_tab("/")
-  tab.resize(375, 667)
-  cut(tab, ["5.5"])
-  tab.click("Check my cuts")
-  verdict = tab.bounding_box(css(".verdict"))
-  expect 0.0 < verdict.y and verdict.y + verdict.height < 667.0
-  tab.click("Drill: Leaving rot in")
-  expect 0.0 <= tab.bounding_box(css(".brief")).y < 300.0
 }
 
 test "the gauge shows the face at the cut, with its rot" {

@@ -3,7 +3,7 @@ import test_tabs { BrowserTab, css }
 import ./rules/coach { Attempt, Finding }
 import ./rules/evidence { Evidence }
 import ./rules/marking { Score }
-import ./saves { SavedDrill, SavedDrill }
+import ./saves { SavedDrill }
 import ./screen { log_column, summaries, summary, verdict }
 import ./steps { open_saved }
 

@@ -1,4 +1,4 @@
-// Opening a stem by its number. The figures are the owner's, from the ticket that asked for it.
+// Opening a stem by its number.
 import test_tabs { css, open_blank_tab, open_tab }
 import ./screen {
   brief, cut_count, expect_uncut, heading, her_value, refusal, stem_number, verdict,
@@ -114,4 +114,17 @@ test "the field works by touch on a phone, and it and its message fit" {
   expect not tab.overflows_horizontally("Stem number")
   tab.tap("Open")
   expect_uncut(tab, 999_999, "15.68 m")
+}
+
+test "a number in the record asks before unchecked cuts are given up" {
+  tab = open_tab("/")
+  for control in [
+    "Cut 3.1 m", "Check my cuts", "Next stem", "Cut 4.3 m", "No. 70", "Keep cutting",
+  ] {
+    tab.click(control)
+  }
+
+  expect heading(tab) != "Spruce no. 70" and cut_count(tab) == 1
+  for control in ["No. 70", "Leave it"] { tab.click(control) }
+  expect_uncut(tab, 70, "19.26 m")
 }

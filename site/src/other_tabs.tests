@@ -1,7 +1,8 @@
-// A tab that's frozen, or in the back/forward cache, doesn't hear what other tabs save.
+// Several tabs on one drill. One that's frozen, or in the back/forward cache, doesn't hear what the
+// others save, and is said to be behind.
 import test_tabs { css, open_tab }
 import ./rules/prices { sawmill }
-import ./saves { SavedDrill, SavedDrill, saved_text, store_drill, store_prices, store_text }
+import ./saves { SavedDrill, saved_text, store_drill, store_prices, store_text }
 import ./screen { cut_count, heading, her_value }
 import ./steps { add_length, add_sawlog_class, cut, enter, open_number, open_with_two_cuts }
 
@@ -126,4 +127,11 @@ test "if two tabs ask about opening the same stem, the later yes keeps her cuts 
   for tab in [first, second] {
     expect heading(tab) == "Spruce no. 345" and her_value(tab) == "€12.37"
   }
+}
+
+test "two tabs work on the same stem, and neither can undo the other's cuts" {
+  (first, second) = (open_tab("/"), open_tab("/"))
+  first.click("Cut 3.1 m")
+  second.click("Cut 4.3 m")
+  expect her_value(first) == "€19.23" and first.is_disabled("Undo")
 }

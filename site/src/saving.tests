@@ -1,6 +1,6 @@
 // Saves that are old, that can't be read, or that can't be made.
 import test_tabs { css, open_tab }
-import ./saves { SavedDrill, SavedDrill, Slot, saved_text, set_aside_text, store_text }
+import ./saves { SavedDrill, Slot, saved_text, set_aside_text, store_text }
 import ./screen { her_value, log_column, summaries, tally, unreadable_notices }
 import ./steps { enter, open_at_sawmill, open_with_old_saves, open_with_two_cuts }
 

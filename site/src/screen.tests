@@ -1,5 +1,5 @@
 // What the page tests read from the screen.
-import test_tabs { BrowserTab, css }
+import test_tabs { BoundingBox, BrowserTab, css }
 import ./rules/habits { Habit }
 
 fn only_text(tab: BrowserTab, selector: Str) -> Text {
@@ -60,3 +60,5 @@ pub const sawmill_rows = ["first class", "from 200 mm", "from 240 mm", "from 320
 pub fn sawlog_column(tab: BrowserTab, length: Str) -> List<Text> {
   sawmill_rows.map(class => tab.value("Sawlog, {class}: {length}"))
 }
+
+pub fn middle_x(box: BoundingBox) -> F64 { box.x + box.width / 2.0 }

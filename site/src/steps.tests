@@ -1,7 +1,8 @@
 // Steps that the page tests share. Their figures for the first stem were worked out from its discs
-// by a separate calculation, and not by this code.
-import test_tabs { BrowserTab, open_tab }
-import ./saves { SavedDrill, SavedDrill, store_drill, store_text }
+// by a separate calculation, and not by this code. The owner gave those for diameter classes and
+// for stems that are opened by number.
+import test_tabs { BrowserTab, css, open_tab }
+import ./saves { SavedDrill, store_drill, store_text }
 
 // Where a mark of the first stem is in its picture. Its 19.26 m run from 26 to 926.
 pub fn x_of(mark: Int) -> F64 { 26.0 + F64(mark) * 900.0 / 192.6 }
@@ -64,5 +65,13 @@ pub fn open_with_old_saves() -> BrowserTab {
   store_text(tab, :drill, old_drill.utf8_lossy())
   store_text(tab, :prices, old_prices.utf8_lossy())
   tab.reload()
+  tab
+}
+
+pub fn open_with_a_review() -> BrowserTab {
+  tab = open_tab("/")
+  cut(tab, ["3.1", "4.3", "3.7"])
+  expect tab.count(css(".best, .loss")) == 0 and not tab.is_visible("Lost")
+  tab.click("Check my cuts")
   tab
 }

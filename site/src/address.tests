@@ -1,7 +1,8 @@
-// The stem's number in the page's address. The figures are the owner's, from the ticket.
+// The stem's number in the page's address. test/arrivals.mjs has the ways of arriving that need a
+// real browser.
 import test_tabs { BrowserTab, css, open_blank_tab, open_tab }
 import ./rules/forest { StemNumber, grow }
-import ./saves { SavedDrill, SavedDrill, saved_text, set_aside_text, store_drill, store_text }
+import ./saves { SavedDrill, saved_text, set_aside_text, store_drill, store_text }
 import ./screen {
   brief, cut_count, expect_uncut, heading, her_value, refusal, unreadable_notices, verdict,
 }
