@@ -2,11 +2,11 @@
 // real browser.
 import test_tabs { BrowserTab, css, open_blank_tab, open_tab }
 import ./rules/forest { StemNumber, grow }
-import ./saves { SavedDrill, saved_text, set_aside_text, store_drill, store_text }
-import ./screen {
+import ./support/saves { SavedDrill, saved_text, set_aside_text, store_drill, store_text }
+import ./support/screen {
   brief, cut_count, expect_uncut, heading, her_value, refusal, unreadable_notices, verdict,
 }
-import ./steps { cut, enter, open_number, open_with_two_cuts }
+import ./support/steps { cut, enter, open_number, open_with_two_cuts }
 import ./views/words { exact_meters }
 
 with test_tabs

@@ -1,7 +1,7 @@
 // Cutting a stem with the length buttons and the keyboard.
 import test_tabs { css, open_tab }
-import ./screen { cut_count, her_value, tally }
-import ./steps { cut }
+import ./support/screen { cut_count, her_value, tally }
+import ./support/steps { cut }
 
 with test_tabs
 

@@ -1,8 +1,8 @@
 // The review that follows a check.
 import test_tabs { css, open_tab }
-import ./saves { SavedDrill }
-import ./screen { her_value, log_column, tally, verdict }
-import ./steps { cut, open_saved, open_with_a_review }
+import ./support/saves { SavedDrill }
+import ./support/screen { her_value, log_column, tally, verdict }
+import ./support/steps { cut, open_saved, open_with_a_review }
 
 with test_tabs
 

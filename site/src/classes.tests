@@ -1,9 +1,9 @@
 // A grade's diameter classes: their table, adding one, and what a log earns in each.
 import test_tabs { BrowserTab, css, open_tab, role }
 import ./rules/prices { sawmill, standard }
-import ./saves { saved_prices }
-import ./screen { class_titles, her_value, log_column, sawlog_row, sawmill_rows, verdict }
-import ./steps { add_sawlog_class, enter, new_class, open_at_sawmill }
+import ./support/saves { saved_prices }
+import ./support/screen { class_titles, her_value, log_column, sawlog_row, sawmill_rows, verdict }
+import ./support/steps { add_sawlog_class, enter, new_class, open_at_sawmill }
 
 with test_tabs
 

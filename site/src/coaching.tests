@@ -6,9 +6,9 @@ import ./rules/habits { Habit }
 import ./rules/marking { Score }
 import ./rules/prices { Limits, PriceList, standard }
 import ./rules/samples { list_to_try }
-import ./saves { SavedDrill, store_drill, store_prices }
-import ./screen { brief, cut_count, heading, log_column, stem_number, summary, verdict }
-import ./steps { cut, enter, open_saved, open_with_two_cuts, replace_list }
+import ./support/saves { SavedDrill, store_drill, store_prices }
+import ./support/screen { brief, cut_count, heading, log_column, stem_number, summary, verdict }
+import ./support/steps { cut, enter, open_saved, open_with_two_cuts, replace_list }
 
 with test_tabs
 

@@ -1,7 +1,7 @@
 // That the pictures are true to the stem and the figures.
 import test_tabs { BrowserTab, css, open_tab, role }
-import ./screen { middle_x }
-import ./steps { cut, x_of }
+import ./support/screen { middle_x }
+import ./support/steps { cut, x_of }
 
 with test_tabs
 

@@ -1,7 +1,7 @@
 // The habit of cutting a log so long that it falls into a cheaper class.
 import test_tabs { css }
-import ./screen { brief, her_value, summary, verdict }
-import ./steps { add_sawlog_class, open_at_sawmill, replace_list }
+import ./support/screen { brief, her_value, summary, verdict }
+import ./support/steps { add_sawlog_class, open_at_sawmill, replace_list }
 
 with test_tabs
 

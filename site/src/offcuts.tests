@@ -3,9 +3,9 @@ import test_tabs { BrowserTab, css }
 import ./rules/coach { Attempt, Finding }
 import ./rules/evidence { Evidence }
 import ./rules/marking { Score }
-import ./saves { SavedDrill }
-import ./screen { log_column, summaries, summary, verdict }
-import ./steps { open_saved }
+import ./support/saves { SavedDrill }
+import ./support/screen { log_column, summaries, summary, verdict }
+import ./support/steps { open_saved }
 
 with test_tabs
 

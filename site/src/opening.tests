@@ -1,9 +1,9 @@
 // Opening a stem by its number.
 import test_tabs { css, open_blank_tab, open_tab }
-import ./screen {
+import ./support/screen {
   brief, cut_count, expect_uncut, heading, her_value, refusal, stem_number, verdict,
 }
-import ./steps { cut, enter, open_number, open_with_two_cuts }
+import ./support/steps { cut, enter, open_number, open_with_two_cuts }
 
 with test_tabs
 

@@ -2,9 +2,9 @@
 // others save, and is said to be behind.
 import test_tabs { css, open_tab }
 import ./rules/prices { sawmill }
-import ./saves { SavedDrill, saved_text, store_drill, store_prices, store_text }
-import ./screen { cut_count, heading, her_value }
-import ./steps { add_length, add_sawlog_class, cut, enter, open_number, open_with_two_cuts }
+import ./support/saves { SavedDrill, saved_text, store_drill, store_prices, store_text }
+import ./support/screen { cut_count, heading, her_value }
+import ./support/steps { add_length, add_sawlog_class, cut, enter, open_number, open_with_two_cuts }
 
 with test_tabs
 

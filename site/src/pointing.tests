@@ -1,8 +1,8 @@
 // Measuring, cutting and dragging on the stem, with a mouse or fingers.
 import test_tabs { BrowserTab, css, open_blank_tab, open_tab, role }
-import ./saves { SavedDrill, saved_text, store_drill }
-import ./screen { cut_count, her_value, log_column, verdict }
-import ./steps { open_with_two_cuts, x_of }
+import ./support/saves { SavedDrill, saved_text, store_drill }
+import ./support/screen { cut_count, her_value, log_column, verdict }
+import ./support/steps { open_with_two_cuts, x_of }
 
 with test_tabs
 

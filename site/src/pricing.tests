@@ -1,7 +1,7 @@
 // Editing the price list's limits, prices and lengths, and what follows from them.
 import test_tabs { css, open_tab }
-import ./screen { her_value }
-import ./steps { add_length, enter, open_with_two_cuts }
+import ./support/screen { her_value }
+import ./support/steps { add_length, enter, open_with_two_cuts }
 
 with test_tabs
 

@@ -3,9 +3,9 @@ import json
 import test_tabs { open_tab }
 import ./rules/prices { Offer, PriceList }
 import ./rules/samples { largest_list }
-import ./saves { saved_prices, saved_text, store_prices }
-import ./screen { class_titles, cut_count, her_value, sawlog_column, sawlog_row, tally }
-import ./steps {
+import ./support/saves { saved_prices, saved_text, store_prices }
+import ./support/screen { class_titles, cut_count, her_value, sawlog_column, sawlog_row, tally }
+import ./support/steps {
   add_length, add_sawlog_class, enter, open_at_sawmill, open_with_two_cuts, replace_list,
 }
 

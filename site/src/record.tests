@@ -4,9 +4,9 @@ import ./rules/coach { Attempt, Finding }
 import ./rules/evidence { Evidence }
 import ./rules/habits { Habit }
 import ./rules/marking { Score }
-import ./saves { SavedDrill }
-import ./screen { brief, heading, her_value, summaries, verdict }
-import ./steps { cut, enter, open_saved, open_with_a_review, replace_list }
+import ./support/saves { SavedDrill }
+import ./support/screen { brief, heading, her_value, summaries, verdict }
+import ./support/steps { cut, enter, open_saved, open_with_a_review, replace_list }
 import ./views/words { euros }
 
 with test_tabs

@@ -1,9 +1,9 @@
 // Replacing her price list with a built-in one, and putting hers back.
 import test_tabs { open_tab }
 import ./rules/prices { Limits, PriceList, sawmill, standard }
-import ./saves { saved_prices, store_prices }
-import ./screen { class_titles, sawlog_row }
-import ./steps { add_sawlog_class, enter, open_with_old_saves, replace_list }
+import ./support/saves { saved_prices, store_prices }
+import ./support/screen { class_titles, sawlog_row }
+import ./support/steps { add_sawlog_class, enter, open_with_old_saves, replace_list }
 
 with test_tabs
 

@@ -1,8 +1,8 @@
 // Saves that are old, that can't be read, or that can't be made.
 import test_tabs { css, open_tab }
-import ./saves { SavedDrill, Slot, saved_text, set_aside_text, store_text }
-import ./screen { her_value, log_column, summaries, tally, unreadable_notices }
-import ./steps { enter, open_at_sawmill, open_with_old_saves, open_with_two_cuts }
+import ./support/saves { SavedDrill, Slot, saved_text, set_aside_text, store_text }
+import ./support/screen { her_value, log_column, summaries, tally, unreadable_notices }
+import ./support/steps { enter, open_at_sawmill, open_with_old_saves, open_with_two_cuts }
 
 with test_tabs
 

@@ -1,9 +1,9 @@
 // What has to fit, and to stay in sight, on a phone.
 import test_tabs { css, open_tab }
 import ./rules/samples { largest_list }
-import ./saves { store_prices }
-import ./screen { middle_x }
-import ./steps { cut, enter, open_at_sawmill }
+import ./support/saves { store_prices }
+import ./support/screen { middle_x }
+import ./support/steps { cut, enter, open_at_sawmill }
 
 with test_tabs
 

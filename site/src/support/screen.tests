@@ -1,6 +1,6 @@
 // What the page tests read from the screen.
 import test_tabs { BoundingBox, BrowserTab, css }
-import ./rules/habits { Habit }
+import ../rules/habits { Habit }
 
 fn only_text(tab: BrowserTab, selector: Str) -> Text {
   [text] = tab.texts(css(selector)) else panic("there isn't just one {selector}")

@@ -1,10 +1,10 @@
 // How the page tests write to the browser's storage, and read it back.
 import json
 import test_tabs { BrowserTab }
-import ./rules/coach { Attempt, Finding }
-import ./rules/evidence { Evidence }
-import ./rules/habits { Habit }
-import ./rules/prices { PriceList }
+import ../rules/coach { Attempt, Finding }
+import ../rules/evidence { Evidence }
+import ../rules/habits { Habit }
+import ../rules/prices { PriceList }
 
 pub type Slot = drill | prices
 
