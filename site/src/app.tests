@@ -1,6 +1,6 @@
 // Cutting a stem with the length buttons and the keyboard.
 import test_tabs { css, open_tab }
-import ./support/screen { cut_count, her_value, tally }
+import ./support/screen { cut_count, her_value, log_column, tally }
 import ./support/steps { cut }
 
 with test_tabs
@@ -22,6 +22,15 @@ test "the keys trim off the rot, say what each next log would earn, and cut it" 
   expect tab.texts(css(".piece text"))
     == ["Waste", "1.7 m", "Veneer 3.1 m", "€25.65", "Sawlog 4.3 m", "€16.54"]
   expect tally(tab) == ["19.26 m", "7.40 m", "11.86 m", "€42.19"]
+}
+
+test "Trim lengthens a last piece that's waste, and begins a new piece after a log" {
+  tab = open_tab("/")
+  for control in ["Cut 3.1 m", "Trim 0.1 m"] { tab.click(control) }
+  expect log_column(tab, :length) == ["3.2 m", "16.06 m"]
+  for control in ["Cut 4.3 m", "Trim 0.1 m"] { tab.click(control) }
+  expect log_column(tab, :length) == ["3.2 m", "4.3 m", "0.1 m", "11.66 m"]
+  expect her_value(tab) == "€19.06"
 }
 
 test "a log that's longer than what's left can't be cut" {

@@ -2,7 +2,7 @@
 import test_tabs { BrowserTab, css, open_tab, role }
 import ./rules/prices { sawmill, standard }
 import ./support/saves { saved_prices }
-import ./support/screen { class_titles, her_value, log_column, sawlog_row, sawmill_rows, verdict }
+import ./support/screen { class_titles, her_value, log_column, sawlog_row, verdict }
 import ./support/steps { add_sawlog_class, enter, new_class, open_at_sawmill }
 
 with test_tabs
@@ -12,7 +12,8 @@ test "the sawmill list is the standard one, with four classes of sawlog" {
   tab.reload()
   expect tab.texts(css(".classes th")) == ["From", "3.1 m", "3.7 m", "4.3 m", "4.9 m", "5.5 m"]
   expect class_titles(tab) == ["170 mm", "200 mm", "240 mm", "320 mm"]
-  expect sawmill_rows.map(class => sawlog_row(tab, class)) == [
+  rows = ["first class", "from 200 mm", "from 240 mm", "from 320 mm"]
+  expect rows.map(class => sawlog_row(tab, class)) == [
     ["", "60", "64", "66", "68"],
     ["", "78", "84", "86", "88"],
     ["", "98", "106", "104", "102"],

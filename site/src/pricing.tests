@@ -1,7 +1,8 @@
 // Editing the price list's limits, prices and lengths, and what follows from them.
 import test_tabs { css, open_tab }
-import ./support/screen { her_value }
-import ./support/steps { add_length, enter, open_with_two_cuts }
+import ./support/saves { saved_prices }
+import ./support/screen { LogColumn, her_value, log_column }
+import ./support/steps { add_length, cut, enter, open_number, open_with_two_cuts }
 
 with test_tabs
 
@@ -38,6 +39,23 @@ test "an entry that makes no sense changes nothing" {
   expect her_value(tab) == "€19.23" and tab.is_disabled("Reset prices")
 }
 
+test "rot can be at most 100 and a thin end 999, and a log that's just on its limit sells" {
+  tab = open_tab("/")
+  cut(tab, ["3.1"])
+  enter(tab, "Pulp: Max. rot, %", "101")
+  expect her_value(tab) == "€0.00" and tab.is_disabled("Reset prices")
+  expect tab.has_text(css("body"), "Pulp: Max. rot, %: This isn't valid.")
+  enter(tab, "Pulp: Max. rot, %", "100")
+  expect her_value(tab) == "€7.14"
+  for typed in ["278", "1000"] {
+    enter(tab, "Pulp: Min. thin end, mm", typed)
+    expect her_value(tab) == "€7.14" and saved_prices(tab).limits_of(:pulp).min_thin_end == 278
+  }
+
+  enter(tab, "Pulp: Min. thin end, mm", "279")
+  expect her_value(tab) == "€0.00" and tab.texts(css(".logs .reason"))[0] == "Too thin for pulp"
+}
+
 test "a length can be added once, and gets a key in its place" {
   tab = open_tab("/")
   add_length(tab, "4.4")
@@ -49,6 +67,21 @@ test "a length can be added once, and gets a key in its place" {
   expect tab.is_visible("Enter a length from 2.0 to 8.0 m.")
   for length in ["2", "8", "6.1"] { add_length(tab, length) }
   expect tab.is_visible("The list is full. Remove a length to add another.")
+}
+
+test "a length is from 2.0 to 8.0 m, and the ninth is cut by the key 9" {
+  tab = open_tab("/")
+  open_number(tab, "345")
+  for length in ["1.9", "8.1"] {
+    add_length(tab, length)
+    expect tab.is_visible("Enter a length from 2.0 to 8.0 m.") and tab.is_disabled("Reset prices")
+  }
+
+  for length in ["2.0", "8.0", "6.1", "6.7"] { add_length(tab, length) }
+  tab.press_in(css(".scene"), "9")
+  expect [LogColumn.length, :thin_end, :bend].map(column => log_column(tab, column)[0])
+    == ["8.0 m", "264 mm", "140 mm"]
+  expect tab.texts(css(".logs .grade, .logs .reason"))[..2] == ["Waste", "Too bent for pulp"]
 }
 
 test "each limit goes to its own grade and row, and leaves the others" {

@@ -110,6 +110,32 @@ test "a class and a length can be removed and put back in any order, with the pr
   expect her_value(tab) == "€31.51" and tab.is_disabled("Sawmill list")
 }
 
+test "of two parts that differ on a price that they share, the one that's put back last decides" {
+  tab = open_tab("/")
+  for control in ["Sawmill list", "Remove 5.5 m"] { tab.click(control) }
+  add_length(tab, "5.5")
+  tab.click("Remove the 240 mm sawlog class")
+  (first, last, price) =
+    each(("5.5 m", "the 240 mm sawlog class", "104"), ("the 240 mm sawlog class", "5.5 m", "102"))
+  for part in [first, last] { tab.click("Put back {part}") }
+  expect tab.value("Sawlog, from 240 mm: 5.5 m") == price
+  expect tab.is_disabled("Sawmill list") == (last == "5.5 m")
+}
+
+test "a class and a length that are put back price the ones that were added meanwhile" {
+  tab = open_tab("/")
+  for control in ["Sawmill list", "Remove 5.5 m", "Remove the 240 mm sawlog class"] {
+    tab.click(control)
+  }
+
+  add_length(tab, "5.2")
+  add_sawlog_class(tab, "250")
+  for control in ["Put back the 240 mm sawlog class", "Put back 5.5 m"] { tab.click(control) }
+  expect class_titles(tab) == ["170 mm", "200 mm", "240 mm", "250 mm", "320 mm"]
+  expect sawlog_column(tab, "5.2 m") == ["66", "86", "104", "86", ""]
+  expect sawlog_column(tab, "5.5 m") == ["68", "88", "102", "102", ""]
+}
+
 test "a class that's removed while the list is full regains its price for a length that was off it" {
   tab = open_at_sawmill(70, [])
   for length in ["2.5", "6.1", "6.7", "7.3"] { add_length(tab, length) }
@@ -124,6 +150,18 @@ test "a class that's removed while the list is full regains its price for a leng
 
   expect sawlog_row(tab, "from 240 mm")[2..6] == ["98", "106", "104", "102"]
   expect saved_text(tab, :prices) == before
+}
+
+test "a class that was removed from a list with no lengths comes back with blank prices" {
+  tab = open_tab("/")
+  tab.click("Sawmill list")
+  for length in ["3.1", "3.7", "4.3", "4.9", "5.5"] { tab.click("Remove {length} m") }
+  tab.reload()
+  tab.click("Remove the 240 mm sawlog class")
+  add_length(tab, "4.0")
+  tab.click("Put back the 240 mm sawlog class")
+  expect class_titles(tab) == ["170 mm", "200 mm", "240 mm", "320 mm"]
+  expect sawlog_column(tab, "4.0 m") == ["", "", "", ""]
 }
 
 test "a length and a class come back whole on the largest list" {

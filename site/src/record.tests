@@ -1,12 +1,12 @@
 // Her record of first goes, and starting over.
-import test_tabs { BrowserTab, css, open_tab }
+import test_tabs { BrowserTab, css, open_tab, role }
 import ./rules/coach { Attempt, Finding }
 import ./rules/evidence { Evidence }
 import ./rules/habits { Habit }
 import ./rules/marking { Score }
 import ./support/saves { SavedDrill }
 import ./support/screen { brief, heading, her_value, summaries, verdict }
-import ./support/steps { cut, enter, open_saved, open_with_a_review, replace_list }
+import ./support/steps { cut, enter, open_number, open_saved, open_with_a_review, replace_list }
 import ./views/words { euros }
 
 with test_tabs
@@ -121,6 +121,19 @@ test "the record adds up first goes, and isn't changed by a reload or by new pri
     == ["2", "0", "{295_200 / (5268 + second_best)}%", euros(2316 + second_best)]
   expect tab.texts(css(".record td:nth-child(5)")) == [second_loss, "€23.16"]
   expect tab.texts(css(".bars span")) == ["56", "0"]
+}
+
+test "the record has the stems that she opened, and sorts them by number and not by spelling" {
+  tab = open_tab("/")
+  for (number, marks) in [(345, 13), (9, 65), (70, 0)] {
+    open_number(tab, "{number}")
+    for control in ["Cut 4.3 m", "Check my cuts"] { tab.click(control) }
+    expect verdict(tab)[0] == "{marks}/100"
+  }
+
+  expect tab.texts(css(".record dd")) == ["3", "0", "16%", "€141.04"]
+  tab.click(role(:button, "Stem"))
+  expect tab.texts(css(".record td:nth-child(2)")) == ["No. 9", "No. 70", "No. 345"]
 }
 
 test "starting over asks first, and keeps the price list" {

@@ -2,8 +2,8 @@
 import test_tabs { open_tab }
 import ./rules/prices { Limits, PriceList, sawmill, standard }
 import ./support/saves { saved_prices, store_prices }
-import ./support/screen { class_titles, sawlog_row }
-import ./support/steps { add_sawlog_class, enter, open_with_old_saves, replace_list }
+import ./support/screen { class_titles, log_column, sawlog_row, verdict }
+import ./support/steps { add_sawlog_class, cut, enter, open_with_old_saves, replace_list }
 
 with test_tabs
 
@@ -36,6 +36,17 @@ test "a list that she has typed in is replaced only after a yes, and can still b
   expect saved_prices(tab) == sawmill
   tab.click("Put mine back")
   expect saved_prices(tab) == standard.with_price(:sawlog, 43, 120)
+}
+
+test "keys that are pressed while she's being asked don't reach the stem" {
+  tab = open_tab("/")
+  cut(tab, ["3.1"])
+  enter(tab, "Sawlog: 4.3 m", "120")
+  tab.click("Reset prices")
+  for pressed in ["1", "t", "c"] { tab.press(pressed) }
+  tab.click("Keep mine")
+  expect log_column(tab, :length) == ["3.1 m", "16.16 m"] and verdict(tab).is_empty()
+  expect tab.value("Sawlog: 4.3 m") == "120"
 }
 
 // Each differs from a built-in list by one edit, and there's one of every kind.

@@ -54,11 +54,10 @@ pub fn sawlog_row(tab: BrowserTab, class: Str) -> List<Text> {
   tab.texts(css(".classes th"))[1..].map(length => tab.value("Sawlog, {class}: {length}"))
 }
 
-pub const sawmill_rows = ["first class", "from 200 mm", "from 240 mm", "from 320 mm"]
-
-// The sawlog table's prices for one length, in the classes of the sawmill list.
+// The sawlog table's prices for one length, from the first class to the last.
 pub fn sawlog_column(tab: BrowserTab, length: Str) -> List<Text> {
-  sawmill_rows.map(class => tab.value("Sawlog, {class}: {length}"))
+  upper = class_titles(tab)[1..].map(title => "from {title}")
+  ([Text("first class")] + upper).map(class => tab.value("Sawlog, {class}: {length}"))
 }
 
 pub fn middle_x(box: BoundingBox) -> F64 { box.x + box.width / 2.0 }
