@@ -1,8 +1,10 @@
 // Saves that are old, that can't be read, or that can't be made.
 import test_tabs { css, open_tab }
 import ./support/saves { SavedDrill, Slot, saved_text, set_aside_text, store_text }
-import ./support/screen { her_value, log_column, summaries, tally, unreadable_notices }
-import ./support/steps { enter, open_at_sawmill, open_with_old_saves, open_with_two_cuts }
+import ./support/screen { heading, her_value, log_column, summaries, tally, unreadable_notices }
+import ./support/steps {
+  cut, enter, open_at_sawmill, open_number, open_with_old_saves, open_with_two_cuts,
+}
 
 with test_tabs
 
@@ -40,6 +42,26 @@ test "she's told when what she saved can't be read, and its text is kept" {
   expect unreadable_notices(tab) == [notice]
   tab.click(control)
   expect unreadable_notices(tab).is_empty() and set_aside_text(tab, slot) == text
+}
+
+test "the notice of an unreadable drill outlasts opening a stem, and goes at the next step" {
+  tab = open_tab("/")
+  store_text(tab, :drill, "[]")
+  tab.reload()
+  open_number(tab, "12")
+  expect heading(tab) == "Spruce no. 12" and unreadable_notices(tab).size == 1
+  if each(true, false) { open_number(tab, "345") } else { cut(tab, ["3.1"]) }
+  expect unreadable_notices(tab).is_empty()
+}
+
+test "a stem that's served, and not opened by its number, ends the notice at once" {
+  set_time_limit(120s)
+  tab = open_tab("/")
+  store_text(tab, :drill, "[]")
+  tab.reload()
+  expect unreadable_notices(tab).size == 1
+  tab.click("Drill: Dropping a class")
+  expect unreadable_notices(tab).is_empty()
 }
 
 test "saved cuts that are out of order or off the stem are set aside" {

@@ -18,13 +18,20 @@ const candidate_count = 40
 // A cut that's being dragged, and the finger or mouse that holds it. It's saved when it's let go.
 data Drag { pointer: Int, index: Int, cuts: Cuts }
 
-type Step = place(Cuts) | check(PriceList) | try_again | begin(StemNumber, Habit?)
+// A stem is either served by the page, perhaps to punish a habit, or opened by its number.
+type Step =
+  | place(Cuts)
+  | check(PriceList)
+  | try_again
+  | serve(StemNumber, Habit?)
+  | open(StemNumber)
 
 var drag: Drag? = none
 var history = History<Cuts>.new()
 
-// A link's stem is saved as the page loads, before she can see that her old drill was unreadable.
-var has_opened_over_unreadable = false
+// Any step saves over a drill that couldn't be read. But a link's stem is opened as the page loads,
+// before she can have seen the notice of that, so after an opening it stays for one more step.
+var is_notice_held = false
 
 live saved_drill = storage.slot("drill", Drill(), on.outside_change: forget_gestures())
 
@@ -32,7 +39,7 @@ live saved_prices = storage.slot("prices", standard)
 
 pub live drill = @saved_drill.value
 pub live price_list = @saved_prices.value
-pub live is_drill_unreadable = @saved_drill.is_unreadable or @has_opened_over_unreadable
+pub live is_drill_unreadable = @saved_drill.is_unreadable or @is_notice_held
 pub live are_prices_unreadable = @saved_prices.is_unreadable
 live number = @drill.number
 pub live stem = grow(@number)
@@ -118,7 +125,7 @@ pub action serve(target: Habit?) {
   candidates = draw_numbers()
   if target is some(habit) {
     if most_punishing(habit, prices_in_force(), candidates) is some(chosen) {
-      take_step(:begin(chosen, habit))
+      take_step(:serve(chosen, habit))
       return
     }
 
@@ -127,7 +134,7 @@ pub action serve(target: Habit?) {
     )
   }
 
-  take_step(:begin(candidates[0], none))
+  take_step(:serve(candidates[0], none))
 }
 
 fn draw_numbers() -> List<StemNumber> {
@@ -145,10 +152,8 @@ pub fn open_stem(wanted: StemNumber) -> Bool {
 
   // Another tab may have opened it while she was being asked.
   if not is_on_screen(wanted) {
-    was_unreadable = @saved_drill.is_unreadable
     forget_gestures()
-    take_step(:begin(wanted, none))
-    @has_opened_over_unreadable = was_unreadable
+    take_step(:open(wanted))
   }
 
   is_on_screen(wanted)
@@ -210,7 +215,7 @@ fn forget_gestures() {
 // A tab that was frozen may be showing an older drill than the one that's saved. A step was meant
 // for what she saw, so it's then dropped.
 fn take_step(step: Step) {
-  @has_opened_over_unreadable = false
+  @is_notice_held = step is :open(_) and @saved_drill.is_unreadable
   seen = copy @drill
   is_taken = @saved_drill.change(it => {
     if it != seen { return false }
@@ -218,7 +223,8 @@ fn take_step(step: Step) {
       :place(placed) => it.place(placed)
       :check(list) => it.check(list)
       :try_again => it.try_again()
-      :begin(chosen, target) => it.begin(chosen, target)
+      :serve(chosen, target) => it.begin(chosen, target)
+      :open(wanted) => it.begin(wanted, none)
     }
 
     true
