@@ -114,6 +114,16 @@ test "a link with anything else is refused, and the address goes back to her ste
   expect her_value(tab) == "€12.37"
 }
 
+test "a link's refusal goes when she types or goes on, and doesn't come back with the stem" {
+  tab = open_345_checked()
+  tab.visit("/?stem=abc")
+  expect refusal(tab) == "Enter a number from 1 to 999999."
+  if each(true, false) { tab.type("Stem number", "5") } else { tab.click("Next stem") }
+  expect refusal(tab) == ""
+  tab.click("No. 345")
+  expect heading(tab) == "Spruce no. 345" and refusal(tab) == ""
+}
+
 test "a link asks before unchecked cuts are given up, and the address is her stem's till then" {
   tab = open_with_two_cuts()
   tab.visit("/?stem=12")

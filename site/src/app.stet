@@ -1,12 +1,12 @@
 import widgets/dialog
 import widgets/toasts
+import ./address  // Its tasks run the page's address.
 import ./rules/coach
 import ./rules/drill { Drill }
 import ./session
 import ./views/commands
 import ./views/habit_list { HabitList, Lessons }
 import ./views/log_list { LogList }
-import ./views/opener
 import ./views/price_editor { PriceEditor }
 import ./views/record { Record }
 import ./views/scene { Scene }
@@ -54,8 +54,8 @@ claim never uses Storage.set except [
   session.take_step,
   session.change_prices,
   session.start_over,
-  opener.write_address,
-  opener.is_loaded_ahead,
+  address.write_address,
+  address.is_loaded_ahead,
 ]
 
 view Page() {
