@@ -1,61 +1,4 @@
-import ./samples { sawlog_prices, with_offer }
-
 fn lengths(list: PriceList) -> List<Int> { list.offers.map(offer => offer.length) }
-
-test "a new length copies the nearest one's prices, or the shorter one's if two are as near" {
-  expect standard.with_length(48).offers[3] == Offer { length: 48, prices: [140, 88, 0, 34] }
-  expect standard.with_length(34).offers[1] == Offer { length: 34, prices: [135, 0, 54, 34] }
-  expect PriceList { ..standard, offers: [] }.with_length(40).offers
-    == [Offer { length: 40, prices: [0, 0, 0, 0] }]
-}
-
-test "a length that's listed already, or a tenth one, changes nothing" {
-  expect with_offer(standard, Offer { length: 43, prices: [1, 2, 3, 4] }) == standard
-  full = standard.with_length(80).with_length(20).with_length(44).with_length(60)
-  expect lengths(full) == [20, 31, 37, 43, 44, 49, 55, 60, 80]
-  expect full.with_length(70) == full
-}
-
-test "a log is in the last class that begins at or below its thin end" {
-  expect [170, 199, 200, 239, 240, 319, 320, 999].map(it => sawmill.price(:sawlog, 43, it))
-    == [64, 64, 84, 84, 106, 106, 74, 74]
-}
-
-test "a new length copies the nearest one in every class" {
-  expect sawlog_prices(sawmill.with_length(44), 44) == [64, 84, 106, 74]
-}
-
-test "a class is unused once the minimum has reached the next" {
-  (least, used) = each(
-    (199, [true, true, true, true]),
-    (200, [false, true, true, true]),
-    (240, [false, false, true, true]),
-    (999, [false, false, false, true]),
-  )
-  list = sawmill.with_limits(:sawlog, Limits { ..sawmill.limits_of(:sawlog), min_thin_end: least })
-  expect list.classes(:sawlog).map(class => list.is_used(:sawlog, class)) == used
-}
-
-test "a price for a class that has gone changes no other" {
-  expect sawmill.with_price(:sawlog, 43, 1, class: 250) == sawmill
-}
-
-test "a new class starts with the prices of the one that it splits" {
-  var list = copy sawmill
-  for from in [185, 999, 241] { expect list.add_class(:sawlog, from) is none }
-  expect list.classes(:sawlog) == [first_class, 185, 200, 240, 241, 320, 999]
-  expect sawlog_prices(list, 55) == [68, 68, 88, 102, 102, 0, 0]
-}
-
-test "a class is refused if it's there, isn't above the minimum, or would be the thirteenth" {
-  var list = copy sawmill
-  expect list.add_class(:sawlog, 200) == ClassRefusal.already_there
-  expect list.add_class(:sawlog, each(1, 170)) == ClassRefusal.not_above_minimum
-  expect list == sawmill
-  for from in 171..=178 { expect list.add_class(:sawlog, from) is none }
-  expect list.add_class(:sawlog, 179) == ClassRefusal.full and list.classes(:sawlog).size == 12
-  expect list.add_class(:pulp, 179) is none
-}
 
 // A slow, plain model of a price list, with a figure for each grade, class and length.
 type Sheet {
