@@ -110,6 +110,8 @@ pub proof fn slicing_changes_nothing(
 }
 
 // The evidence depends on the prices only through her spans, the habit's spans and what cuts cost.
+// This is the last step in splitting.stet's proof that adding a class changes no habit's traps or
+// loss, and is here since it has to name this file's private spec functions.
 pub proof fn evidence_agrees(one: Solution, other: Solution, cuts: Cuts, habit: Habit) {
   require one.stem == other.stem and cuts.fits(one.stem)
   require join_offcuts(one, cuts) == join_offcuts(other, cuts)

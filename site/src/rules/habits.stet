@@ -181,7 +181,9 @@ pub fn Habit.cuts(self, solution: Solution) -> Cuts {
   }
 }
 
-// Habits see a list only through what it pays.
+// Habits see a list only through what it pays. This is a step in splitting.stet's proof that adding
+// a class changes no habit's traps, and is here since it has to name this file's private helpers.
+// Each habit that picks its cuts by a filter needs a branch, which shows that the filters agree.
 pub proof fn next_cuts_agree(
   habit: Habit,
   stem: Stem,

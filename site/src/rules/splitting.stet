@@ -1,4 +1,9 @@
-// The proof that adding a class changes nothing for a trainee, until its prices are changed.
+// The proof that adding a class changes nothing for a trainee, until its prices are changed. That's
+// `adding_a_class_changes_nothing`, at the end. The new list sells like the old one, and the lemmas
+// carry that up from grades to sales, best values, scores and habits.
+//
+// Two more of its lemmas are beside the private code that they're about: `next_cuts_agree` in
+// habits.stet, and `evidence_agrees` in evidence.stet.
 import ./best { Solution, solve }
 import ./cuts { Cuts }
 import ./division { divide, piece_between }
@@ -10,7 +15,8 @@ import ./prices { ClassStart, Grade, PriceList }
 import ./spans { join_offcuts }
 import ./stem { Mark, Quality, Stem }
 
-spec fn with_class(list: PriceList, grade: Grade, from: ClassStart) -> PriceList {
+// The list that `add_class` leaves, whether or not it refuses.
+spec fn after_adding_class(list: PriceList, grade: Grade, from: ClassStart) -> PriceList {
   var split = list
   _ = split.add_class(grade, from)
   split
@@ -92,7 +98,7 @@ pub proof fn adding_a_class_changes_nothing(
   require cuts.fits(stem)
 
   spec before = solve(stem, list)
-  spec after = solve(stem, with_class(list, grade, from))
+  spec after = solve(stem, after_adding_class(list, grade, from))
   claim divide(stem, after.list, cuts).pieces == divide(stem, list, cuts).pieces
   claim score(after, cuts) == score(before, cuts)
   claim if examine(before, cuts, habit) returns found

@@ -33,19 +33,8 @@ pub fn PriceList.with_class(self, grade: Grade, from: ClassStart) -> PriceList {
     }
   }
 
-  claim every other: Grade {
-    every length: LogLength {
-      every thin_end: Millimeters {
-        is_in_it = other == grade and result.class_of(grade, thin_end) == from and not is_refused
-        result.price(other, length, thin_end)
-          == if is_in_it and @has_length(length) {
-            @price(grade, length, from)
-          } else {
-            @price(other, length, thin_end)
-          }
-      }
-    }
-  }
+  // It starts with the prices of the class that it splits, so no log's price changes.
+  claim every length: LogLength { result.pays_like(self, length) }
 
   if @has_class(grade, from) or @classes(grade).size == max_classes { return self }
   prices = @offers.map(offer => @price(grade, offer.length, from))
