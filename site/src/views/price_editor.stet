@@ -1,14 +1,11 @@
 // The price list, with a column for each grade. Every figure in it can be changed.
 import fields
 import extra/data_table
-import widgets/dialog
-import widgets/toasts
-import ../rules/prices {
-  Grade, Limits, LogLength, PriceList, first_class, max_lengths, sawmill, standard,
-}
+import ../rules/prices { Grade, Limits, LogLength, first_class, max_lengths, sawmill, standard }
 import ../session
 import ./class_table { Classes, PriceField, go_to_prices }
 import ./removing { RemoveButton }
+import ./replacing { LoadButton }
 import ./words { meters }
 
 type Meters = Decimal(1)
@@ -41,20 +38,8 @@ pub view PriceEditor() {
     <header>
       <h2>"Price list"</h2>
       <div class="row">
-        <button
-          class="ghost small"
-          disabled={@list == sawmill}
-          on.click={reset(sawmill, "Sawmill list loaded.")}
-        >
-          "Sawmill list"
-        </button>
-        <button
-          class="ghost small"
-          disabled={@list == standard}
-          on.click={reset(standard, "The prices were reset.")}
-        >
-          "Reset prices"
-        </button>
+        <LoadButton list={sawmill} message="Sawmill list loaded.">"Sawmill list"</LoadButton>
+        <LoadButton list={standard} message="The prices were reset.">"Reset prices"</LoadButton>
       </div>
     </header>
     <data_table.Table table={@table} label="Limits and prices" class="grades" cards={false}>
@@ -83,46 +68,6 @@ pub view PriceEditor() {
       "Volume is reckoned from the thin end, with 10 mm of taper a meter."
     </small>
   </section>
-}
-
-action reset(loaded: PriceList, message: Text) {
-  overlap if running
-
-  // It's the saved list that's judged, since this tab may be showing an older one.
-  built_in = session.change_prices(it => {
-    if it != standard and it != sawmill { return none }
-    replace(edit it, loaded)
-  })
-
-  if built_in is none and not await may_lose_her_list() { return }
-  before = built_in else session.overwrite_prices(loaded)
-  if not await toasts.show_with_button(message, "Put mine back") { return }
-  is_restored = session.change_prices(it => {
-    if it != loaded { return false }
-    it = before
-    true
-  })
-
-  if not is_restored and await may_lose_new_prices() { _ = session.overwrite_prices(before) }
-}
-
-fn may_lose_her_list() -> Bool {
-  await dialog.confirm(
-    "Replace your price list?",
-    detail: "The changes that you've made to it will be lost.",
-    accept: "Replace it",
-    decline: "Keep mine",
-    is_destructive: true,
-  )
-}
-
-fn may_lose_new_prices() -> Bool {
-  await dialog.confirm(
-    "Put your earlier prices back?",
-    detail: "What you've changed since then will be lost.",
-    accept: "Put them back",
-    decline: "Keep the new ones",
-  )
 }
 
 view Title(line: Line) {
