@@ -1,7 +1,8 @@
 // The price list, with a column for each grade. Every figure in it can be changed.
 import fields
 import extra/data_table
-import ../rules/prices { Grade, Limits, LogLength, first_class, max_lengths, sawmill, standard }
+import ../rules/prices { Grade, LogLength, first_class, max_lengths, sawmill, standard }
+import ../rules/stem { Millimeters, Percent }
 import ../session
 import ./class_table { Classes, PriceField, go_to_prices }
 import ./removing { RemoveButton }
@@ -9,26 +10,22 @@ import ./replacing { LoadButton }
 import ./words { meters }
 
 type Meters = Decimal(1)
-type Topic = thin_end | bend | rot | price
 
-// Only a row of prices has a length.
-data Line { title: Text, topic: Topic, length: Int = 0 }
+table Limit | title: Str {
+  thin_end  | "Min. thin end, mm"
+  bend      | "Max. bend, mm"
+  rot       | "Max. rot, %"
+}
+
+// A row is for a limit, or else for a length's prices.
+data Line { title: Text, limit: Limit? = none, length: Int = 0 }
 pub Line is fields.Fields
-
-const limit_lines: List<Line> = [
-  Line { title: "Min. thin end, mm", topic: :thin_end },
-  Line { title: "Max. bend, mm", topic: :bend },
-  Line { title: "Max. rot, %", topic: :rot },
-]
 
 live list = session.price_list
 
 pub view PriceEditor() {
-  live lines = limit_lines + @list.offers.map(offer => Line {
-    title: meters(offer.length),
-    topic: :price,
-    length: offer.length,
-  })
+  live lines = Limit.all.map(limit => Line { title: limit.title, limit })
+    + @list.offers.map(offer => Line { title: meters(offer.length), length: offer.length })
 
   live columns = [data_table.column("title", "Grade", sortable: false)]
     + Grade.all.map(grade => data_table.column(grade.name, grade.label, has_data: false))
@@ -71,7 +68,7 @@ pub view PriceEditor() {
 }
 
 view Title(line: Line) {
-  if line.topic == :price {
+  if line.limit is none {
     <span class="length">
       <span><b>{line.title}</b>" " <span class="muted">"€/m³"</span></span>
       <RemoveButton part={:length(LogLength(line.length))}/>
@@ -81,41 +78,44 @@ view Title(line: Line) {
   }
 }
 
-fn change_limits(grade: Grade, change: pure fn(Limits) -> Limits) {
-  session.change_prices(it => it = it.with_limits(grade, change(it.limits_of(grade))))
-}
-
 view Entry(line: Line, grade: Grade) {
-  live limits = @list.limits_of(grade)
   live label = "{grade.label}: {line.title}"
 
-  match line.topic {
-    :thin_end => <input
-      inputmode="numeric"
-      aria-label={@label}
-      value={@limits.min_thin_end}
-      on.change={change_limits(grade, it => Limits { ..it, min_thin_end: value })}
-    />
-    :bend => <input
-      inputmode="numeric"
-      aria-label={@label}
-      value={@limits.max_bend}
-      on.change={change_limits(grade, it => Limits { ..it, max_bend: value })}
-    />
-    :rot => <input
-      inputmode="numeric"
-      aria-label={@label}
-      value={@limits.max_rot}
-      on.change={change_limits(grade, it => Limits { ..it, max_rot: value })}
-    />
-    :price if @list.classes(grade).size > 1 => <PriceRange line={line} grade={grade}/>
-    :price => <PriceField
-      grade={grade}
-      class={first_class}
-      length={line.length}
-      aria-label={@label}
-    />
+  if line.limit is some(limit) {
+    <LimitEntry grade={grade} limit={limit} label={@label}/>
+  } else if @list.classes(grade).size > 1 {
+    <PriceRange line={line} grade={grade}/>
+  } else {
+    <PriceField grade={grade} class={first_class} length={line.length} aria-label={@label}/>
   }
+}
+
+view LimitEntry(grade: Grade, limit: Limit, label: Str) {
+  live limits = @list.limits_of(grade)
+
+  fn set(figure: Millimeters) { change_limit(grade, limit, figure) }
+
+  // A field accepts just what fits its value's type, so each is given the limit as it's declared.
+  match limit {
+    :thin_end => <Field label={label} value={@limits.min_thin_end} on.change={set(value)}/>
+    :bend => <Field label={label} value={@limits.max_bend} on.change={set(value)}/>
+    :rot => <Field label={label} value={@limits.max_rot} on.change={set(value)}/>
+  }
+}
+
+view Field(label: Str, ...input) {<input inputmode="numeric" aria-label={label} .../>}
+
+fn change_limit(grade: Grade, limit: Limit, figure: Millimeters) {
+  session.change_prices(it => {
+    var limits = it.limits_of(grade)
+    match limit {
+      :thin_end => limits.min_thin_end = figure
+      :bend => limits.max_bend = figure
+      :rot => limits.max_rot = Percent(figure)
+    }
+
+    it = it.with_limits(grade, limits)
+  })
 }
 
 // A grade with several classes has no one price for a length, so this leads to its own table.
