@@ -18,6 +18,9 @@ const candidate_count = 40
 // A cut that's being dragged, and the finger or mouse that holds it. It's saved when it's let go.
 data Drag { pointer: Int, index: Int, cuts: Cuts }
 
+// What a finger or the mouse can do. A cut that's there already is known by its index.
+pub type Gesture = cut_at(Int) | remove(Int) | take_hold(Int) | drag_to(Int) | let_go | cancel
+
 // A stem is either served by the page, perhaps to punish a habit, or opened by its number.
 type Step =
   | place(Cuts)
@@ -56,7 +59,7 @@ pub fn piece_ending_at(mark: Int) -> Piece? {
   piece_between(@stem, @price_list, @cuts.marks.last_where(other => other < mark) else 0, mark)
 }
 
-pub fn cut_at(mark: Int) {
+fn cut_at(mark: Int) {
   if 0 < mark <= @stem.last_mark() { change_cuts(it => it.add(mark)) }
 }
 
@@ -81,18 +84,29 @@ pub fn nudge_cut(index: Int, marks: Int) {
 
 pub fn remove_cut(index: Int) { change_cuts(it => it.remove(index)) }
 
-// While one pointer holds a cut, the others move, make and remove none.
-pub fn is_shut_out(pointer: Int) -> Bool { @drag is some(held) and held.pointer != pointer }
+// A finger or the mouse changes the cuts only through this. While one of them holds a cut, the
+// others move, make and remove none. Returns whether the gesture was heeded.
+pub fn use_pointer(pointer: Int, gesture: Gesture) -> ignorable Bool {
+  if @drag is some(held) and held.pointer != pointer { return false }
+  match gesture {
+    :cut_at(mark) => cut_at(mark)
+    :remove(index) => remove_cut(index)
+    :take_hold(index) => @drag = Drag { pointer, index, cuts: @drill.cuts }
+    :drag_to(mark) => drag_to(mark)
+    :let_go => end_drag()
+    :cancel => cancel_drag()
+  }
 
-pub fn begin_drag(pointer: Int, index: Int) { @drag = Drag { pointer, index, cuts: @drill.cuts } }
+  true
+}
 
-pub fn drag_to(mark: Int) {
+fn drag_to(mark: Int) {
   var held = @drag else return
   held.cuts.slide(held.index, mark, @stem)
   @drag = held
 }
 
-pub fn end_drag() {
+fn end_drag() {
   held = @drag.take() else return
   change_cuts(it => it = held.cuts)
 }

@@ -21,10 +21,9 @@ pub view Bench(aim: Int?, on.aim: Int?) {
 
   // While the stem is pressed, the aim stays where the cut will fall.
   fn follow(event: PointerEvent) {
-    if session.is_shut_out(event.id) { return }
     if session.dragged_mark is not none {
-      session.drag_to(@place.mark_at((event.x - @grip) / event.width))
-      on.aim(session.dragged_mark)
+      mark = @place.mark_at((event.x - @grip) / event.width)
+      if session.use_pointer(event.id, :drag_to(mark)) { on.aim(session.dragged_mark) }
     } else if event.pressure == 0.0 {
       on.aim(@place.mark_at(event.x / event.width))
     }
@@ -37,7 +36,7 @@ pub view Bench(aim: Int?, on.aim: Int?) {
         @pressed_mark = @place.mark_at(event.x / event.width)
         on.aim(@pressed_mark)
       }
-      on.click={if not session.is_shut_out(event.id) { session.cut_at(@pressed_mark) }}
+      on.click={session.use_pointer(event.id, :cut_at(@pressed_mark))}
     >
       <StemPicture stem={session.stem} pieces={session.division.pieces} aria-label="Your division">
         if aim is some(mark) and session.piece_ending_at(mark) is some(piece) {
@@ -101,13 +100,15 @@ view Handle(index: Int, mark: Int, on.aim: Int?, on.grip: F64) {
       aria-valuenow={mark}
       aria-valuetext="{meters(mark)} from the butt"
       on.pointerdown={
-        if event.button != 0 or session.is_shut_out(event.id) { return }
-        on.grip(event.x - event.width / 2.0)
-        session.begin_drag(event.id, index)
+        if event.button == 0 and session.use_pointer(event.id, :take_hold(index)) {
+          on.grip(event.x - event.width / 2.0)
+        }
       }
+      // Having this handler makes the handle keep its pointer, even outside its edges, until that's
+      // let go. The moves bubble up to the bench, which follows them.
       on.pointermove={}
-      on.pointerup={if not session.is_shut_out(event.id) { session.end_drag() }}
-      on.pointercancel={if not session.is_shut_out(event.id) { session.cancel_drag() }}
+      on.pointerup={session.use_pointer(event.id, :let_go)}
+      on.pointercancel={session.use_pointer(event.id, :cancel)}
       on.keydown={press(event)}
       on.blur={on.aim(none)}
     >
@@ -116,7 +117,7 @@ view Handle(index: Int, mark: Int, on.aim: Int?, on.grip: F64) {
     <button
       class="plain remove"
       aria-label="Remove cut {index + 1}"
-      on.click={if not session.is_shut_out(event.id) { session.remove_cut(index) }}
+      on.click={session.use_pointer(event.id, :remove(index))}
     >
       <Icon name={icons.x}/>
     </button>
