@@ -111,7 +111,8 @@ pub fn Drill.try_again(edit self) {
   @is_checked = false
 }
 
-// Stems are drawn at random, so one that's in the record may come up again. It's then for practice.
+// A stem that's in the record may be drawn again, or be opened by its number. It's then for
+// practice.
 pub fn Drill.begin(edit self, number: StemNumber, target: Habit?) {
   claim @number == number and @target == target and @cuts.marks.is_empty() and not @is_checked
   claim @has_seen_best == (any attempt in @attempts { attempt.number == number })

@@ -4,7 +4,7 @@ import ../rules/division { Piece }
 import ../session
 import ./layout { Layout }
 import ./picture { StemPicture }
-import ./words { grade_class, meters }
+import ./words { grade_style, meters }
 
 live place = Layout(session.stem)
 
@@ -56,7 +56,7 @@ view Preview(piece: Piece) {
   discs = session.stem.discs
   (left, right) = (@place.x(piece.from), @place.x(piece.to))
 
-  <g class="preview {grade_class(piece)}">
+  <g class="preview {grade_style(piece)}">
     <polygon
       class="outline"
       points={@place.band(session.stem, piece.from, piece.to, disc => disc.diameter)}

@@ -1,7 +1,7 @@
 // The measurements of the piece that ends at a mark, beside the face that the saw leaves there.
 import ../rules/stem { Disc }
 import ../session
-import ./words { class_note, euros, grade_class, grade_label, meters, shortfall }
+import ./words { class_note, euros, grade_style, grade_label, meters, shortfall }
 
 pub view Gauge(mark: Int) {
   live has_classes = session.price_list.upper_classes.any(classes => not classes.is_empty())
@@ -17,7 +17,7 @@ pub view Gauge(mark: Int) {
       </dl>
       <div class="sale">
         <p>
-          <b class="grade {grade_class(piece)}">"{grade_label(piece)} {euros(piece.cents())}"</b>
+          <b class="grade {grade_style(piece)}">"{grade_label(piece)} {euros(piece.cents())}"</b>
           <span>{shortfall(piece, session.price_list)}</span>
         </p>
         if @has_classes {

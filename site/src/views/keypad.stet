@@ -2,7 +2,7 @@
 import icons { Icon }
 import ../session
 import ./bench { show_wood_ahead }
-import ./words { euros, grade_class, grade_label, meters }
+import ./words { euros, grade_style, grade_label, meters }
 
 pub view Keypad(on.aim: Int?) {
   <div class="controls">
@@ -44,7 +44,7 @@ pub view Keypad(on.aim: Int?) {
 
 view LengthKey(length: Int, ...button) {
   live next = session.piece_ending_at(session.cuts.end() + length)
-  live color: HtmlName = if @next is some(piece) { grade_class(piece) } else { "grade-waste" }
+  live color: HtmlName = if @next is some(piece) { grade_style(piece) } else { "grade-waste" }
   live outcome = if @next is some(piece) {
     "{grade_label(piece)} {euros(piece.cents())}"
   } else {

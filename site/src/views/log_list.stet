@@ -4,7 +4,7 @@ import extra/data_table { column }
 import widgets/tabs
 import ../rules/division { Division, Piece }
 import ../session
-import ./words { class_note, euros, exact_meters, grade_class, grade_label, meters, shortfall }
+import ./words { class_note, euros, exact_meters, grade_style, grade_label, meters, shortfall }
 
 table Whose | label: Str {
   yours     | "Your logs"
@@ -104,7 +104,7 @@ view Pieces(division: Division, label: Str) {
 
 view GradeCell(piece: Piece?) {
   if piece is some(cut) {
-    <span class="grade {grade_class(cut)}">{grade_label(cut)}</span>
+    <span class="grade {grade_style(cut)}">{grade_label(cut)}</span>
     <small class="muted reason">{shortfall(cut, session.price_list)}</small>
     note = class_note(cut, session.price_list)
     if not note.is_empty() { <small class="class-note">{note}</small> }

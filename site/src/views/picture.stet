@@ -2,7 +2,7 @@
 import ../rules/division { Piece }
 import ../rules/stem { Stem }
 import ./layout { Layout, width }
-import ./words { euros, grade_class, grade_label, meters }
+import ./words { euros, grade_style, grade_label, meters }
 
 // The children are drawn over the wood.
 pub view StemPicture(stem: Stem, pieces: [Piece], children: view(), ...svg) {
@@ -27,7 +27,7 @@ pub view Overview(stem: Stem, pieces: [Piece]) {
     <Wood stem={stem} place={@place}/>
     for piece in pieces key piece.from {
       <polygon
-        class="tint {grade_class(piece)}"
+        class="tint {grade_style(piece)}"
         points={@place.band(stem, piece.from, piece.to, disc => disc.diameter)}
       />
     }
@@ -86,7 +86,7 @@ view CutPiece(stem: Stem, place: Layout, piece: Piece) {
   (left, right) = (place.x(piece.from), place.x(piece.to))
   middle = (left + right) / 2.0
 
-  <g class="piece {grade_class(piece)}">
+  <g class="piece {grade_style(piece)}">
     <polygon points={place.band(stem, piece.from, piece.to, disc => disc.diameter)}/>
     <rect x={left + 1.5} y="4" width={right - left - 3.0} height="38" rx="6"/>
     if right - left > 110.0 {

@@ -11,8 +11,8 @@ pub fn exact_meters(cm: Int) -> Text { "{cm / 100}.{(cm % 100).zero_pad(2)} m" }
 
 pub fn grade_label(piece: Piece) -> Str { piece.sale?.grade.label else "Waste" }
 
-// The class that gives an element its grade's color, as `--grade`.
-pub fn grade_class(piece: Piece) -> HtmlName {
+// The style that gives an element its grade's color, as `--grade`.
+pub fn grade_style(piece: Piece) -> HtmlName {
   if piece.sale is some(sale) { "grade-{sale.grade.name}" } else { "grade-waste" }
 }
 
