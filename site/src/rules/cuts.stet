@@ -14,12 +14,6 @@ pub Cuts is Json
 
 pub fn Cuts.new() -> Cuts { Cuts { marks: [] } }
 
-pub fn Cuts.at(marks: [Mark]) -> Cuts {
-  var cuts = Cuts()
-  for mark in marks { cuts.add(mark) }
-  cuts
-}
-
 // Where the piece that ends at cut number `index` begins.
 pub fn Cuts.start_of(self, index: Int) -> Mark {
   require 0 <= index <= @marks.size

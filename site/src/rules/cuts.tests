@@ -1,10 +1,10 @@
-import ./samples { cone }
+import ./samples { cone, cuts_at }
 
-expect Cuts.at([80, 0, 31, 80, 55]).marks == [31, 55, 80]
+expect cuts_at([80, 0, 31, 80, 55]).marks == [31, 55, 80]
 
 test "a cut slides up to its neighbors and the stem's ends, and no further" {
   stem = cone(300, 100)
-  var cuts = Cuts.at([30, 60, 90])
+  var cuts = cuts_at([30, 60, 90])
   cuts.slide(1, 45, stem)
   expect cuts.marks == [30, 45, 90]
   cuts.slide(1, 95, stem)

@@ -1,8 +1,8 @@
 import ./prices { standard }
-import ./samples { cone }
+import ./samples { cone, cuts_at }
 
 test "an offcut and the top are waste, and only the logs earn anything" {
-  division = divide(cone(300, 100), standard, Cuts.at([43, 48, 79]))
+  division = divide(cone(300, 100), standard, cuts_at([43, 48, 79]))
   expect division.pieces.map(piece => piece.cents()) == [2200, 0, 734]
   expect (division.logs_cm(), division.waste_cm(), division.cents()) == (740, 267, 2934)
 }

@@ -1,12 +1,13 @@
 import ./prices { standard }
+import ./samples { cuts_at }
 
 test "checked cuts can't be changed until she tries again" {
   var drill = Drill()
   drill.check(standard)
-  drill.place(Cuts.at([17]))
+  drill.place(cuts_at([17]))
   expect drill.cuts.marks.is_empty()
   drill.try_again()
-  drill.place(Cuts.at([17]))
+  drill.place(cuts_at([17]))
   expect drill.cuts.marks == [17]
 }
 
@@ -22,19 +23,19 @@ test "a full record drops its oldest stem" {
 
 test "cuts that run off the stem are refused" {
   var drill = Drill()
-  drill.place(Cuts.at([192]))
-  drill.place(Cuts.at([17, 193]))
+  drill.place(cuts_at([192]))
+  drill.place(cuts_at([17, 193]))
   expect drill.cuts.marks == [192]
 }
 
 test "a better second go leaves the record as it was" {
   var drill = Drill()
-  drill.place(Cuts.at([55, 110, 165]))
+  drill.place(cuts_at([55, 110, 165]))
   drill.check(standard)
   first_go = copy drill.attempts
   expect first_go.map(attempt => attempt.score.lost()) == [3020]
   drill.try_again()
-  drill.place(Cuts.at([17, 48, 103, 134, 171]))
+  drill.place(cuts_at([17, 48, 103, 134, 171]))
   drill.check(standard)
   expect drill.attempts == first_go
 }

@@ -1,4 +1,5 @@
 // Stems that are simple enough to work out by hand, and lists to sell them by.
+import ./cuts { Cuts }
 import ./habits { Habit }
 import ./prices { Grade, Offer, Price, PriceList, sawmill, standard }
 import ./stem { Disc, Mark, Percent, Stem }
@@ -17,6 +18,12 @@ pub fn with_kink(take stem: Stem, at: Mark, slope: Int) -> Stem {
 pub fn with_rot(take stem: Stem, from: Mark, to: Mark, rot: Percent) -> Stem {
   for mark in from..=to { stem.discs[mark].rot = rot }
   stem
+}
+
+pub fn cuts_at(marks: [Mark]) -> Cuts {
+  var cuts = Cuts()
+  for mark in marks { cuts.add(mark) }
+  cuts
 }
 
 pub fn with_offer(list: PriceList, added: Offer) -> PriceList {

@@ -1,9 +1,9 @@
 import ./best { solve }
 import ./prices { standard }
-import ./samples { cone }
+import ./samples { cone, cuts_at }
 
 fn spans_of(marks: [Mark]) -> List<(Mark, Mark, Bool)> {
-  join_offcuts(solve(cone(250, 100), standard), Cuts.at(marks))
+  join_offcuts(solve(cone(250, 100), standard), cuts_at(marks))
     .map(span => (span.from, span.to, span.is_offcut))
 }
 
