@@ -45,6 +45,12 @@ pub fn PriceList.with_class(self, grade: Grade, from: ClassStart) -> PriceList {
     prices,
   })
 
+  // A log in the new class was in the one that it splits, and any other stays where it was.
+  prove every thin_end: Millimeters {
+    class = list.class_of(grade, thin_end)
+    @class_of(grade, thin_end) == if class == from { @class_of(grade, from) } else { class }
+  }
+
   list
 }
 
